@@ -1,0 +1,3 @@
+# It Fit This Morning
+
+A long hike with a backpack packed in layers, played in the terminal.

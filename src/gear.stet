@@ -1,0 +1,107 @@
+// The things that the walker carries, and the shape that each takes in her pack.
+
+// `swell` is how many cells a thing gains from each step of bulk, which is 0 for hard things.
+pub table Kind | title: Str     | cells: Int | swell: Int {
+  tent         | "tent"         | 8          | 2
+  bag          | "sleeping bag" | 6          | 2
+  jumper       | "jumper"       | 4          | 1
+  coat         | "raincoat"     | 3          | 1
+  towel        | "towel"        | 3          | 1
+  socks        | "spare socks"  | 1          | 1
+  map          | "map"          | 2          | 1
+  stove        | "stove"        | 4          | 0
+  food         | "food"         | 4          | 0
+  wellies      | "wellies"      | 4          | 0
+  lamp         | "lamp"         | 1          | 0
+  aid          | "first aid"    | 2          | 0
+}
+
+pub fn Kind.is_soft(self) -> Bool { @swell > 0 }
+
+// Each digit is a cell, which the thing fills once its bulk has reached that digit.
+table picture(kind: Kind) -> Str {
+  :tent    => ".33. 2112 0000 0000"
+  :bag     => "2233 0001 0001"
+  :jumper  => "0003 102."
+  :coat    => "123 000"
+  :towel   => "012 003"
+  :socks   => "23 01"
+  :map     => "23. 001"
+  :stove   => "00 00"
+  :food    => "00 00"
+  :wellies => "0. 0. 00"
+  :lamp    => "0"
+  :aid     => "00"
+}
+
+// How much water something holds, in thousandths of all that it can.
+pub type Water = Int where 0 <= it <= 1000
+
+pub type Wetness = dry | damp | soaked
+
+pub table wetness_of(water: Water) -> Wetness {
+  0..=199   => :dry
+  200..=699 => :damp
+  else      => :soaked
+}
+
+// Cloth can't hold more water than all it can, or less than none.
+pub fn after_wetting(water: Water, change: Int) -> Water { (water + change).clamp(0, 1000) }
+
+pub type Fold = neat | hasty
+
+// Each step of wetness adds one to a thing's bulk, and so does a hasty fold.
+type Bulk = Int where 0 <= it <= 3
+
+fn bulk(wetness: Wetness, fold: Fold) -> Bulk { Int(wetness) + Int(fold) }
+
+// The number of cells that a thing fills.
+pub fn size(kind: Kind, wetness: Wetness, fold: Fold) -> Int {
+  kind.cells + kind.swell * bulk(wetness, fold)
+}
+
+// Soft things grow with every step of wetness and with a hasty fold, and hard things never change.
+pub proof fn wetter_or_hastier_is_bigger(kind: Kind, wetness: Wetness, fold: Fold) {
+  claim if kind.is_soft() {
+    size(kind, :dry, fold) < size(kind, :damp, fold) < size(kind, :soaked, fold)
+      and size(kind, wetness, :neat) < size(kind, wetness, :hasty)
+  } else {
+    size(kind, wetness, fold) == size(kind, :dry, :neat)
+  }
+}
+
+// A cell of a shape or of the pack. Rows count up from the bottom.
+pub data Cell { column: Int, row: Int }
+
+// A number of quarter turns, clockwise.
+pub type Turns = Int where 0 <= it <= 3
+
+// The cells that a thing fills, with its lowest in row 0 and its leftmost in column 0.
+pub fn shape(kind: Kind, wetness: Wetness, fold: Fold, turns: Turns) -> List<Cell> {
+  var cells = List<Cell>()
+  for down, line in picture(kind).split(' ').list() {
+    for column, mark in line.bytes {
+      if mark.to_digit(10) is some(needed) and needed <= bulk(wetness, fold) {
+        cells.push(turned(Cell { column, row: -down }, turns))
+      }
+    }
+  }
+
+  left = cells.map(cell => cell.column).min() else panic("every picture has a cell")
+  bottom = cells.map(cell => cell.row).min() else panic("every picture has a cell")
+  cells.map(cell => Cell { column: cell.column - left, row: cell.row - bottom })
+}
+
+fn turned(cell: Cell, turns: Turns) -> Cell {
+  match turns {
+    0 => cell
+    1 => Cell { column: cell.row, row: -cell.column }
+    2 => Cell { column: -cell.column, row: -cell.row }
+    else => Cell { column: -cell.row, row: cell.column }
+  }
+}
+
+// The number of columns that a shape spans.
+pub fn width(cells: [Cell]) -> Int {
+  1 + (cells.map(cell => cell.column).max() else panic("every shape has a cell"))
+}
