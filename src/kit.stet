@@ -31,6 +31,46 @@ pub fn Item.covers(self, other: Item) -> Bool {
 
 // `here` is the square that the walker and her pack are on.
 pub type Kit { pub readonly items: List<Item>, pub readonly here: Square }
+  // There's exactly one of each thing.
+  claim @items.size == Kind.all.size and every i in 0..@items.size { Int(@items[i].kind) == i }
+  // Nothing sticks out of the pack.
+  claim every item in @items {
+    every cell in item.cells() { 0 <= cell.column < columns and 0 <= cell.row < rows }
+  }
+  // No two things overlap.
+  claim every i in 0..@items.size {
+    every j in 0..@items.size { i == j or are_apart(@items[i], @items[j]) }
+  }
+  claim every method {
+    every i in 0..@items.size { is_fair_change(old self, (old @items)[i], @items[i]) }
+  }
+
+spec fn are_apart(a: Item, b: Item) -> Bool {
+  every one in a.cells() {
+    every other in b.cells() { one != other }
+  }
+}
+
+spec fn has_anything_above(kit: Kit, item: Item) -> Bool {
+  any other in kit.items {
+    other.kind != item.kind and any upper in other.cells() {
+      any lower in item.cells() { upper.column == lower.column and upper.row > lower.row }
+    }
+  }
+}
+
+// What one change to `kit` may do to one of its things.
+spec fn is_fair_change(kit: Kit, was: Item, now: Item) -> Bool {
+  match was.place {
+    // A packed thing stays exactly as it is, unless it's laid out with nothing above it.
+    :packed(_, _) =>
+      now == was or (now.place == :lying(kit.here) and not has_anything_above(kit, was))
+    // A thing on the ground never changes squares, and is only picked up by someone who's there.
+    :lying(square) => now.place == was.place or (square == kit.here and now.place is not :lying(_))
+    // A thing that falls lands where the walker is.
+    :dangling | :worn => now.place == was.place or now.place == :lying(kit.here)
+  }
+}
 
 // Everything starts dry, and laid out.
 pub fn Kit.new(here: Square) -> Kit {
@@ -70,16 +110,35 @@ fn Kit.add_covers(self, buried: Item, edit order: List<Kind>) {
 
 // The thing as it would come to rest if it were let go, which may be partly outside the pack.
 pub fn Kit.settled(self, kind: Kind, aim: Aim) -> Item {
-  item = @item(kind)
-  filled = @items.flat_map(other => other.cells())
-  var row = 0
-  for cell in gear.shape(kind, item.wetness(), aim.fold, aim.turns) {
-    for other in filled {
-      if other.column == aim.column + cell.column { row = max(row, other.row + 1 - cell.row) }
+  claim result.kind == kind and result.water == @item(kind).water
+  claim result.place is :packed(held, _) and held == aim
+  claim every other in @items {
+    every lower in other.cells() {
+      every upper in result.cells() { upper.column != lower.column or upper.row > lower.row }
     }
   }
 
+  item = @item(kind)
+  shape = gear.shape(kind, item.wetness(), aim.fold, aim.turns)
+  row = shape.map(cell => @height_of(aim.column + cell.column) - cell.row).max()
+    else panic("every shape has a cell")
   Item { ..item, place: :packed(aim, row) }
+}
+
+// The lowest row that's above everything in a column.
+fn Kit.height_of(self, column: Int) -> Int {
+  claim every item in @items {
+    every cell in item.cells() { cell.column != column or cell.row < result }
+  }
+
+  var height = 0
+  for item in @items {
+    for cell in item.cells() {
+      if cell.column == column { height = max(height, cell.row + 1) }
+    }
+  }
+
+  height
 }
 
 pub fn Item.is_inside(self) -> Bool {
@@ -89,6 +148,14 @@ pub fn Item.is_inside(self) -> Bool {
 // Lets a thing that's laid out settle into the pack. Returns false if it would stick out.
 pub fn Kit.pack(edit self, kind: Kind, aim: Aim) -> Bool {
   require @is_laid_out(kind)
+  claim result == (old self).settled(kind, aim).is_inside()
+
+  // It goes in from the top, so it never ends up under something that was already there.
+  claim if result {
+    @item(kind).place is :packed(_, _) and not has_anything_above(self, @item(kind))
+  }
+
+  claim if not result { self == old self }
 
   settled = @settled(kind, aim)
   if not settled.is_inside() { return false }
@@ -98,6 +165,10 @@ pub fn Kit.pack(edit self, kind: Kind, aim: Aim) -> Bool {
 
 // Puts a thing on the ground. Returns false if it's covered, or on another square.
 pub fn Kit.lay_out(edit self, kind: Kind) -> Bool {
+  claim result
+    == not (has_anything_above(old self, (old self).item(kind)) or (old self).is_left_behind(kind))
+  claim if result { @is_laid_out(kind) } else { self == old self }
+
   if @is_covered(kind) or @is_left_behind(kind) { return false }
   @items[Int(kind)].place = :lying(@here)
   true
