@@ -10,7 +10,14 @@ import ./app { App }
 import ./view
 
 // It Fit This Morning: a long hike with a backpack packed in layers.
-data Options is cli.Cli {}
+data Options {
+  seed: u32?,  // walk this moor again, with the same weather and pack
+}
+
+Options is cli.Cli { seed as "--seed N" }
+
+// A moor that's picked at random has a number that's easy to note down.
+const random_seeds = 100_000
 
 // How long the program has to finish after a signal such as SIGTERM.
 const time_to_stop = 5s
@@ -29,8 +36,8 @@ fn run_on_screen(edit app: App) -> ui.Ending {
 }
 
 fn main() -> u8 {
-  _ = cli.read<Options>("it-fit") catch e { return cli.report(e) }
-  var app = App.new()
+  options = cli.read<Options>("it-fit") catch e { return cli.report(e) }
+  var app = App.new(options.seed else u32(Random.below(random_seeds)))
   ending = run_on_screen(edit app) catch e {
     return io.report(1, "it-fit: can't use the terminal: {e}")
   }

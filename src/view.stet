@@ -2,7 +2,7 @@
 import extra/term_ui as ui
 import extra/tui { Frame, Style }
 import ./app { App }
-import ./gear { Kind }
+import ./pack_view
 
 // This runs again after every key, so the state only changes inside the handler.
 pub fn show(edit app: App) {
@@ -13,10 +13,10 @@ pub fn show(edit app: App) {
     true
   })
 
-  ui.canvas((edit frame) => draw(edit frame))
+  ui.canvas((edit frame) => draw(edit frame, app))
 }
 
-fn draw(edit frame: Frame) {
+fn draw(edit frame: Frame, app: App) {
   frame.put(1, 0, "It Fit This Morning", Style { bold: true })
-  for row, kind in Kind.all { frame.put(1, 2 + row, kind.title, Style {}) }
+  frame.put_frame(1, 2, pack_view.draw(app.kit, []))
 }

@@ -2,10 +2,12 @@
 
 // Returns the text on the screen after these keys are typed.
 fn screen_after(keys: Str) -> Text {
-  var app = App.new(), session = ui.Session.new((80, 24))
+  var app = App.new(1), session = ui.Session.new((80, 24))
   session.send_keys(keys)
   frame = session.render((edit provider) => with ui.View = edit provider { show(edit app) })
   frame.text()
 }
 
-test "the screen lists the gear" { expect screen_after("").contains("sleeping bag") }
+test "the pack shows each thing by name" {
+  expect ["tent", "bag", "stove", "lamp"].all(name => screen_after("").contains(name))
+}
