@@ -1,0 +1,165 @@
+// One walk across the moor, and what the passing minutes do to it. It knows nothing of the screen.
+import random { Rng }
+import ./body { Activity, Body, Conditions, Shelter }
+import ./gear { Kind, Wetness }
+import ./kit { Item, Kit }
+import ./moor { Moor }
+import ./morning
+import ./square { Direction, Square }
+import ./weather { Sky, Weather }
+
+part walking
+
+pub type Ending = caught_train | missed_train | rescued
+
+// A line in the journal.
+pub data Note { text: Text, is_bad: Bool }
+
+// An action that's refused takes no time and changes nothing.
+pub table Refusal | message: Str {
+  over            | "The walk is over."
+  no_way          | "There's no way through there."
+}
+
+pub type Hike {
+  pub readonly moor: Moor,
+  pub readonly weather: Weather,
+  pub readonly kit: Kit,
+  pub readonly body: Body = Body {},
+  pub readonly time: Int = weather.setting_out,
+  pub readonly seen: Set<Square> = Set(),
+  pub readonly journal: List<Note> = [],
+  pub readonly ending: Ending? = none,
+  rng: Rng,
+}
+
+pub fn Hike.new(seed: u32) -> Hike {
+  var rng = random.new(seed)
+  land = moor.generate(edit rng)
+  skies = weather.generate(edit rng)
+  var hike = Hike {
+    moor: land,
+    weather: skies,
+    kit: morning.perfect_packing(edit rng, land.start),
+    rng,
+  }
+
+  hike.look_around()
+  hike.note("Everything fits. The last train leaves the far side at 18:00 on day 3.")
+  hike
+}
+
+pub fn Hike.sky(self) -> Sky { @weather.at(@time) }
+
+pub fn Hike.is_dark(self) -> Bool { weather.is_dark(@time) }
+
+pub fn Hike.is_wearing(self, kind: Kind) -> Bool { @kit.item(kind).place is :worn }
+
+fn Hike.note(edit self, text: Str) { @journal.push(Note { text, is_bad: false }) }
+
+fn Hike.warn(edit self, text: Str) { @journal.push(Note { text, is_bad: true }) }
+
+fn Hike.refuse_if_over(self) {
+  if @ending is not none { fail Refusal.over }
+}
+
+pub fn Hike.shelter_at(self, square: Square) -> Shelter {
+  match @moor.at(square) {
+    :bothy => :bothy
+    :wood => :trees
+    :tops => :wind
+    else => :open_air
+  }
+}
+
+pub fn Hike.conditions(self, activity: Activity) -> Conditions {
+  // She's only indoors once she has arrived.
+  shelter = @shelter_at(@kit.here)
+  Conditions {
+    sky: @sky(),
+    activity,
+    shelter: if activity is :walking and shelter is :bothy { :open_air } else { shelter },
+    is_dark: @is_dark(),
+    has_coat: @is_wearing(:coat),
+    jumper: if @is_wearing(:jumper) { @kit.item(:jumper).wetness() } else { none },
+    bag: if activity is :sleeping { @kit.item(:bag).wetness() } else { none },
+  }
+}
+
+// All time passes through here. It stops early if the walk ends.
+fn Hike.spend(edit self, minutes: Int, activity: Activity) {
+  for _ in 0..minutes {
+    if @ending is not none { return }
+    now = @conditions(activity)
+    was = @body
+    @body.live_a_minute(now)
+    for kind in Kind.all { @expose(kind, now) }
+    @time += 1
+    @note_changes(now, was)
+
+    if @body.warmth == 0 {
+      @ending = :rescued
+    } else if @time > weather.last_train {
+      @ending = :missed_train
+    }
+  }
+
+  @look_around()
+}
+
+fn Hike.expose(edit self, kind: Kind, now: Conditions) {
+  was = @kit.item(kind).wetness()
+  @kit.wet(kind, @wetting_of(@kit.item(kind), now))
+  wetness = @kit.item(kind).wetness()
+  if wetness == was or @kit.is_left_behind(kind) { return }
+  if wetness is :dry { @note("The {kind.title}: dry again.") }
+  if Int(wetness) > Int(was) { @warn("The {kind.title}: {wetness.name}.") }
+}
+
+fn Hike.wetting_of(self, item: Item, now: Conditions) -> Int {
+  on_her = body.wetting(now.sky, now.is_dark, now.shelter)
+  match item.place {
+    :packed(_, _) => 0
+    :worn if item.kind is :jumper and now.has_coat => min(on_her, 0)
+    :worn | :dangling => on_her
+    :lying(square) if @moor.at(square) is :river => 100
+    :lying(square) => body.wetting(now.sky, now.is_dark, @shelter_at(square))
+  }
+}
+
+table onset(sky: Sky) -> Str {
+  :clear   => "The sky clears."
+  :cloud   => "It's grey, but dry."
+  :mist    => "Mist rolls in."
+  :drizzle => "A thin drizzle sets in."
+  :rain    => "It comes on to rain hard."
+}
+
+fn Hike.note_changes(edit self, before: Conditions, was: Body) {
+  if @sky() != before.sky { @note(onset(@sky())) }
+  if @is_dark() != before.is_dark {
+    @note(if @is_dark() { "Night falls." } else { "Day breaks." })
+  }
+
+  if @body.is_numb() and not was.is_numb() { @warn("Her fingers are too numb to fold neatly.") }
+  if @body.is_weary() and not was.is_weary() { @warn("She's weary, and slowing down.") }
+}
+
+// How many squares she can see.
+pub fn Hike.sight(self) -> Int {
+  if @is_dark() { return 1 }
+  @sky().sight + if @moor.at(@kit.here) is :tops and @sky() is not :mist { 4 } else { 0 }
+}
+
+pub fn Hike.can_see(self, square: Square) -> Bool {
+  (east, south) = (square.x - @kit.here.x, square.y - @kit.here.y)
+  east * east + south * south <= @sight() * (@sight() + 1)
+}
+
+fn Hike.look_around(edit self) {
+  for x in max(@kit.here.x - @sight(), 0)..min(@kit.here.x + @sight() + 1, moor.width) {
+    for y in 0..moor.height {
+      if @can_see(Square { x, y }) { @seen.add(Square { x, y }) }
+    }
+  }
+}
