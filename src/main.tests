@@ -15,7 +15,7 @@ test "q quits, and the terminal is put back" {
   run_as_written()
   Stdin.after(2s, "q")
   expect main() == 0 and Terminal.mode is :normal
-  expect Stdout.out.contains("It Fit This Morning")
+  expect Stdout.out.contains("Day 1 08:00")
 }
 
 test "Ctrl-C isn't a success" {

@@ -1,8 +1,11 @@
 // A Session runs the view with no terminal.
 
+const right = "\x1b[C"
+const left = "\x1b[D"
+
 // Returns the text on the screen after these keys are typed.
-fn screen_after(keys: Str) -> Text {
-  var app = App.new(1), session = ui.Session.new((80, 24))
+fn screen_after(keys: Str, size: (Int, Int) = (80, 24)) -> Text {
+  var app = App.new(1), session = ui.Session.new(size)
   session.send_keys(keys)
   frame = session.render((edit provider) => with ui.View = edit provider { show(edit app) })
   frame.text()
@@ -10,4 +13,16 @@ fn screen_after(keys: Str) -> Text {
 
 test "the pack shows each thing by name" {
   expect ["tent", "bag", "stove", "lamp"].all(name => screen_after("").contains(name))
+}
+
+test "an arrow takes a step, which moves the clock on" {
+  expect screen_after("").contains("Day 1 08:00") and screen_after("").contains("71 squares")
+  expect not screen_after(right).contains("08:00") and screen_after(right).contains("70 squares")
+}
+
+test "a step that's refused says why" { expect screen_after(left).contains("no way through") }
+
+test "a small window asks for more room, and a huge one works" {
+  expect screen_after("", each((79, 24), (80, 23))).contains("Make the window 80 by 24.")
+  expect screen_after("", (300, 90)).contains("@")
 }

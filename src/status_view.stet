@@ -1,0 +1,93 @@
+// Draws the rows above and below the map: the clock, the forecast, the walker's state and the
+// journal.
+import extra/tui { Frame, Run }
+import ./body { Level }
+import ./hike { Hike }
+import ./moor
+import ./paint { Rgb, bold, ink, rgb }
+import ./weather { Sky }
+import ./gear
+
+table sky_color(sky: Sky) -> u32 {
+  :clear   => 0xf0d070
+  :cloud   => 0xb0b4b8
+  :mist    => 0xd8d0f0
+  :drizzle => 0x8fd0e0
+  :rain    => 0x5a9cf8
+}
+
+// Each forecast hour has its time above it. One that's only a guess has a question mark.
+pub fn draw_forecast(edit frame: Frame, walk: Hike) {
+  frame.put(1, 0, weather.clock(walk.time), bold(paint.chalk))
+  frame.put(1, 1, "{moor.width - 1 - walk.kit.here.x} squares to go", ink(paint.faded))
+  for ahead in 0..=weather.forecast_hours {
+    then = walk.time + ahead * weather.hour
+    sky = walk.weather.forecast(walk.time, ahead)
+    column = frame.columns - 60 + 17 * ahead / 2
+    hour = if ahead == 0 { "now" } else { "{(then % weather.day / weather.hour).zero_pad(2)}:00" }
+    frame.put(column, 0, hour + if weather.is_dark(then) { " ☾" } else { "" }, ink(paint.faded))
+    color = rgb(sky_color(sky))
+    style = if ahead == 0 { bold(paint.paper, color) } else { ink(color) }
+    frame.put(column, 1, sky.name + if ahead > 1 { "?" } else { "" }, style)
+  }
+}
+
+// The trends are those that she'd have if she walked on as she is.
+pub fn draw_walker(edit frame: Frame, row: Int, walk: Hike) {
+  walker = walk.body
+  now = walk.conditions(:walking)
+  trend = walker.warmth_change(now)
+  arrows = if trend <= -12 { "↓↓" } else if trend < 0 { "↓ " } else { "  " }
+  var runs = meter("warmth", walker.warmth, rgb(0xf09a5a))
+  runs.push(Run { text: arrows, style: bold(paint.alarm) })
+  runs.append(meter("energy", walker.energy, rgb(0x8fc86a)))
+
+  var troubles = List<Str>()
+  clothes = gear.wetness_of(walker.clothes)
+  if clothes is not :dry { troubles.push(clothes.name) }
+  if walker.has_wet_feet() { troubles.push("wet feet") }
+  if walker.is_limping { troubles.push("limp") }
+  if walker.is_sweating(now) { troubles.push("sweating") }
+  if walker.is_numb() { troubles.push("numb") }
+  if walker.is_weary() { troubles.push("weary") }
+  runs.push(Run { text: "  " + troubles.join(", "), style: ink(paint.amber) })
+  frame.put_row(0, row, runs)
+}
+
+fn meter(title: Str, level: Level, color: Rgb) -> List<Run> {
+  filled = level.ceil_div(body.full / 10)
+  [
+    Run { text: " {title} ", style: ink(paint.faded) },
+    Run { text: "█".repeat(filled), style: ink(if filled <= 3 { paint.alarm } else { color }) },
+    Run { text: "░".repeat(10 - filled), style: ink(paint.paper.blend(color, 35)) },
+  ]
+}
+
+// Notes from `first_new` on are bright. If there are more than fit, they share rows.
+pub fn draw_journal(edit frame: Frame, top: Int, rows: Int, walk: Hike, first_new: Int) {
+  var lines = List<List<Run>>(), news = List<Run>()
+  for note in walk.journal[..first_new].last_items(rows) {
+    lines.push([Run { text: note.text, style: ink(paint.faded) }])
+  }
+
+  for note in walk.journal[first_new..] {
+    news.push(Run {
+      text: note.text + " ",
+      style: ink(if note.is_bad { paint.amber } else { paint.chalk }),
+    })
+  }
+
+  if not news.is_empty() { lines.append(tui.wrap(news, frame.columns - 2)) }
+  for index, line in lines.last_items(rows) { frame.put_row(1, top + index, line) }
+}
+
+// Each entry is a key and what it does.
+pub fn draw_keys(edit frame: Frame, row: Int, keys: [(Str, Str)]) {
+  var runs = List<Run>()
+  for (key, action) in keys {
+    runs.push(Run { text: " {key}", style: bold(paint.amber) })
+    runs.push(Run { text: " {action} ", style: ink(paint.faded) })
+  }
+
+  frame.put_row(0, row, runs)
+}
