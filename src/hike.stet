@@ -1,14 +1,14 @@
 // One walk across the moor, and what the passing minutes do to it. It knows nothing of the screen.
 import random { Rng }
 import ./body { Activity, Body, Conditions, Shelter }
-import ./gear { Kind, Wetness }
-import ./kit { Item, Kit }
+import ./gear { Fold, Kind }
+import ./kit { Aim, Item, Kit }
 import ./moor { Moor }
 import ./morning
 import ./square { Direction, Square }
 import ./weather { Sky, Weather }
 
-part walking
+part unpacking, walking
 
 pub type Ending = caught_train | missed_train | rescued
 
@@ -16,9 +16,15 @@ pub type Ending = caught_train | missed_train | rescued
 pub data Note { text: Text, is_bad: Bool }
 
 // An action that's refused takes no time and changes nothing.
-pub table Refusal | message: Str {
-  over            | "The walk is over."
-  no_way          | "There's no way through there."
+pub table Refusal  | message: Str {
+  over             | "The walk is over."
+  no_way           | "There's no way through there."
+  left_behind      | "She'd have to go back for that."
+  not_laid_out     | "That has to be laid out first."
+  nothing_wet      | "There's no wet gear to lay out."
+  numb             | "Her fingers are too numb to fold it neatly."
+  no_room          | "It won't go in like that."
+  already_dangling | "That's dangling already."
 }
 
 pub type Hike {

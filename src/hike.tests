@@ -67,3 +67,77 @@ test "she's rescued when her warmth runs out, and the pack has stayed dry" {
   expect hike.ending == :rescued and hike.elapsed() < 8 * weather.hour
   expect hike.kit.items.all(item => item.water == 0)
 }
+
+fn flat(column: Int, fold: Fold = :neat) -> Aim { Aim { column, turns: 0, fold } }
+
+// Packs just these, bottom first, in no time. The rest are left far away.
+fn Hike.start_with(edit self, layers: [(Kind, Int)]) {
+  @kit = Kit.new(@moor.start)
+  for (kind, column) in layers { expect @kit.pack(kind, flat(column)) }
+  start = @kit.here
+  for kind in @kit.kinds_at(:lying(start)) {
+    @kit.hang(kind)
+    @kit.carry_to(@moor.finish)
+    expect @kit.lay_out(kind)
+    @kit.carry_to(start)
+  }
+}
+
+fn Hike.laid_out(self) -> List<Kind> { @kit.kinds_at(:lying(@kit.here)) }
+
+test "reaching a thing lays out all that's above it, and nothing else" {
+  var hike = hike_over([])
+  hike.start_with([(:food, 0), (:coat, 1), (:lamp, 3), (:stove, 4)])
+  expect hike.minutes_to_reach(:food) == 6
+  hike.reach(:food)
+  expect hike.laid_out() == [:coat, :food, :lamp] and hike.elapsed() == 6
+}
+
+test "what's on top lies in the rain while she digs, and won't go back where it was" {
+  var hike = hike_over([], :rain)
+  hike.start_with([(:food, 4), (:tent, 0), (:stove, 4), (:coat, 3), (:bag, 3)])
+  hike.reach(:food)
+  expect hike.kit.item(:bag).wetness() == :damp and hike.kit.item(:tent).water == 0
+  expect hike.pack(:bag, flat(3)) fails :no_room
+  hike.pack(:bag, flat(2))
+  expect hike.kit.item(:bag).cells().size == 8
+}
+
+test "a hasty fold is quick and big, and is all that numb fingers can do" {
+  var hike = hike_over([])
+  hike.start_with([(:tent, 0)])
+  hike.reach(:tent)
+  hike.body.warmth = 20 * body.percent
+  expect hike.pack(:tent, flat(0)) fails :numb
+  hike.pack(:tent, flat(0, :hasty))
+  expect hike.kit.item(:tent).cells().size == 10 and hike.elapsed() == 2 + 1
+}
+
+test "a stop in the sun or at a bothy dries what's laid out, and one in the rain doesn't" {
+  (terrain, sky) = (each(Terrain.heather, Terrain.bothy), each(Sky.clear, Sky.rain))
+  var hike = hike_over([terrain], sky)
+  hike.start_with([(:bag, 0)])
+  expect hike.lay_out_wet_things() fails :nothing_wet
+  hike.hang(:bag)
+  hike.kit.wet(:bag, 800)
+  hike.walk(:east)
+  hike.lay_out_wet_things()
+  for _ in 0..2 { hike.wait() }
+  expect (hike.kit.item(:bag).wetness() == :dry) == (terrain == :bothy or sky == :clear)
+}
+
+test "what she walks away from stays there, in the weather, until she comes back" {
+  var hike = hike_over([:path, :path], :drizzle)
+  hike.start_with([(:map, 0)])
+  hike.walk(:east)
+  spot = hike.kit.here
+  hike.reach(:map)
+  hike.walk(:east)
+  expect hike.reach(:map) fails :left_behind
+  expect hike.hang(:map) fails :left_behind
+  expect hike.pack(:map, flat(0)) fails :not_laid_out
+  expect hike.kit.item(:map).place == :lying(spot)
+  hike.walk(:west)
+  hike.pack(:map, flat(0))
+  expect hike.kit.item(:map).wetness() == :damp
+}

@@ -1,0 +1,77 @@
+// Taking things out and putting them back one at a time, which all takes time in the weather.
+part of hike
+
+const minutes_to_lay_out = 2
+const minutes_to_hang = 1
+pub const minutes_to_wait = 30
+
+// The minutes that it takes to get a thing onto the ground.
+pub fn Hike.minutes_to_reach(self, kind: Kind) -> Int {
+  if @kit.is_laid_out(kind) { 0 } else { minutes_to_lay_out * (@kit.in_the_way(kind).size + 1) }
+}
+
+// Lays a thing out, after laying out everything that's in its way.
+pub fn Hike.reach(edit self, kind: Kind) {
+  @refuse_if_over()
+  if @kit.is_left_behind(kind) { fail Refusal.left_behind }
+  @dig_for([kind])
+}
+
+// Empties the pack and its straps.
+pub fn Hike.lay_out_everything(edit self) {
+  @refuse_if_over()
+  carried = @kit.items.filter(item => item.place is :packed(_, _) | :dangling)
+  @dig_for(carried.map(item => item.kind))
+}
+
+// Lays out whatever is wet, so that it can dry.
+pub fn Hike.lay_out_wet_things(edit self) {
+  @refuse_if_over()
+  wet = @kit.items.filter(item => item.wetness() is not :dry and item.place is not :lying(_))
+  if wet.is_empty() { fail Refusal.nothing_wet }
+  @dig_for(wet.map(item => item.kind))
+}
+
+fn Hike.dig_for(edit self, wanted: [Kind]) {
+  for kind in wanted {
+    for next in @kit.in_the_way(kind) + [kind] {
+      if @ending is not none or @kit.is_laid_out(next) { continue }
+      if not @kit.lay_out(next) { panic("everything above it was laid out first") }
+      @spend(minutes_to_lay_out, :busy)
+    }
+  }
+}
+
+// Hard things don't fold, and numb fingers can only stuff things in.
+pub fn Hike.possible_fold(self, kind: Kind, wanted: Fold) -> Fold {
+  if not kind.is_soft() { :neat } else if @body.is_numb() { :hasty } else { wanted }
+}
+
+pub fn minutes_to_pack(kind: Kind, fold: Fold) -> Int {
+  if kind.is_soft() and fold is :neat { 2 + kind.cells } else { 1 }
+}
+
+// The thing goes in first, so that it's the size that the player saw. The rest then lie out for as
+// long as it took.
+pub fn Hike.pack(edit self, kind: Kind, aim: Aim) {
+  @refuse_if_over()
+  if not @kit.is_laid_out(kind) { fail Refusal.not_laid_out }
+  if aim.fold is :neat and @possible_fold(kind, :neat) is :hasty { fail Refusal.numb }
+  if not @kit.pack(kind, aim) { fail Refusal.no_room }
+  @spend(minutes_to_pack(kind, aim.fold), :busy)
+}
+
+// Ties a thing to the outside of the pack, reaching it first if need be.
+pub fn Hike.hang(edit self, kind: Kind) {
+  @refuse_if_over()
+  if @kit.item(kind).place is :dangling { fail Refusal.already_dangling }
+  @reach(kind)
+  if @ending is not none { return }
+  @kit.hang(kind)
+  @spend(minutes_to_hang, :busy)
+}
+
+pub fn Hike.wait(edit self) {
+  @refuse_if_over()
+  @spend(minutes_to_wait, :resting)
+}
