@@ -2,9 +2,10 @@
 import random { Rng }
 import ./body { Activity, Body, Conditions, Shelter }
 import ./gear { Fold, Kind }
-import ./kit { Aim, Item, Kit }
+import ./kit { Aim, Item, Kit, Layer }
 import ./moor { Moor }
 import ./morning
+import ./repacking
 import ./square { Direction, Square }
 import ./weather { Sky, Weather }
 
@@ -21,6 +22,7 @@ pub table Refusal  | message: Str {
   no_way           | "There's no way through there."
   left_behind      | "She'd have to go back for that."
   not_laid_out     | "That has to be laid out first."
+  nothing_laid_out | "Nothing is laid out."
   nothing_wet      | "There's no wet gear to lay out."
   numb             | "Her fingers are too numb to fold it neatly."
   no_room          | "It won't go in like that."
@@ -36,6 +38,9 @@ pub type Hike {
   pub readonly seen: Set<Square> = Set(),
   pub readonly journal: List<Note> = [],
   pub readonly ending: Ending? = none,
+  // How the pack was when she set out, and when she last took a step.
+  morning_layout: List<Layer>,
+  last_layout: List<Layer>,
   rng: Rng,
 }
 
@@ -43,10 +48,14 @@ pub fn Hike.new(seed: u32) -> Hike {
   var rng = random.new(seed)
   land = moor.generate(edit rng)
   skies = weather.generate(edit rng)
+  packed = morning.perfect_packing(edit rng, land.start)
+  layout = packed.layout()
   var hike = Hike {
     moor: land,
     weather: skies,
-    kit: morning.perfect_packing(edit rng, land.start),
+    kit: packed,
+    morning_layout: layout,
+    last_layout: layout,
     rng,
   }
 

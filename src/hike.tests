@@ -74,6 +74,7 @@ fn flat(column: Int, fold: Fold = :neat) -> Aim { Aim { column, turns: 0, fold }
 fn Hike.start_with(edit self, layers: [(Kind, Int)]) {
   @kit = Kit.new(@moor.start)
   for (kind, column) in layers { expect @kit.pack(kind, flat(column)) }
+  @last_layout = @kit.layout()
   start = @kit.here
   for kind in @kit.kinds_at(:lying(start)) {
     @kit.hang(kind)
@@ -83,14 +84,12 @@ fn Hike.start_with(edit self, layers: [(Kind, Int)]) {
   }
 }
 
-fn Hike.laid_out(self) -> List<Kind> { @kit.kinds_at(:lying(@kit.here)) }
-
 test "reaching a thing lays out all that's above it, and nothing else" {
   var hike = hike_over([])
   hike.start_with([(:food, 0), (:coat, 1), (:lamp, 3), (:stove, 4)])
   expect hike.minutes_to_reach(:food) == 6
   hike.reach(:food)
-  expect hike.laid_out() == [:coat, :food, :lamp] and hike.elapsed() == 6
+  expect hike.kit.laid_out() == [:coat, :food, :lamp] and hike.elapsed() == 6
 }
 
 test "what's on top lies in the rain while she digs, and won't go back where it was" {
@@ -140,4 +139,33 @@ test "what she walks away from stays there, in the weather, until she comes back
   hike.walk(:west)
   hike.pack(:map, flat(0))
   expect hike.kit.item(:map).wetness() == :damp
+}
+
+test "in dry weather, a neat repack puts everything back as it was" (seed: u32, kind: Kind) {
+  var hike = hike_over([], :clear, seed)
+  before = hike.kit
+  hike.reach(kind)
+  hike.repack(:neat)
+  expect hike.kit == before
+  expect hike.repack(:neat) fails :nothing_laid_out
+}
+
+test "after rain or haste it no longer fits, and the overflow dangles" {
+  (sky, fold) = each((Sky.rain, Fold.neat), (Sky.clear, Fold.hasty))
+  var hike = hike_over([], sky, u32(each(0..5)))
+  hike.lay_out_everything()
+  hike.repack(fold)
+  expect hike.kit.laid_out().is_empty() and not hike.kit.kinds_at(:dangling).is_empty()
+}
+
+test "once everything is dry and laid out, it fits as it did this morning" {
+  var hike = hike_over([:bothy], :rain, u32(each(0..5)))
+  morning_cells = hike.kit.items.map(item => item.cells())
+  hike.lay_out_everything()
+  hike.repack(:hasty)
+  hike.walk(:east)
+  hike.lay_out_everything()
+  for _ in 0..2 { hike.wait() }
+  hike.repack(:neat)
+  expect hike.kit.items.map(item => item.cells()) == morning_cells
 }

@@ -83,6 +83,8 @@ pub fn Kit.kinds_at(self, place: Place) -> List<Kind> {
   @items.filter(item => item.place == place).map(item => item.kind)
 }
 
+pub fn Kit.laid_out(self) -> List<Kind> { @kinds_at(:lying(@here)) }
+
 pub fn Kit.is_laid_out(self, kind: Kind) -> Bool { @item(kind).place == :lying(@here) }
 
 pub fn Kit.is_left_behind(self, kind: Kind) -> Bool {
@@ -96,6 +98,21 @@ pub fn Kit.in_the_way(self, kind: Kind) -> List<Kind> {
   var order = List<Kind>()
   @add_covers(@item(kind), edit order)
   order
+}
+
+pub data Layer { kind: Kind, aim: Aim }
+
+// What's in the pack, in an order that would pack it this way again.
+pub fn Kit.layout(self) -> List<Layer> {
+  var top_first = List<Kind>()
+  for item in @items {
+    @add_covers(item, edit top_first)
+    top_first.push_unique(item.kind)
+  }
+
+  top_first.reversed().filter_map(kind => {
+    if @item(kind).place is :packed(aim, _) { Layer { kind, aim } } else { none }
+  })
 }
 
 // Things only ever settle from the top, so no two cover each other and this recursion ends.
@@ -126,7 +143,7 @@ pub fn Kit.settled(self, kind: Kind, aim: Aim) -> Item {
 }
 
 // The lowest row that's above everything in a column.
-fn Kit.height_of(self, column: Int) -> Int {
+pub fn Kit.height_of(self, column: Int) -> Int {
   claim every item in @items {
     every cell in item.cells() { cell.column != column or cell.row < result }
   }

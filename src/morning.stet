@@ -1,10 +1,8 @@
 // Finds one of the ways in which everything fits, while it's all dry and neatly folded.
 import random { Rng }
 import ./gear { Cell, Kind }
-import ./kit { Aim, Kit }
+import ./kit { Aim, Kit, Layer }
 import ./square { Square }
-
-data Layer { kind: Kind, aim: Aim }
 
 // The height of each column. The search leaves no gaps, so this is all it needs to know.
 type Skyline = [Int; kit.columns]

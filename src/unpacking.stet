@@ -71,6 +71,27 @@ pub fn Hike.hang(edit self, kind: Kind) {
   @spend(minutes_to_hang, :busy)
 }
 
+// Puts back everything that's laid out, and hangs whatever won't go in. Things may swell while she
+// works, so each is aimed when its turn comes.
+pub fn Hike.repack(edit self, wanted: Fold) {
+  @refuse_if_over()
+  if @kit.laid_out().is_empty() { fail Refusal.nothing_laid_out }
+  planned_fold = if @body.is_numb() { Fold.hasty } else { wanted }
+  var overflow = List<Str>()
+  for step in repacking.plan(@kit, [@last_layout, @morning_layout], planned_fold) {
+    if @ending is not none { return }
+    if repacking.aim_for(@kit, step, @possible_fold(step.kind, wanted)) is some(aim) {
+      @pack(step.kind, aim)
+    } else {
+      @hang(step.kind)
+      overflow.push(step.kind.title)
+    }
+  }
+
+  if overflow.is_empty() { return @note("It all goes back in.") }
+  @warn("It fit this morning! Left dangling: {overflow.join(", ")}.")
+}
+
 pub fn Hike.wait(edit self) {
   @refuse_if_over()
   @spend(minutes_to_wait, :resting)

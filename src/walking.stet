@@ -13,7 +13,8 @@ pub fn Hike.walk(edit self, direction: Direction) {
   @refuse_if_over()
   target = @kit.here.toward(direction)
   minutes = @minutes_to(target) else fail Refusal.no_way
-  for kind in @kit.kinds_at(:lying(@kit.here)) { @warn("She leaves the {kind.title} behind.") }
+  for kind in @kit.laid_out() { @warn("She leaves the {kind.title} behind.") }
+  @last_layout = @kit.layout()
   @kit.carry_to(target)
   @spend(minutes, :walking)
   if @ending is none { @arrive() }

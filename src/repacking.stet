@@ -1,0 +1,68 @@
+// Plans how to put back everything that's laid out, for a player who doesn't want to place each
+// thing. It knows a few old layouts and one rule of thumb. It has no idea what will be needed next.
+import ./gear { Fold, Kind }
+import ./kit { Aim, Item, Kit, Layer }
+
+// A thing to put in, and where it went before.
+pub data Step { kind: Kind, before: Aim? }
+
+// Tries each of the layouts, and then biggest first. The first that leaves the least outside wins.
+pub fn plan(carried: Kit, layouts: [List<Layer>], fold: Fold) -> List<Step> {
+  plans = layouts.map(layout => following(carried, layout)) + [following(carried, [])]
+  plans.min_by(steps => cells_left_out(carried, steps, fold)) else panic("there's always one plan")
+}
+
+fn following(carried: Kit, layout: [Layer]) -> List<Step> {
+  known = layout.filter(layer => carried.is_laid_out(layer.kind))
+  others = carried.laid_out().filter(kind => not known.any(layer => layer.kind == kind))
+  biggest_first = others.sorted_by(kind => -gear.size(kind, carried.item(kind).wetness(), :neat))
+  known.map(layer => Step { kind: layer.kind, before: layer.aim })
+    + biggest_first.map(kind => Step { kind, before: none })
+}
+
+fn cells_left_out(take trial: Kit, steps: [Step], fold: Fold) -> Int {
+  var left_out = 0
+  for step in steps {
+    is_in = aim_for(trial, step, fold) is some(aim) and trial.pack(step.kind, aim)
+    if not is_in { left_out += step.kind.cells }
+  }
+
+  left_out
+}
+
+// Where it went before if it still fits there, and otherwise wherever is snuggest.
+pub fn aim_for(carried: Kit, step: Step, fold: Fold) -> Aim? {
+  own_fold = if step.kind.is_soft() { fold } else { Fold.neat }
+  if step.before is some(before) {
+    aim = Aim { ..before, fold: own_fold }
+    if carried.settled(step.kind, aim).is_inside() { return aim }
+  }
+
+  snuggest(carried, step.kind, own_fold)
+}
+
+// The aim that shuts in the fewest empty cells, and then lies lowest. It's none if nothing fits.
+pub fn snuggest(carried: Kit, kind: Kind, fold: Fold) -> Aim? {
+  var fitting = List<(Aim, Item)>()
+  for turns in 0..4 {
+    for column in 0..kit.columns {
+      aim = Aim { column, turns, fold }
+      settled = carried.settled(kind, aim)
+      if settled.is_inside() { fitting.push((aim, settled)) }
+    }
+  }
+
+  (aim, _) = try fitting.min_by(((_, settled)) => looseness(carried, settled))
+  aim
+}
+
+fn looseness(carried: Kit, settled: Item) -> (Int, Int) {
+  cells = settled.cells()
+  var spanned = 0
+  for column in 0..kit.columns {
+    top = cells.filter(cell => cell.column == column).map(cell => cell.row).max() else continue
+    spanned += top + 1 - carried.height_of(column)
+  }
+
+  (spanned - cells.size, cells.sum(cell => cell.row))
+}
