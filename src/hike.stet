@@ -1,7 +1,7 @@
 // One walk across the moor, and what the passing minutes do to it. It knows nothing of the screen.
 import random { Rng }
 import ./body { Activity, Body, Conditions, Shelter }
-import ./gear { Fold, Kind }
+import ./gear { Fold, Kind, Wetness }
 import ./kit { Aim, Item, Kit, Layer }
 import ./moor { Moor }
 import ./morning
@@ -9,7 +9,7 @@ import ./repacking
 import ./square { Direction, Square }
 import ./weather { Sky, Weather }
 
-part unpacking, walking
+part unpacking, using, walking
 
 pub type Ending = caught_train | missed_train | rescued
 
@@ -27,6 +27,16 @@ pub table Refusal  | message: Str {
   numb             | "Her fingers are too numb to fold it neatly."
   no_room          | "It won't go in like that."
   already_dangling | "That's dangling already."
+  already_pitched  | "The tent is up already."
+  no_pitch         | "There's nowhere to pitch a tent here."
+  no_bed           | "She can't sleep in a river."
+  too_cold         | "She's too cold to sleep."
+  no_food          | "The food is all gone."
+  no_gas           | "The gas is all gone."
+  flat_battery     | "The lamp's battery is flat."
+  not_hurt         | "She isn't hurt."
+  towel_no_drier   | "The towel is no drier than she is."
+  socks_no_drier   | "The spare socks are no drier than her feet."
 }
 
 pub type Hike {
@@ -38,6 +48,13 @@ pub type Hike {
   pub readonly seen: Set<Square> = Set(),
   pub readonly journal: List<Note> = [],
   pub readonly ending: Ending? = none,
+  pub readonly is_tent_up: Bool = false,
+  pub readonly meals: Size = 6,
+  pub readonly brews: Size = 4,
+  // The minutes of light that are left in the lamp.
+  pub readonly battery: Size = 300,
+  // Until this time, she remembers the map well enough not to stray.
+  bearing_until: Int = 0,
   // How the pack was when she set out, and when she last took a step.
   morning_layout: List<Layer>,
   last_layout: List<Layer>,
@@ -70,6 +87,8 @@ pub fn Hike.is_dark(self) -> Bool { weather.is_dark(@time) }
 
 pub fn Hike.is_wearing(self, kind: Kind) -> Bool { @kit.item(kind).place is :worn }
 
+pub fn Hike.has_light(self) -> Bool { not @is_dark() or (@is_wearing(:lamp) and @battery > 0) }
+
 fn Hike.note(edit self, text: Str) { @journal.push(Note { text, is_bad: false }) }
 
 fn Hike.warn(edit self, text: Str) { @journal.push(Note { text, is_bad: true }) }
@@ -79,6 +98,11 @@ fn Hike.refuse_if_over(self) {
 }
 
 pub fn Hike.shelter_at(self, square: Square) -> Shelter {
+  if @is_tent_up and square == @kit.here { return :tent }
+  @natural_shelter_at(square)
+}
+
+fn Hike.natural_shelter_at(self, square: Square) -> Shelter {
   match @moor.at(square) {
     :bothy => :bothy
     :wood => :trees
@@ -88,12 +112,12 @@ pub fn Hike.shelter_at(self, square: Square) -> Shelter {
 }
 
 pub fn Hike.conditions(self, activity: Activity) -> Conditions {
-  // She's only indoors once she has arrived.
+  // She's only under a roof while she's stopped.
   shelter = @shelter_at(@kit.here)
   Conditions {
     sky: @sky(),
     activity,
-    shelter: if activity is :walking and shelter is :bothy { :open_air } else { shelter },
+    shelter: if activity is :walking and shelter is :bothy | :tent { :open_air } else { shelter },
     is_dark: @is_dark(),
     has_coat: @is_wearing(:coat),
     jumper: if @is_wearing(:jumper) { @kit.item(:jumper).wetness() } else { none },
@@ -109,6 +133,7 @@ fn Hike.spend(edit self, minutes: Int, activity: Activity) {
     was = @body
     @body.live_a_minute(now)
     for kind in Kind.all { @expose(kind, now) }
+    @drain_lamp()
     @time += 1
     @note_changes(now, was)
 
@@ -120,6 +145,12 @@ fn Hike.spend(edit self, minutes: Int, activity: Activity) {
   }
 
   @look_around()
+}
+
+fn Hike.drain_lamp(edit self) {
+  if not @is_wearing(:lamp) or @battery == 0 { return }
+  @battery -= 1
+  if @battery == 0 { @warn("The lamp flickers and dies.") }
 }
 
 fn Hike.expose(edit self, kind: Kind, now: Conditions) {
@@ -138,6 +169,9 @@ fn Hike.wetting_of(self, item: Item, now: Conditions) -> Int {
     :worn if item.kind is :jumper and now.has_coat => min(on_her, 0)
     :worn | :dangling => on_her
     :lying(square) if @moor.at(square) is :river => 100
+    // A tent doesn't shelter itself.
+    :lying(square) if item.kind is :tent =>
+      body.wetting(now.sky, now.is_dark, @natural_shelter_at(square))
     :lying(square) => body.wetting(now.sky, now.is_dark, @shelter_at(square))
   }
 }
@@ -162,7 +196,10 @@ fn Hike.note_changes(edit self, before: Conditions, was: Body) {
 
 // How many squares she can see.
 pub fn Hike.sight(self) -> Int {
-  if @is_dark() { return 1 }
+  if @is_dark() {
+    return if @has_light() { min(3, @sky().sight) } else { 1 }
+  }
+
   @sky().sight + if @moor.at(@kit.here) is :tops and @sky() is not :mist { 4 } else { 0 }
 }
 

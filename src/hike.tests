@@ -169,3 +169,99 @@ test "once everything is dry and laid out, it fits as it did this morning" {
   hike.repack(:neat)
   expect hike.kit.items.map(item => item.cells()) == morning_cells
 }
+
+test "using a thing means laying out what covers it, and using it again takes it off" {
+  var hike = hike_over([])
+  hike.start_with([(:coat, 0), (:stove, 0)])
+  hike.use(:coat)
+  expect hike.is_wearing(:coat) and hike.kit.laid_out() == [:stove]
+  hike.use(:coat)
+  expect hike.kit.laid_out() == [:coat, :stove]
+}
+
+test "she doesn't dig for a thing that would be no use" {
+  var hike = hike_over([], :rain)
+  (hike.meals, hike.brews, hike.battery) = (0, 0, 0)
+  before = hike.kit
+  kind = each(Kind.food, Kind.stove, Kind.lamp, Kind.aid, Kind.towel, Kind.socks, Kind.tent)
+  expect hike.use(kind) fails _
+  expect hike.kit == before and hike.elapsed() == 0
+}
+
+test "food, tea and first aid each mend one trouble" {
+  var hike = hike_over([], :clear)
+  hike.body = Body { warmth: 2000, energy: 1000, is_limping: true }
+  for kind in [Kind.food, Kind.stove, Kind.aid] { hike.use(kind) }
+  expect not hike.body.is_weary() and not hike.body.is_numb() and not hike.body.is_limping
+  expect hike.meals == 5 and hike.brews == 3
+}
+
+test "the towel and the spare socks take her wetness on themselves" {
+  var hike = hike_over([])
+  hike.body = Body { clothes: 900, feet: 1000 }
+  for kind in [Kind.towel, Kind.socks] { hike.use(kind) }
+  expect hike.body.clothes == 0 and not hike.body.has_wet_feet()
+  expect hike.kit.item(:towel).wetness() == :soaked and hike.kit.item(:socks).wetness() == :soaked
+}
+
+test "wellies keep a bog out, and are slow on a path" {
+  var hike = hike_over([:bog, :path])
+  hike.use(:wellies)
+  hike.walk(:east)
+  hike.body.is_limping = false
+  expect not hike.body.has_wet_feet() and hike.minutes_to(hike.kit.here.toward(:east)) == 18
+}
+
+test "a wet night in the tent ends at dawn, with the bag dry and the tent soaked" {
+  var hike = hike_over([:heather], :rain)
+  hike.start_with([(:bag, 0), (:tent, 0), (:coat, 0)])
+  hike.use(:coat)
+  hike.walk(:east)
+  hike.time = weather.dusk
+  hike.use(:tent)
+  hike.use(:bag)
+  expect weather.clock(hike.time) == "Day 2 06:00"
+  expect hike.kit.item(:bag).wetness() == :dry and hike.kit.item(:tent).wetness() == :soaked
+  hike.repack(:neat)
+  expect not hike.is_tent_up
+}
+
+test "a wet night in the open wakes her before it's too late" {
+  var hike = hike_over([], :rain)
+  hike.time = weather.dusk
+  hike.use(:bag)
+  expect hike.is_dark() and hike.ending is none and hike.body.is_numb()
+  expect hike.use(:bag) fails :too_cold
+}
+
+test "the lamp lights the dark until its battery is flat" {
+  var hike = hike_over([], :clear)
+  hike.time = weather.dusk
+  hike.use(:lamp)
+  hike.spend(298, :resting)
+  expect hike.has_light()
+  hike.spend(1, :resting)
+  expect not hike.has_light()
+}
+
+test "a dry map shows 16 squares, a damp one 8 and a soaked one none" {
+  (water, range) = each((0, 16), (500, 8), (1000, 0))
+  var hike = hike_over([], :mist)
+  hike.reach(:map)
+  hike.kit.wet(:map, water)
+  hike.use(:map)
+  expect hike.seen.count(square => square.y == 0) == if range == 0 { 0 } else { range + 1 }
+}
+
+test "in mist she strays on open ground, unless she has read the map" {
+  has_read = each(true, false)
+  var strays = 0
+  for seed in 0..20 {
+    var hike = hike_over([:heather, :heather], :mist, u32(seed))
+    if has_read { hike.use(:map) }
+    for _ in 0..2 { hike.walk(:east) }
+    if hike.kit.here.x != 2 { strays += 1 }
+  }
+
+  expect (strays == 0) == has_read
+}

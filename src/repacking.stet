@@ -9,7 +9,8 @@ pub data Step { kind: Kind, before: Aim? }
 // Tries each of the layouts, and then biggest first. The first that leaves the least outside wins.
 pub fn plan(carried: Kit, layouts: [List<Layer>], fold: Fold) -> List<Step> {
   plans = layouts.map(layout => following(carried, layout)) + [following(carried, [])]
-  plans.min_by(steps => cells_left_out(carried, steps, fold)) else panic("there's always one plan")
+  plans.min_by(steps => cells_left_out(copy carried, steps, fold))
+    else panic("there's always one plan")
 }
 
 fn following(carried: Kit, layout: [Layer]) -> List<Step> {

@@ -58,6 +58,7 @@ pub fn Hike.pack(edit self, kind: Kind, aim: Aim) {
   if not @kit.is_laid_out(kind) { fail Refusal.not_laid_out }
   if aim.fold is :neat and @possible_fold(kind, :neat) is :hasty { fail Refusal.numb }
   if not @kit.pack(kind, aim) { fail Refusal.no_room }
+  if kind is :tent { @is_tent_up = false }
   @spend(minutes_to_pack(kind, aim.fold), :busy)
 }
 
@@ -68,6 +69,7 @@ pub fn Hike.hang(edit self, kind: Kind) {
   @reach(kind)
   if @ending is not none { return }
   @kit.hang(kind)
+  if kind is :tent { @is_tent_up = false }
   @spend(minutes_to_hang, :busy)
 }
 

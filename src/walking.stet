@@ -4,20 +4,48 @@ part of hike
 // The minutes that a step onto this square would take now. It's none if there's no way onto it.
 pub fn Hike.minutes_to(self, square: Square) -> Int? {
   if not moor.is_on_moor(square) { return none }
-  usual = try @moor.at(square).minutes
-  handicaps = [@body.is_limping, @body.is_weary(), @is_dark()].count(applies => applies)
+  terrain = @moor.at(square)
+  var usual = try terrain.minutes
+  if @is_wearing(:wellies) {
+    usual += if terrain is :bog | :river { -8 } else { 4 }
+  }
+
+  handicaps = [@body.is_limping, @body.is_weary(), not @has_light()].count(applies => applies)
   usual + usual * handicaps / 2
 }
 
 pub fn Hike.walk(edit self, direction: Direction) {
   @refuse_if_over()
-  target = @kit.here.toward(direction)
-  minutes = @minutes_to(target) else fail Refusal.no_way
+  if not @moor.is_walkable(@kit.here.toward(direction)) { fail Refusal.no_way }
+  heading = @after_straying(direction)
+  target = @kit.here.toward(heading)
+  minutes = @minutes_to(target) else panic("she only strays onto walkable ground")
+  @is_tent_up = false
   for kind in @kit.laid_out() { @warn("She leaves the {kind.title} behind.") }
   @last_layout = @kit.layout()
   @kit.carry_to(target)
   @spend(minutes, :walking)
   if @ending is none { @arrive() }
+}
+
+// Whether a step from here may go astray.
+pub fn Hike.is_lost(self) -> Bool {
+  is_blind = @sky() is :mist or not @has_light()
+  is_blind and @time >= @bearing_until and @moor.at(@kit.here) is :heather | :bog | :tops
+}
+
+const stray_chance = 0.35
+
+fn Hike.after_straying(edit self, intended: Direction) -> Direction {
+  if not @is_lost() or not @rng.chance(stray_chance) { return intended }
+  sideways = Direction.all.filter(other => {
+    other.dx * intended.dx + other.dy * intended.dy == 0
+      and @moor.is_walkable(@kit.here.toward(other))
+  })
+
+  strayed = @rng.choice(sideways) else return intended
+  @warn("With no bearing from the map, she strays {strayed.name}.")
+  strayed
 }
 
 fn Hike.arrive(edit self) {
@@ -27,7 +55,7 @@ fn Hike.arrive(edit self) {
     @note("A bothy, with a fire. Anything laid out here will dry.")
   }
 
-  if terrain is :bog | :river {
+  if terrain is :bog | :river and not @is_wearing(:wellies) {
     if not @body.has_wet_feet() { @warn("The {terrain.title} fills her boots.") }
     @body.feet = 1000
   }
@@ -42,6 +70,6 @@ fn Hike.arrive(edit self) {
 fn Hike.stumble_chance(self) -> Int {
   terrain = @moor.at(@kit.here)
   if terrain is not :heather | :wood | :bog | :tops | :river { return 0 }
-  if @is_dark() { return 20 }
+  if not @has_light() { return 20 }
   if terrain is :river or (terrain is :tops and @sky().is_falling()) { 12 } else { 1 }
 }
