@@ -3,13 +3,13 @@ import random { Rng }
 import ./body { Activity, Body, Conditions, Shelter }
 import ./gear { Fold, Kind, Wetness }
 import ./kit { Aim, Item, Kit, Layer }
-import ./moor { Moor }
+import ./moor { Moor, Terrain }
 import ./morning
 import ./repacking
 import ./square { Direction, Square }
 import ./weather { Sky, Weather }
 
-part unpacking, using, walking
+part snags, unpacking, using, walking
 
 pub type Ending = caught_train | missed_train | rescued
 
@@ -55,6 +55,7 @@ pub type Hike {
   pub readonly battery: Size = 300,
   // Until this time, she remembers the map well enough not to stray.
   bearing_until: Int = 0,
+  losses: List<Loss> = [],
   // How the pack was when she set out, and when she last took a step.
   morning_layout: List<Layer>,
   last_layout: List<Layer>,
@@ -145,6 +146,7 @@ fn Hike.spend(edit self, minutes: Int, activity: Activity) {
   }
 
   @look_around()
+  @notice_losses()
 }
 
 fn Hike.drain_lamp(edit self) {

@@ -1,5 +1,3 @@
-import ./moor { Terrain }
-
 // A walk under an unchanging sky, which starts with these squares to the east.
 fn hike_over(ahead: [Terrain], sky: Sky = :cloud, seed: u32 = 1) -> Hike {
   var hike = Hike.new(seed)
@@ -264,4 +262,58 @@ test "in mist she strays on open ground, unless she has read the map" {
   }
 
   expect (strays == 0) == has_read
+}
+
+test "a dangling thing snags in woods and on stiles, and nowhere else" {
+  terrain = each(Terrain.wood, Terrain.stile, Terrain.gate, Terrain.path)
+  var delays = 0, falls = 0
+  for seed in 0..60 {
+    var hike = hike_over([terrain, :path], :cloud, u32(seed))
+    hike.start_with([(:lamp, 0), (:tent, 1)])
+    hike.hang(:lamp)
+    hike.walk(:east)
+    (started, planned) = (hike.time, hike.minutes_to(hike.kit.here.toward(:east)))
+    hike.walk(:east)
+    if hike.time - started != planned { delays += 1 }
+    if hike.kit.item(:lamp).place is not :dangling { falls += 1 }
+    expect hike.kit.item(:tent).place is :packed(_, _)
+  }
+
+  expect if terrain is :wood | :stile { delays > 0 and falls > 0 } else { delays + falls == 0 }
+}
+
+// Crosses a stile back and forth until the lamp is pulled off.
+fn hike_with_lost_lamp() -> Hike {
+  var hike = hike_over([:stile, :path], :clear)
+  hike.start_with([(:lamp, 0)])
+  hike.hang(:lamp)
+  while hike.kit.item(:lamp).place is :dangling {
+    hike.walk(if hike.kit.here.x < 2 { :east } else { :west })
+  }
+
+  hike
+}
+
+test "a thing that's pulled off lies where it caught, and she misses it an hour later" {
+  var hike = hike_with_lost_lamp()
+  stile = hike.moor.start.toward(:east)
+  expect hike.kit.item(:lamp).place == :lying(stile) and hike.is_unmissed(:lamp)
+  for _ in 0..2 { hike.wait() }
+  expect not hike.is_unmissed(:lamp) and hike.kit.item(:lamp).place == :lying(stile)
+  expect hike.journal.any(note => note.text.contains("lost the lamp"))
+}
+
+test "she finds a thing that she hadn't missed if she steps back onto it" {
+  var hike = hike_with_lost_lamp()
+  hike.walk(:west)
+  expect hike.kit.is_laid_out(:lamp) and not hike.is_unmissed(:lamp)
+}
+
+test "wading splashes what dangles, and a bridge doesn't" {
+  terrain = each(Terrain.river, Terrain.bridge)
+  var hike = hike_over([terrain])
+  hike.start_with([(:map, 0)])
+  hike.hang(:map)
+  hike.walk(:east)
+  expect (hike.kit.item(:map).wetness() == :damp) == (terrain == :river)
 }

@@ -64,8 +64,9 @@ fn draw_square(edit frame: Frame, column: Int, walk: Hike, square: Square) {
 
   if square == walk.kit.here {
     frame.put(column, square.y, "@", bold(paint.paper, paint.chalk))
-  } else if walk.kit.kinds_at(:lying(square)).first() is some(kind) {
-    frame.put(column, square.y, "!!", bold(paint.paper, pack_view.color_of(kind)))
+  } else if walk.kit.kinds_at(:lying(square)).first_where(kind => not walk.is_unmissed(kind))
+      is some(fallen) {
+    frame.put(column, square.y, "!!", bold(paint.paper, pack_view.color_of(fallen)))
   }
 }
 

@@ -11,7 +11,9 @@ pub fn Hike.minutes_to(self, square: Square) -> Int? {
   }
 
   handicaps = [@body.is_limping, @body.is_weary(), not @has_light()].count(applies => applies)
-  usual + usual * handicaps / 2
+
+  // Each thing that swings from the pack costs a minute.
+  usual + usual * handicaps / 2 + @kit.kinds_at(:dangling).size
 }
 
 pub fn Hike.walk(edit self, direction: Direction) {
@@ -23,8 +25,9 @@ pub fn Hike.walk(edit self, direction: Direction) {
   @is_tent_up = false
   for kind in @kit.laid_out() { @warn("She leaves the {kind.title} behind.") }
   @last_layout = @kit.layout()
+  delay = @snag()
   @kit.carry_to(target)
-  @spend(minutes, :walking)
+  @spend(minutes + delay, :walking)
   if @ending is none { @arrive() }
 }
 
@@ -55,6 +58,7 @@ fn Hike.arrive(edit self) {
     @note("A bothy, with a fire. Anything laid out here will dry.")
   }
 
+  if terrain is :river { @splash_dangling() }
   if terrain is :bog | :river and not @is_wearing(:wellies) {
     if not @body.has_wet_feet() { @warn("The {terrain.title} fills her boots.") }
     @body.feet = 1000

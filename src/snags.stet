@@ -1,0 +1,60 @@
+// What happens to things that dangle outside the pack.
+part of hike
+
+// The chance in percent that each dangling thing catches, as she pushes on out of a square.
+table snag_chance(terrain: Terrain) -> Int {
+  :wood  => 20
+  :stile => 55
+  else   => 0
+}
+
+// The chance in percent that a thing which catches is pulled off, without her feeling it.
+const tear_chance = 30
+const minutes_to_untangle = 6
+const minutes_to_miss = 60
+const splash = 500
+
+// A thing that has fallen, and the time at which she'll notice.
+data Loss { kind: Kind, missed_at: Int }
+
+// Whether it has fallen off, and she doesn't know yet.
+pub fn Hike.is_unmissed(self, kind: Kind) -> Bool { @losses.any(loss => loss.kind == kind) }
+
+// Returns the minutes that she loses.
+fn Hike.snag(edit self) -> Int {
+  terrain = @moor.at(@kit.here)
+  var delay = 0
+  for kind in @kit.kinds_at(:dangling) {
+    if @rng.below(100) >= snag_chance(terrain) { continue }
+    if @rng.below(100) < tear_chance {
+      if not @kit.lay_out(kind) { panic("nothing covers a thing that dangles") }
+      @losses.push(Loss { kind, missed_at: @time + minutes_to_miss })
+    } else {
+      @warn(
+        "She unsnags the {kind.title} from {if terrain is :wood { "a branch" } else { "the stile" }}."
+      )
+      delay += minutes_to_untangle
+    }
+  }
+
+  delay
+}
+
+fn Hike.splash_dangling(edit self) {
+  for kind in @kit.kinds_at(:dangling).filter(kind => kind.is_soft()) {
+    @kit.wet(kind, splash)
+    @warn("The river splashes the {kind.title}.")
+  }
+}
+
+fn Hike.notice_losses(edit self) {
+  for loss in replace(edit @losses, []) {
+    if @kit.is_laid_out(loss.kind) {
+      @note("There on the ground: the {loss.kind.title}!")
+    } else if @time >= loss.missed_at {
+      @warn("The pack feels light. She has lost the {loss.kind.title} back there!")
+    } else {
+      @losses.push(loss)
+    }
+  }
+}
