@@ -1,29 +1,39 @@
 // The state of the interface, and what each key does to it.
 import extra/tui { Key }
+import ./gear { Kind }
 import ./hike { Hike }
 import ./square { Direction }
 
+pub type Screen = moor | gear
+
 pub data App {
   hike: Hike,
+  screen: Screen = :moor,
+  selected: Kind = :tent,
   // Where the notes that came from the last action begin, in the journal.
   first_new_note: Int = 0,
   // Why the last key did nothing.
   notice: Text = "",
+  // The last key, if it did nothing. The next key may confirm it.
+  last_key: Key? = none,
   has_quit: Bool = false,
 }
 
 pub fn App.new(seed: u32) -> App { App { hike: Hike.new(seed) } }
 
-pub fn App.press(edit self, key: Key) {
-  (time, notes) = (@hike.time, @hike.journal.size)
-  @notice = ""
-  @act_on(key) catch refusal { @notice = refusal.message }
-  if @hike.time != time or @hike.journal.size != notes { @first_new_note = notes }
-}
-
-fn App.act_on(edit self, key: Key) {
-  if key is :char('q') { @has_quit = true }
-  if direction_of(key) is some(direction) { @hike.walk(direction) }
+pub table letter_of(kind: Kind) -> Char {
+  :tent    => 't'
+  :bag     => 'b'
+  :jumper  => 'j'
+  :coat    => 'c'
+  :towel   => 'o'
+  :socks   => 'k'
+  :map     => 'm'
+  :stove   => 's'
+  :food    => 'f'
+  :wellies => 'w'
+  :lamp    => 'l'
+  :aid     => 'a'
 }
 
 table direction_of(key: Key) -> Direction? {
@@ -32,4 +42,80 @@ table direction_of(key: Key) -> Direction? {
   :down  => :south
   :left  => :west
   else   => none
+}
+
+pub fn App.press(edit self, key: Key) {
+  (time, notes) = (@hike.time, @hike.journal.size)
+  @notice = ""
+  @act_on(key) catch refusal { @notice = refusal.message }
+  has_acted = @hike.time != time or @hike.journal.size != notes
+  if has_acted { @first_new_note = notes }
+  @last_key = if has_acted { none } else { key }
+}
+
+fn App.act_on(edit self, key: Key) {
+  if Kind.all.first_where(kind => key == :char(letter_of(kind))) is some(kind) {
+    return @choose(kind)
+  }
+
+  match key {
+    :char('r') => @repack(:neat)
+    :char('x') => @repack(:hasty)
+    :char('d') => @hike.lay_out_wet_things()
+    :char('z') => @hike.wait()
+    :char('q') if @last_key == key => @has_quit = true
+    :char('q') => @notice = "Press q again to give up the walk."
+    _ if @screen is :moor => @act_on_moor(key)
+    else => @act_on_gear(key)
+  }
+}
+
+// A thing's letter first shows what it would take to reach it, and then uses it.
+fn App.choose(edit self, kind: Kind) {
+  if @screen is :gear and @selected == kind { return @use_selected() }
+  (@screen, @selected) = (:gear, kind)
+}
+
+fn App.use_selected(edit self) {
+  @hike.use(@selected)
+  if @hike.kit.laid_out().is_empty() { @screen = :moor }
+}
+
+fn App.repack(edit self, fold: gear.Fold) {
+  @hike.repack(fold)
+  @screen = :moor
+}
+
+fn App.act_on_moor(edit self, key: Key) {
+  if key is :char(' ') | :tab | :enter { @screen = :gear }
+
+  // It takes a different key to leave gear behind, so that an arrow that's held down can't do it.
+  if key is :char('y') and @last_key is some(arrow) and direction_of(arrow) is some(confirmed) {
+    return @hike.walk(confirmed)
+  }
+
+  direction = direction_of(key) else return
+  if not @hike.kit.laid_out().is_empty() {
+    @notice = "Gear is still laid out! Press r to repack, or y to walk on without it."
+    return
+  }
+
+  @hike.walk(direction)
+}
+
+fn App.act_on_gear(edit self, key: Key) {
+  match key {
+    :up => @select_next(-1)
+    :down => @select_next(1)
+    :enter => @use_selected()
+    :char('u') => @hike.reach(@selected)
+    :char('h') => @hike.hang(@selected)
+    :char('e') => @hike.lay_out_everything()
+    :char(' ') | :tab | :escape => @screen = :moor
+    else => {}
+  }
+}
+
+fn App.select_next(edit self, step: Int) {
+  @selected = Kind.all[(Int(@selected) + step).floor_mod(Kind.all.size)]
 }

@@ -4,7 +4,9 @@ import extra/tui { Frame, Run }
 import ./body { Level }
 import ./hike { Hike }
 import ./moor
+import ./pack_view
 import ./paint { Rgb, bold, ink, rgb }
+import ./square { Direction }
 import ./weather { Sky }
 import ./gear
 
@@ -79,6 +81,38 @@ pub fn draw_journal(edit frame: Frame, top: Int, rows: Int, walk: Hike, first_ne
 
   if not news.is_empty() { lines.append(tui.wrap(news, frame.columns - 2)) }
   for index, line in lines.last_items(rows) { frame.put_row(1, top + index, line) }
+}
+
+// Says what she's standing on, and how long a step each way would take.
+pub fn draw_steps(edit frame: Frame, row: Int, walk: Hike) {
+  frame.put(1, row, walk.moor.at(walk.kit.here).title, ink(paint.chalk))
+  if walk.is_lost() {
+    return frame.put(14, row, "No bearing: she may stray.", ink(paint.amber))
+  }
+
+  steps = [
+    (Direction.west, "←"),
+    (Direction.north, "↑"),
+    (Direction.south, "↓"),
+    (Direction.east, "→"),
+  ]
+  for index, (direction, arrow) in steps {
+    minutes = walk.minutes_to(walk.kit.here.toward(direction)) else continue
+    frame.put(14 + 7 * index, row, "{arrow} {minutes}m", ink(paint.faded))
+  }
+}
+
+// Lists what she's wearing and what's laid out, which the picture of the pack doesn't show.
+pub fn draw_loose_gear(edit frame: Frame, row: Int, walk: Hike) {
+  var runs = List<Run>()
+  for (title, kinds) in [(" Out:", walk.kit.laid_out()), (" Worn:", walk.kit.kinds_at(:worn))] {
+    if not kinds.is_empty() { runs.push(Run { text: title, style: bold(paint.chalk) }) }
+    for kind in kinds {
+      runs.push(Run { text: " {kind.name}", style: ink(pack_view.color_of(kind)) })
+    }
+  }
+
+  frame.put_row(0, row, runs)
 }
 
 // Each entry is a key and what it does.

@@ -1,7 +1,9 @@
 // Passes the keys to the app, and draws it.
 import extra/term_ui as ui
 import extra/tui { Frame }
-import ./app { App }
+import ./app { App, Screen }
+import ./gear { Kind }
+import ./gear_view
 import ./moor_view
 import ./pack_view
 import ./paint { bold, ink }
@@ -37,12 +39,51 @@ fn draw(edit frame: Frame, app: App) {
 
   pack_left = frame.columns - pack_view.width
   status_view.draw_forecast(edit frame, app.hike)
-  frame.put_frame(0, main_top + 1, moor_view.draw(app.hike, pack_left - 1))
-  frame.put_frame(pack_left, main_top, pack_view.draw(app.hike.kit, []))
+  var lit = List<Kind>()
+  match app.screen {
+    :moor => {
+      status_view.draw_steps(edit frame, main_top, app.hike)
+      frame.put_frame(0, main_top + 1, moor_view.draw(app.hike, pack_left - 1))
+    }
+    :gear => {
+      gear_view.draw(edit frame, main_top, app.hike, app.selected)
+      if app.hike.kit.item(app.selected).place is :packed(_, _) {
+        lit = app.hike.kit.in_the_way(app.selected) + [app.selected]
+      }
+    }
+  }
+
+  frame.put_frame(pack_left, main_top, pack_view.draw(app.hike.kit, lit))
   status_view.draw_walker(edit frame, walker_row, app.hike)
 
   journal_rows = frame.rows - journal_top - 2
   status_view.draw_journal(edit frame, journal_top, journal_rows, app.hike, app.first_new_note)
-  frame.put(1, frame.rows - 2, app.notice, bold(paint.alarm))
-  status_view.draw_keys(edit frame, frame.rows - 1, [("←↑↓→", "walk"), ("q", "quit")])
+  if app.notice.is_empty() {
+    status_view.draw_loose_gear(edit frame, frame.rows - 2, app.hike)
+  } else {
+    frame.put(1, frame.rows - 2, app.notice, bold(paint.alarm))
+  }
+
+  status_view.draw_keys(edit frame, frame.rows - 1, keys_for(app.screen))
+}
+
+fn keys_for(screen: Screen) -> List<(Str, Str)> {
+  match screen {
+    :moor => [
+      ("←↑↓→", "walk"),
+      ("space", "gear"),
+      ("r", "repack"),
+      ("d", "dry gear"),
+      ("z", "wait"),
+      ("q", "quit"),
+    ]
+    :gear => [
+      ("r", "repack"),
+      ("x", "stuff in"),
+      ("e", "empty"),
+      ("d", "dry gear"),
+      ("z", "wait"),
+      ("space", "moor"),
+    ]
+  }
 }

@@ -26,3 +26,13 @@ test "a small window asks for more room, and a huge one works" {
   expect screen_after("", each((79, 24), (80, 23))).contains("Make the window 80 by 24.")
   expect screen_after("", (300, 90)).contains("@")
 }
+
+test "a thing's letter shows what's in its way, and costs nothing" {
+  screen = screen_after("c")
+  expect screen.contains("▸c raincoat") and screen.contains("3 things to lay out first: 8 min.")
+  expect screen.contains("08:00")
+}
+
+test "the letter again uses it, and what covered it is shown lying out" {
+  expect screen_after("cc").contains("Out: jumper socks stove Worn: coat")
+}

@@ -32,7 +32,7 @@ fn main() {
   wait_for(terminal, edit screen, "71 squares to go")
   terminal.add("\x1b[C".bytes)
   wait_for(terminal, edit screen, "70 squares to go")
-  terminal.add("q".bytes)
+  terminal.add("qq".bytes)
 
   // Read to the end, since it can't end while the terminal's buffer is full.
   while tasks.limit_waits(10s, () => terminal.next()) is not none {}
