@@ -2,9 +2,12 @@
 import extra/tui { Key }
 import ./gear { Kind }
 import ./hike { Hike }
+import ./kit { Aim }
+import ./repacking
 import ./square { Direction }
 
-pub type Screen = moor | gear
+// While `aiming`, the selected thing is held over the pack.
+pub type Screen = moor | gear | aiming(Aim)
 
 pub data App {
   hike: Hike,
@@ -54,6 +57,7 @@ pub fn App.press(edit self, key: Key) {
 }
 
 fn App.act_on(edit self, key: Key) {
+  if @screen is :aiming(aim) { return @act_on_aim(key, aim) }
   if Kind.all.first_where(kind => key == :char(letter_of(kind))) is some(kind) {
     return @choose(kind)
   }
@@ -61,6 +65,7 @@ fn App.act_on(edit self, key: Key) {
   match key {
     :char('r') => @repack(:neat)
     :char('x') => @repack(:hasty)
+    :char('e') => @hike.lay_out_everything()
     :char('d') => @hike.lay_out_wet_things()
     :char('z') => @hike.wait()
     :char('q') if @last_key == key => @has_quit = true
@@ -109,8 +114,8 @@ fn App.act_on_gear(edit self, key: Key) {
     :down => @select_next(1)
     :enter => @use_selected()
     :char('u') => @hike.reach(@selected)
+    :char('p') => @take_aim()
     :char('h') => @hike.hang(@selected)
-    :char('e') => @hike.lay_out_everything()
     :char(' ') | :tab | :escape => @screen = :moor
     else => {}
   }
@@ -118,4 +123,49 @@ fn App.act_on_gear(edit self, key: Key) {
 
 fn App.select_next(edit self, step: Int) {
   @selected = Kind.all[(Int(@selected) + step).floor_mod(Kind.all.size)]
+}
+
+// It starts where it would be snuggest, so choosing an order takes only a few keys.
+fn App.take_aim(edit self) {
+  @hike.reach(@selected)
+  fold = @hike.possible_fold(@selected, :neat)
+  @hold(repacking.snuggest(@hike.kit, @selected, fold) else Aim { column: 0, turns: 0, fold })
+}
+
+// Holds the selected thing like this, pushed in from the pack's sides if it would cross them.
+fn App.hold(edit self, aim: Aim) {
+  shape = gear.shape(@selected, @hike.kit.item(@selected).wetness(), aim.fold, aim.turns)
+  @screen = :aiming(Aim { ..aim, column: aim.column.clamp(0, kit.columns - gear.width(shape)) })
+}
+
+fn App.act_on_aim(edit self, key: Key, aim: Aim) {
+  match key {
+    :left => @hold(Aim { ..aim, column: aim.column - 1 })
+    :right => @hold(Aim { ..aim, column: aim.column + 1 })
+    :up => @hold(Aim { ..aim, turns: (aim.turns + 1) % 4 })
+    :char('f') => {
+      other = if aim.fold is :neat { gear.Fold.hasty } else { gear.Fold.neat }
+      @hold(Aim { ..aim, fold: @hike.possible_fold(@selected, other) })
+    }
+    :down | :enter => {
+      @hike.pack(@selected, aim)
+      @select_laid_out()
+    }
+    :char('h') => {
+      @hike.hang(@selected)
+      @select_laid_out()
+    }
+    :escape | :char(' ') | :char('q') => @screen = :gear
+    else => {}
+  }
+}
+
+// Moves on to the next thing that's laid out, or back to the moor if there's none.
+fn App.select_laid_out(edit self) {
+  next = @hike.kit.laid_out().first() else {
+    @screen = :moor
+    return
+  }
+
+  (@screen, @selected) = (:gear, next)
 }

@@ -38,3 +38,34 @@ test "walking away from gear takes a y, however often the arrow is pressed" {
 test "quitting takes two presses in a row" {
   expect not after("q").has_quit and not after("qzq").has_quit and after("qq").has_quit
 }
+
+test "packing by hand chooses the order, so what's needed next can go on top" {
+  var app = after("cu")
+  for kind in [Kind.jumper, Kind.coat] {
+    app.selected = kind
+    app.type_in("p")
+    app.press(:down)
+  }
+
+  expect app.hike.kit.in_the_way(:jumper) == [:coat] and not app.hike.kit.is_covered(:coat)
+}
+
+test "a thing that's held can be moved, turned and refolded, and stays between the sides" {
+  var app = after("etpf")
+  for _ in 0..9 { app.press(:right) }
+  expect app.screen == :aiming(Aim { column: 2, turns: 0, fold: :hasty })
+  app.press(:up)
+  for _ in 0..9 { app.press(:right) }
+  expect app.screen == :aiming(Aim { column: 3, turns: 1, fold: :hasty })
+  app.press(:enter)
+  expect app.hike.kit.item(:tent).cells().size == 10 and app.selected == :bag
+}
+
+test "a thing that won't go in stays in her hands, and can be hung outside" {
+  var app = after("lp")
+  app.press(:left)
+  app.press(:down)
+  expect app.screen is :aiming(_) and app.notice == "It won't go in like that."
+  app.type_in("h")
+  expect app.hike.kit.item(:lamp).place is :dangling and app.screen == :moor
+}

@@ -105,3 +105,8 @@ fn turned(cell: Cell, turns: Turns) -> Cell {
 pub fn width(cells: [Cell]) -> Int {
   1 + (cells.map(cell => cell.column).max() else panic("every shape has a cell"))
 }
+
+// The number of rows that a shape spans.
+pub fn height(cells: [Cell]) -> Int {
+  1 + (cells.map(cell => cell.row).max() else panic("every shape has a cell"))
+}

@@ -3,6 +3,7 @@ import extra/tui { Frame }
 import ./app
 import ./gear { Kind }
 import ./hike { Hike }
+import ./kit { Aim }
 import ./pack_view
 import ./paint { bold, ink, rgb }
 import ./status_view
@@ -10,7 +11,7 @@ import ./status_view
 const highlight = rgb(0x343a42)
 
 pub fn draw(edit frame: Frame, top: Int, walk: Hike, selected: Kind) {
-  frame.put(16, top, "where      water      cells", ink(paint.faded))
+  frame.put(16, top, "where      water     cells", ink(paint.faded))
   for index, kind in Kind.all {
     draw_row(edit frame, top + 1 + index, walk, kind, kind == selected)
   }
@@ -19,7 +20,34 @@ pub fn draw(edit frame: Frame, top: Int, walk: Hike, selected: Kind) {
   frame.put(1, below, purpose(walk, selected), ink(pack_view.color_of(selected)))
   frame.put(1, below + 1, effort(walk, selected), ink(paint.chalk))
   action = if walk.is_wearing(selected) { "take off" } else { "use" }
-  status_view.draw_keys(edit frame, below + 2, [("enter", action), ("u", "lay out"), ("h", "hang")])
+  status_view.draw_keys(edit frame, below + 2, [
+    ("↵", action),
+    ("p", "pack"),
+    ("u", "lay out"),
+    ("h", "hang"),
+  ])
+}
+
+// Shows the thing that's being packed by hand, and what each fold would cost.
+pub fn draw_aiming(edit frame: Frame, top: Int, walk: Hike, kind: Kind, aim: Aim) {
+  item = walk.kit.item(kind)
+  frame.put(1, top + 1, "Packing the {kind.title}", bold(pack_view.color_of(kind)))
+  frame.put_frame(2, Size(top + 2), pack_view.draw_held(item, aim))
+  for index, fold in gear.Fold.all.filter(fold => walk.possible_fold(kind, fold) == fold) {
+    cells = gear.size(kind, item.wetness(), fold).with_noun("cell", "cells")
+    manner = if kind.is_soft() { "{item.wetness().name} and {fold.name}" } else { "rigid" }
+    (mark, color) = if fold == aim.fold { ("▸", paint.chalk) } else { (" ", paint.faded) }
+    frame.put(
+      0,
+      top + 12 + index,
+      "{mark}{manner}: {cells}, {hike.minutes_to_pack(kind, fold)} min",
+      ink(color),
+    )
+  }
+
+  if not walk.kit.settled(kind, aim).is_inside() {
+    frame.put(1, top + 14, "It would stick out of the top.", ink(paint.alarm))
+  }
 }
 
 fn draw_row(edit frame: Frame, row: Int, walk: Hike, kind: Kind, is_selected: Bool) {

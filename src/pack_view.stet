@@ -1,7 +1,7 @@
 // Draws the pack in cross-section, with whatever dangles from its side.
 import extra/tui { Frame, Style }
 import ./gear { Cell, Kind }
-import ./kit { Item, Kit }
+import ./kit { Aim, Item, Kit }
 import ./paint { Rgb, ink, rgb }
 
 // A cell is drawn this size, which is about square.
@@ -47,6 +47,30 @@ pub fn draw(carried: Kit, lit: [Kind]) -> Frame {
     frame.put(strap + 2, 2 + index, kind.name, ink(lining, color_of(kind)))
   }
 
+  frame
+}
+
+// Shows where a thing would come to rest, in red if that's partly outside the pack.
+pub fn draw_settling(carried: Kit, settled: Item) -> Frame {
+  var frame = draw(carried, [settled.kind])
+  draw_item(
+    edit frame,
+    settled,
+    if settled.is_inside() { color_of(settled.kind) } else { paint.alarm },
+  )
+  frame
+}
+
+// Draws a thing by itself, at the size that it has in the pack.
+pub fn draw_held(item: Item, aim: Aim) -> Frame {
+  tall = gear.height(gear.shape(item.kind, item.wetness(), aim.fold, aim.turns))
+  var frame = Frame.new((1 + cell_width * kit.columns, 1 + cell_height * tall))
+  for row in 0..frame.rows { frame.put(0, row, " ".repeat(frame.columns), ink(canvas)) }
+  draw_item(
+    edit frame,
+    Item { ..item, place: :packed(Aim { ..aim, column: 0 }, kit.rows - tall) },
+    color_of(item.kind),
+  )
   frame
 }
 

@@ -2,7 +2,6 @@
 import extra/term_ui as ui
 import extra/tui { Frame }
 import ./app { App, Screen }
-import ./gear { Kind }
 import ./gear_view
 import ./moor_view
 import ./pack_view
@@ -39,21 +38,16 @@ fn draw(edit frame: Frame, app: App) {
 
   pack_left = frame.columns - pack_view.width
   status_view.draw_forecast(edit frame, app.hike)
-  var lit = List<Kind>()
   match app.screen {
     :moor => {
       status_view.draw_steps(edit frame, main_top, app.hike)
       frame.put_frame(0, main_top + 1, moor_view.draw(app.hike, pack_left - 1))
     }
-    :gear => {
-      gear_view.draw(edit frame, main_top, app.hike, app.selected)
-      if app.hike.kit.item(app.selected).place is :packed(_, _) {
-        lit = app.hike.kit.in_the_way(app.selected) + [app.selected]
-      }
-    }
+    :gear => gear_view.draw(edit frame, main_top, app.hike, app.selected)
+    :aiming(aim) => gear_view.draw_aiming(edit frame, main_top, app.hike, app.selected, aim)
   }
 
-  frame.put_frame(pack_left, main_top, pack_view.draw(app.hike.kit, lit))
+  frame.put_frame(pack_left, main_top, pack_picture(app))
   status_view.draw_walker(edit frame, walker_row, app.hike)
 
   journal_rows = frame.rows - journal_top - 2
@@ -65,6 +59,16 @@ fn draw(edit frame: Frame, app: App) {
   }
 
   status_view.draw_keys(edit frame, frame.rows - 1, keys_for(app.screen))
+}
+
+fn pack_picture(app: App) -> Frame {
+  carried = app.hike.kit
+  match app.screen {
+    :aiming(aim) => pack_view.draw_settling(carried, carried.settled(app.selected, aim))
+    :gear if carried.item(app.selected).place is :packed(_, _) =>
+      pack_view.draw(carried, carried.in_the_way(app.selected) + [app.selected])
+    else => pack_view.draw(carried, [])
+  }
 }
 
 fn keys_for(screen: Screen) -> List<(Str, Str)> {
@@ -84,6 +88,14 @@ fn keys_for(screen: Screen) -> List<(Str, Str)> {
       ("d", "dry gear"),
       ("z", "wait"),
       ("space", "moor"),
+    ]
+    :aiming(_) => [
+      ("←→", "move"),
+      ("↑", "turn"),
+      ("f", "fold"),
+      ("↓", "let go"),
+      ("h", "hang"),
+      ("esc", "put down"),
     ]
   }
 }

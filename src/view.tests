@@ -36,3 +36,9 @@ test "a thing's letter shows what's in its way, and costs nothing" {
 test "the letter again uses it, and what covered it is shown lying out" {
   expect screen_after("cc").contains("Out: jumper socks stove Worn: coat")
 }
+
+test "packing by hand shows what each fold costs" {
+  screen = screen_after("tp")
+  expect screen.contains("▸dry and neat: 8 cells, 10 min")
+  expect screen.contains(" dry and hasty: 10 cells, 1 min")
+}
