@@ -80,7 +80,7 @@ pub fn Body.warmth_change(self, now: Conditions) -> Int {
   if now.activity is :walking { change += 6 }
   if now.shelter is :wind { change -= 8 }
   if now.is_dark and now.shelter is not :bothy { change -= 14 }
-  if @energy == 0 { change -= 15 }
+  if @energy == 0 { change -= 28 }
   change
 }
 
@@ -90,12 +90,19 @@ pub fn Body.is_sweating(self, now: Conditions) -> Bool {
 
 pub fn Body.energy_change(self, now: Conditions) -> Int {
   match now.activity {
-    :walking =>
-      -14 - (if @has_wet_feet() { 5 } else { 0 }) - (if @is_sweating(now) { 8 } else { 0 })
+    :walking => -@walking_effort(now)
     :busy => -2
     :resting => 3
-    :sleeping => 8
+    :sleeping => 10
   }
+}
+
+fn Body.walking_effort(self, now: Conditions) -> Int {
+  var effort = 14
+  if @has_wet_feet() { effort += 4 }
+  if @is_sweating(now) { effort += 8 }
+  if now.is_dark { effort += 10 }
+  effort
 }
 
 pub fn Body.live_a_minute(edit self, now: Conditions) {

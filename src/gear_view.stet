@@ -97,7 +97,7 @@ fn purpose(walk: Hike, kind: Kind) -> Text {
     :stove => "Tea restores warmth. Gas for {walk.brews}."
     :food => "Restores energy. {walk.meals.with_noun("meal", "meals")} left."
     :wellies => "Dry and quick in bog and river, else slow."
-    :lamp => "For walking at night. {walk.battery} min of light."
+    :lamp => "Lights the night. Lasts {walk.battery} min, if worn."
     :aid => "Straps up a turned ankle."
   }
 }

@@ -49,7 +49,7 @@ pub type Hike {
   pub readonly journal: List<Note> = [],
   pub readonly ending: Ending? = none,
   pub readonly is_tent_up: Bool = false,
-  pub readonly meals: Size = 6,
+  pub readonly meals: Size = 5,
   pub readonly brews: Size = 4,
   // The minutes of light that are left in the lamp.
   pub readonly battery: Size = 300,
@@ -134,7 +134,7 @@ fn Hike.spend(edit self, minutes: Int, activity: Activity) {
     was = @body
     @body.live_a_minute(now)
     for kind in Kind.all { @expose(kind, now) }
-    @drain_lamp()
+    if activity is not :sleeping { @drain_lamp() }
     @time += 1
     @note_changes(now, was)
 
@@ -160,8 +160,8 @@ fn Hike.expose(edit self, kind: Kind, now: Conditions) {
   @kit.wet(kind, @wetting_of(@kit.item(kind), now))
   wetness = @kit.item(kind).wetness()
   if wetness == was or @kit.is_left_behind(kind) { return }
-  if wetness is :dry { @note("The {kind.title}: dry again.") }
-  if Int(wetness) > Int(was) { @warn("The {kind.title}: {wetness.name}.") }
+  if wetness is :dry { @note("The {kind.title} dried out.") }
+  if Int(wetness) > Int(was) { @warn("The {kind.title} got {wetness.name}.") }
 }
 
 fn Hike.wetting_of(self, item: Item, now: Conditions) -> Int {

@@ -191,7 +191,7 @@ test "food, tea and first aid each mend one trouble" {
   hike.body = Body { warmth: 2000, energy: 1000, is_limping: true }
   for kind in [Kind.food, Kind.stove, Kind.aid] { hike.use(kind) }
   expect not hike.body.is_weary() and not hike.body.is_numb() and not hike.body.is_limping
-  expect hike.meals == 5 and hike.brews == 3
+  expect hike.meals == 4 and hike.brews == 3
 }
 
 test "the towel and the spare socks take her wetness on themselves" {
