@@ -10,7 +10,9 @@ import ./square { Direction }
 pub type Screen = moor | gear | aiming(Aim)
 
 pub data App {
+  seed: u32,
   hike: Hike,
+  shows_help: Bool = false,
   screen: Screen = :moor,
   selected: Kind = :tent,
   // Where the notes that came from the last action begin, in the journal.
@@ -22,7 +24,7 @@ pub data App {
   has_quit: Bool = false,
 }
 
-pub fn App.new(seed: u32) -> App { App { hike: Hike.new(seed) } }
+pub fn App.new(seed: u32) -> App { App { seed, hike: Hike.new(seed) } }
 
 pub table letter_of(kind: Kind) -> Char {
   :tent    => 't'
@@ -48,12 +50,28 @@ table direction_of(key: Key) -> Direction? {
 }
 
 pub fn App.press(edit self, key: Key) {
+  if @shows_help or key is :char('?') {
+    (@shows_help, @last_key, @notice) = (not @shows_help, none, "")
+    return
+  }
+
+  if @hike.ending is not none { return @act_after_ending(key) }
   (time, notes) = (@hike.time, @hike.journal.size)
   @notice = ""
   @act_on(key) catch refusal { @notice = refusal.message }
   has_acted = @hike.time != time or @hike.journal.size != notes
   if has_acted { @first_new_note = notes }
   @last_key = if has_acted { none } else { key }
+}
+
+// g and n mean nothing during a walk, so a key that was typed ahead can't start another.
+fn App.act_after_ending(edit self, key: Key) {
+  match key {
+    :char('g') => self = App.new(@seed)
+    :char('n') => self = App.new(@seed +% 1)
+    :char('q') => @has_quit = true
+    else => {}
+  }
 }
 
 fn App.act_on(edit self, key: Key) {

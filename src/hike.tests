@@ -1,3 +1,5 @@
+import ./score
+
 // A walk under an unchanging sky, which starts with these squares to the east.
 fn hike_over(ahead: [Terrain], sky: Sky = :cloud, seed: u32 = 1) -> Hike {
   var hike = Hike.new(seed)
@@ -316,4 +318,28 @@ test "wading splashes what dangles, and a bridge doesn't" {
   hike.hang(:map)
   hike.walk(:east)
   expect (hike.kit.item(:map).wetness() == :damp) == (terrain == :river)
+}
+
+fn Hike.points(self) -> List<Int> { score.awards(self).map(award => award.points) }
+
+// Seed 1 has the lamp on top.
+fn one_step_from_the_train() -> Hike {
+  var hike = hike_over([])
+  hike.kit.carry_to(hike.moor.finish.toward(:west))
+  hike.moor.set(hike.kit.here, :path)
+  hike.time = weather.last_train - 2 * weather.hour
+  hike
+}
+
+test "the score counts the train, the time to spare, the gear and whether it still fits" {
+  var tidy = one_step_from_the_train(), untidy = copy tidy, careless = copy tidy
+  expect tidy.points().is_empty()
+  tidy.walk(:east)
+  expect tidy.points() == [200, 21, 600, 300]
+  untidy.hang(:lamp)
+  untidy.walk(:east)
+  expect untidy.points() == [200, 20, 600]
+  careless.reach(:lamp)
+  careless.walk(:east)
+  expect careless.points() == [200, 20, 550]
 }

@@ -1,10 +1,11 @@
 // Passes the keys to the app, and draws it.
 import extra/term_ui as ui
 import extra/tui { Frame }
-import ./app { App, Screen }
+import ./app { App }
 import ./gear_view
 import ./moor_view
 import ./pack_view
+import ./pages
 import ./paint { bold, ink }
 import ./status_view
 
@@ -36,9 +37,13 @@ fn draw(edit frame: Frame, app: App) {
     return frame.put(0, 0, "Make the window {min_columns} by {min_rows}.", ink(paint.chalk))
   }
 
+  if app.shows_help { return pages.draw_help(edit frame, app.seed) }
+
   pack_left = frame.columns - pack_view.width
   status_view.draw_forecast(edit frame, app.hike)
   match app.screen {
+    _ if app.hike.ending is some(ending) =>
+      pages.draw_ending(edit frame, main_top, app.hike, ending, app.seed)
     :moor => {
       status_view.draw_steps(edit frame, main_top, app.hike)
       frame.put_frame(0, main_top + 1, moor_view.draw(app.hike, pack_left - 1))
@@ -58,12 +63,13 @@ fn draw(edit frame: Frame, app: App) {
     frame.put(1, frame.rows - 2, app.notice, bold(paint.alarm))
   }
 
-  status_view.draw_keys(edit frame, frame.rows - 1, keys_for(app.screen))
+  status_view.draw_keys(edit frame, frame.rows - 1, keys_for(app))
 }
 
 fn pack_picture(app: App) -> Frame {
   carried = app.hike.kit
   match app.screen {
+    _ if app.hike.ending is not none => pack_view.draw(carried, [])
     :aiming(aim) => pack_view.draw_settling(carried, carried.settled(app.selected, aim))
     :gear if carried.item(app.selected).place is :packed(_, _) =>
       pack_view.draw(carried, carried.in_the_way(app.selected) + [app.selected])
@@ -71,14 +77,20 @@ fn pack_picture(app: App) -> Frame {
   }
 }
 
-fn keys_for(screen: Screen) -> List<(Str, Str)> {
-  match screen {
+fn keys_for(app: App) -> List<(Str, Str)> {
+  match app.screen {
+    _ if app.hike.ending is not none => [
+      ("g", "go again on this moor"),
+      ("n", "next moor"),
+      ("q", "quit"),
+    ]
     :moor => [
       ("←↑↓→", "walk"),
       ("space", "gear"),
       ("r", "repack"),
       ("d", "dry gear"),
       ("z", "wait"),
+      ("?", "help"),
       ("q", "quit"),
     ]
     :gear => [
@@ -88,6 +100,7 @@ fn keys_for(screen: Screen) -> List<(Str, Str)> {
       ("d", "dry gear"),
       ("z", "wait"),
       ("space", "moor"),
+      ("?", "help"),
     ]
     :aiming(_) => [
       ("←→", "move"),

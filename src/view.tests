@@ -42,3 +42,15 @@ test "packing by hand shows what each fold costs" {
   expect screen.contains("▸dry and neat: 8 cells, 10 min")
   expect screen.contains(" dry and hasty: 10 cells, 1 min")
 }
+
+test "? shows the help, and the next key only closes it" {
+  expect screen_after("?").contains("moor 1") and screen_after("?").contains("snags badly")
+  expect screen_after("?z") == screen_after("")
+}
+
+test "the end of a walk says how it went, and offers the same moor or the next" {
+  waiting = "z".repeat(120)
+  expect screen_after(waiting).contains("mountain rescue")
+  expect screen_after(waiting + "g") == screen_after("")
+  expect screen_after(waiting + "n?").contains("moor 2")
+}

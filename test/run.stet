@@ -29,6 +29,8 @@ fn main() {
   :started(child) = exec.start(program, options) else panic("it didn't start")
   terminal = Exec.stream(child, :input) else panic("it has no terminal")
   var screen = tui.Pane.new(80, 24, 0)
+  wait_for(terminal, edit screen, "IT FIT THIS MORNING")
+  terminal.add(" ".bytes)
   wait_for(terminal, edit screen, "71 squares to go")
   terminal.add("\x1b[C".bytes)
   wait_for(terminal, edit screen, "70 squares to go")
