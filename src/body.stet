@@ -68,6 +68,8 @@ table chill(clothes: Wetness) -> Int {
 
 pub fn Body.has_wet_feet(self) -> Bool { gear.wetness_of(@feet) is not :dry }
 
+pub fn Body.is_shivering(self) -> Bool { @warmth < 50 * percent }
+
 // Numb fingers can't fold anything neatly.
 pub fn Body.is_numb(self) -> Bool { @warmth < 30 * percent }
 

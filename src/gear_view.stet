@@ -103,6 +103,7 @@ fn purpose(walk: Hike, kind: Kind) -> Text {
 }
 
 fn effort(walk: Hike, kind: Kind) -> Text {
+  if walk.is_wearing(kind) { return "She has it on." }
   if walk.is_unmissed(kind) { return "It was here a moment ago." }
   if walk.kit.item(kind).place is :lying(square) {
     if square == walk.kit.here { return "It's on the ground beside her." }

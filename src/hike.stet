@@ -192,8 +192,12 @@ fn Hike.note_changes(edit self, before: Conditions, was: Body) {
     @note(if @is_dark() { "Night falls." } else { "Day breaks." })
   }
 
+  if @body.is_shivering() and not was.is_shivering() {
+    @warn("She's shivering. She needs dry layers, tea or shelter.")
+  }
+
   if @body.is_numb() and not was.is_numb() { @warn("Her fingers are too numb to fold neatly.") }
-  if @body.is_weary() and not was.is_weary() { @warn("She's weary, and slowing down.") }
+  if @body.is_weary() and not was.is_weary() { @warn("She's weary, and needs food or sleep.") }
 }
 
 // How many squares she can see.

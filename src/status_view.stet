@@ -34,14 +34,19 @@ pub fn draw_forecast(edit frame: Frame, walk: Hike) {
   }
 }
 
-// The trends are those that she'd have if she walked on as she is.
+// The trends are those that she'd have if she walked on as she is, or stayed under the roof that
+// she has.
 pub fn draw_walker(edit frame: Frame, row: Int, walk: Hike) {
   walker = walk.body
-  now = walk.conditions(:walking)
+  is_indoors = walk.shelter_at(walk.kit.here) is :bothy | :tent
+  now = walk.conditions(if is_indoors { :resting } else { :walking })
   trend = walker.warmth_change(now)
-  arrows = if trend <= -12 { "↓↓" } else if trend < 0 { "↓ " } else { "  " }
   var runs = meter("warmth", walker.warmth, rgb(0xf09a5a))
-  runs.push(Run { text: arrows, style: bold(paint.alarm) })
+  runs.push(Run {
+    text: arrows(trend),
+    style: bold(if trend < 0 { paint.alarm } else { paint.faded }),
+  })
+
   runs.append(meter("energy", walker.energy, rgb(0x8fc86a)))
 
   var troubles = List<Str>()
@@ -54,6 +59,10 @@ pub fn draw_walker(edit frame: Frame, row: Int, walk: Hike) {
   if walker.is_weary() { troubles.push("weary") }
   runs.push(Run { text: "  " + troubles.join(", "), style: ink(paint.amber) })
   frame.put_row(0, row, runs)
+}
+
+fn arrows(trend: Int) -> Str {
+  if trend <= -12 { "↓↓" } else if trend < 0 { "↓ " } else if trend > 0 { "↑ " } else { "  " }
 }
 
 fn meter(title: Str, level: Level, color: Rgb) -> List<Run> {

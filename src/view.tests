@@ -1,5 +1,7 @@
 // A Session runs the view with no terminal.
 
+import ./weather
+
 const right = "\x1b[C"
 const left = "\x1b[D"
 
@@ -53,4 +55,13 @@ test "the end of a walk says how it went, and offers the same moor or the next" 
   expect screen_after(waiting).contains("mountain rescue")
   expect screen_after(waiting + "g") == screen_after("")
   expect screen_after(waiting + "n?").contains("moor 2")
+}
+
+test "she's warned that she's getting cold, well before she has to be rescued" {
+  var app = App.new(1)
+  while not app.hike.body.is_shivering() { app.press(:char('z')) }
+  screen = screen_after("z".repeat((app.hike.time - weather.setting_out) / 30))
+  expect screen.contains("She's shivering.")
+    and screen.contains("↓")
+    and not app.hike.body.is_numb()
 }
