@@ -110,9 +110,9 @@ fn Body.walking_effort(self, now: Conditions) -> Int {
 pub fn Body.live_a_minute(edit self, now: Conditions) {
   @restore(warmth: @warmth_change(now), energy: @energy_change(now))
 
-  // A raincoat keeps the rain out, and the damp in.
+  // A raincoat keeps the rain out, and the damp in. She opens it under a roof.
   change = wetting(now.sky, now.is_dark, now.shelter)
-  if not now.has_coat or now.shelter is :bothy {
+  if not now.has_coat or now.shelter is :bothy | :tent {
     // Her own heat dries her clothes a little, which is enough to keep off mist and dew.
     @clothes = gear.after_wetting(@clothes, change - 2)
   }

@@ -11,7 +11,7 @@ import ./status_view
 const highlight = rgb(0x343a42)
 
 pub fn draw(edit frame: Frame, top: Int, walk: Hike, selected: Kind) {
-  frame.put(16, top, "where      water     cells", ink(paint.faded))
+  frame.put(16, top, "where      water      cells", ink(paint.faded))
   for index, kind in Kind.all {
     draw_row(edit frame, top + 1 + index, walk, kind, kind == selected)
   }
@@ -62,14 +62,14 @@ fn draw_row(edit frame: Frame, row: Int, walk: Hike, kind: Kind, is_selected: Bo
 
   if kind.is_soft() {
     water_color = if item.wetness() is :dry { paint.faded } else { paint.water }
-    percent = "{item.water / 10}%".pad_start(4)
+    percent = "{item.water / 10}%".pad_start(5)
     frame.put(27, row, "{item.wetness().name.pad_end(6)}{percent}", ink(water_color, ground))
   }
 
   fold = if item.place is :packed(aim, _) { aim.fold } else { gear.Fold.neat }
   swelling = gear.size(kind, item.wetness(), fold) - kind.cells
-  frame.put(39, row, "{kind.cells}", ink(paint.faded, ground))
-  if swelling > 0 { frame.put(40, row, "+{swelling}", bold(paint.alarm, ground)) }
+  frame.put(40, row, "{kind.cells}", ink(paint.faded, ground))
+  if swelling > 0 { frame.put(41, row, "+{swelling}", bold(paint.alarm, ground)) }
 }
 
 fn whereabouts(walk: Hike, kind: Kind) -> Text {

@@ -11,10 +11,10 @@ import ./view
 
 // It Fit This Morning: a long hike with a backpack packed in layers.
 data Options {
-  seed: u32?,  // walk this moor again, with the same weather and pack
+  seed: u32?,  // the number of a moor to walk again, with the same weather and pack
 }
 
-Options is cli.Cli { seed as "--seed N" }
+Options is cli.Cli { seed as "MOOR" }
 
 // A moor that's picked at random has a number that's easy to note down.
 const random_seeds = 100_000

@@ -2,7 +2,7 @@
 // journal.
 import extra/tui { Frame, Run }
 import ./body { Level }
-import ./hike { Hike }
+import ./hike { Hike, Note }
 import ./moor
 import ./pack_view
 import ./paint { Rgb, bold, ink, rgb }
@@ -21,11 +21,11 @@ table sky_color(sky: Sky) -> u32 {
 // Each forecast hour has its time above it. One that's only a guess has a question mark.
 pub fn draw_forecast(edit frame: Frame, walk: Hike) {
   frame.put(1, 0, weather.clock(walk.time), bold(paint.chalk))
-  frame.put(1, 1, "{moor.width - 1 - walk.kit.here.x} squares to go", ink(paint.faded))
+  frame.put(1, 1, "{moor.width - 1 - walk.kit.here.x} squares left", ink(paint.faded))
   for ahead in 0..=weather.forecast_hours {
     then = walk.time + ahead * weather.hour
     sky = walk.weather.forecast(walk.time, ahead)
-    column = frame.columns - 60 + 17 * ahead / 2
+    column = frame.columns - 62 + 9 * ahead
     hour = if ahead == 0 { "now" } else { "{(then % weather.day / weather.hour).zero_pad(2)}:00" }
     frame.put(column, 0, hour + if weather.is_dark(then) { " ☾" } else { "" }, ink(paint.faded))
     color = rgb(sky_color(sky))
@@ -74,22 +74,30 @@ fn meter(title: Str, level: Level, color: Rgb) -> List<Run> {
   ]
 }
 
-// Notes from `first_new` on are bright. If there are more than fit, they share rows.
-pub fn draw_journal(edit frame: Frame, top: Int, rows: Int, walk: Hike, first_new: Int) {
-  var lines = List<List<Run>>(), news = List<Run>()
-  for note in walk.journal[..first_new].last_items(rows) {
+// Notes from `first_new` on are bright, and share rows. If they still don't fit, only bad news is
+// shown.
+pub fn draw_journal(edit frame: Frame, top: Int, rows: Int, journal: [Note], first_new: Int) {
+  earlier = journal[..first_new].last_items(rows)
+  var lines = List<List<Run>>()
+  for note in earlier {
     lines.push([Run { text: note.text, style: ink(paint.faded) }])
   }
 
-  for note in walk.journal[first_new..] {
-    news.push(Run {
-      text: note.text + " ",
-      style: ink(if note.is_bad { paint.amber } else { paint.chalk }),
-    })
-  }
-
-  if not news.is_empty() { lines.append(tui.wrap(news, frame.columns - 2)) }
+  news = journal[first_new..]
+  all_news = paragraph(news, frame.columns - 2)
+  bad_news = paragraph(news.filter(note => note.is_bad), frame.columns - 2)
+  lines.extend(if all_news.size > rows and not bad_news.is_empty() { bad_news } else { all_news })
   for index, line in lines.last_items(rows) { frame.put_row(1, top + index, line) }
+}
+
+fn paragraph(notes: [Note], columns: Int) -> List<List<Run>> {
+  if notes.is_empty() { return [] }
+  runs = notes.map(note => Run {
+    text: note.text + " ",
+    style: ink(if note.is_bad { paint.amber } else { paint.chalk }),
+  })
+
+  tui.wrap(runs, columns)
 }
 
 // Says what she's standing on, and how long a step each way would take.

@@ -56,7 +56,13 @@ fn draw(edit frame: Frame, app: App) {
   status_view.draw_walker(edit frame, walker_row, app.hike)
 
   journal_rows = frame.rows - journal_top - 2
-  status_view.draw_journal(edit frame, journal_top, journal_rows, app.hike, app.first_new_note)
+  status_view.draw_journal(
+    edit frame,
+    journal_top,
+    journal_rows,
+    app.hike.journal,
+    app.first_new_note,
+  )
   if app.notice.is_empty() {
     status_view.draw_loose_gear(edit frame, frame.rows - 2, app.hike)
   } else {

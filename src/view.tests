@@ -1,5 +1,6 @@
 // A Session runs the view with no terminal.
 
+import ./hike
 import ./weather
 
 const right = "\x1b[C"
@@ -64,4 +65,18 @@ test "she's warned that she's getting cold, well before she has to be rescued" {
   expect screen.contains("She's shivering.")
     and screen.contains("↓")
     and not app.hike.body.is_numb()
+}
+
+test "the forecast's longest words don't run together" {
+  screens = List.filled_by(24, waits => screen_after("z".repeat(waits)))
+  expect screens.any(screen => screen.contains("drizzle? rain?"))
+  expect not screens.any(screen => screen.contains("?drizzle") or screen.contains("?rain"))
+}
+
+test "a long night's weather doesn't push bad news off the screen" {
+  var frame = Frame.new((80, 3))
+  var notes: List<hike.Note> = [hike.Note { text: "She has lost the tent.", is_bad: true }]
+  notes.grow_by(20, hike.Note { text: "It's grey, but dry.", is_bad: false })
+  status_view.draw_journal(edit frame, 0, 3, notes, 0)
+  expect frame.text().contains("lost the tent")
 }

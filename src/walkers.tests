@@ -1,8 +1,11 @@
 // Plays whole walks, to check that the game can be won and that the pack matters.
+import extra/term_ui as ui
+import ./app { App }
 import ./body { percent }
 import ./gear { Kind }
 import ./hike { Ending, Hike }
 import ./square { Direction, Square }
+import ./view
 import ./weather
 
 // The minutes from each square to the far station, for someone who knows the whole moor.
@@ -92,4 +95,12 @@ test "a walker who looks after herself usually catches the train" {
 test "on nearly every walk, there comes a time when it no longer fits" {
   walks = List.filled_by(20, seed => play(seed, :sensible))
   expect walks.count(walk => walk.journal.any(note => note.text.contains("Left dangling"))) >= 18
+}
+
+test "the last screen of a good walk adds up her score" {
+  var game = App { seed: 1, hike: play(1, :sensible) }, session = ui.Session.new((80, 24))
+  frame = session.render((edit provider) => with ui.View = edit provider { view.show(edit game) })
+  expect ["the train comes in", "things brought home", "Score on moor 1"].all(
+    line => frame.text().contains(line)
+  )
 }

@@ -1,6 +1,4 @@
 // Types into the built program, PROGRAM, on a terminal of its own, and checks what it draws.
-//
-// Keep this to starting, a key or two and quitting. Test whole screens with a ui.Session.
 import exec
 import net
 import settings
@@ -25,16 +23,21 @@ fn main() {
     input_permit: exec.any_input(),
   }
 
-  // To pass arguments, write "{program} ARG" in place of `program`.
-  :started(child) = exec.start(program, options) else panic("it didn't start")
+  :started(child) = exec.start("{program} 4294967295", options) else panic("it didn't start")
   terminal = Exec.stream(child, :input) else panic("it has no terminal")
   var screen = tui.Pane.new(80, 24, 0)
   wait_for(terminal, edit screen, "IT FIT THIS MORNING")
   terminal.add(" ".bytes)
-  wait_for(terminal, edit screen, "71 squares to go")
+  wait_for(terminal, edit screen, "71 squares left")
   terminal.add("\x1b[C".bytes)
-  wait_for(terminal, edit screen, "70 squares to go")
-  terminal.add("qq".bytes)
+  wait_for(terminal, edit screen, "70 squares left")
+
+  // Empty the pack and stuff it all back, and then wait out the rest of the walk.
+  terminal.add("ex".bytes)
+  wait_for(terminal, edit screen, "It fit this morning!")
+  terminal.add("z".repeat(120).bytes)
+  wait_for(terminal, edit screen, "Score on moor 4294967295")
+  terminal.add("q".bytes)
 
   // Read to the end, since it can't end while the terminal's buffer is full.
   while tasks.limit_waits(10s, () => terminal.next()) is not none {}
