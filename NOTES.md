@@ -18,3 +18,31 @@ SPEC.md is a short brief. These are the readings that were chosen.
 5. None of my gear ever vanishes or doubles.
 6. It did fit this morning: I set out with everything packed, and not a cell to spare.
 7. There's always a way across the moor.
+
+## Other rules that a player would notice
+- Each step of wetness (damp from 20%, soaked from 70%) and a hasty fold add one cell to a soft
+  thing, or two to the tent and the sleeping bag.
+- Time passes only when she acts, and an action that's refused takes none.
+- The walk ends at the far station, when her warmth runs out, or once 18:00 on day 3 has passed.
+- Only a walker who catches the train scores: 200, 50 for each thing that she still has, 1 for each
+  5 minutes to spare, and 300 if nothing is lost or dangling.
+- The forecast is right about this hour and the next. Later changes may be an hour out.
+- Gear dries in the sun, twice as fast on high ground, slowly under cloud, and in any weather at a
+  bothy. Trees keep off two thirds of the rain. Dew falls at night. A river soaks what's laid in it.
+- A pitched tent shelters all that's laid out except itself, until it's packed, hung or left. It
+  needs path, heather, wood or high ground.
+- The sleeping bag gives a two-hour nap, or from 18:00 sleep until 06:00. She wakes if she gets too
+  cold.
+- There are five meals, gas for four brews, and five hours of light, which run down whenever she's
+  awake with the lamp on.
+- Below 30% warmth she can only fold hastily. With no energy left, she chills fast.
+- A limp, weariness (below 20% energy) and walking in the dark with no lamp each add half to a step's
+  time. Each dangling thing adds a minute. Wet feet, sweating and walking at night cost energy.
+- She may turn an ankle off the path, most often in the dark, in a river or on wet high ground.
+- In mist or unlit dark, she may stray sideways from heather, bog or high ground, unless she has read
+  the map in the last three hours. A damp map shows half as far, and a soaked one can't be read.
+- Things snag as she leaves a wood or a stile. One that's pulled off lies on that square, and is
+  only marked on the map once she misses it, an hour later. Wading wets what dangles.
+- Walking away from gear that's laid out has to be confirmed with `y`.
+- Repacking tries the layout from her last step, then the morning's, then biggest first, and uses
+  whichever leaves least outside. It leaves alone what's already packed or dangling.
