@@ -45,6 +45,11 @@ pub table wetness_of(water: Water) -> Wetness {
   else      => :soaked
 }
 
+// Cloth is damp from 20%, and soaked from 70%.
+claim every water: Water {
+  Int(wetness_of(water)) == Int(water >= 200) + Int(water >= 700)
+}
+
 // Cloth can't hold more water than all it can, or less than none.
 pub fn after_wetting(water: Water, change: Int) -> Water { (water + change).clamp(0, 1000) }
 
@@ -78,10 +83,45 @@ pub type Turns = Int where 0 <= it <= 3
 
 // The cells that a thing fills, with its lowest in row 0 and its leftmost in column 0.
 pub fn shape(kind: Kind, wetness: Wetness, fold: Fold, turns: Turns) -> List<Cell> {
+  // It has as many cells as its wetness and folding say, however it's turned.
+  claim result.size == size(kind, wetness, fold)
+  claim are_all_different(result)
+
+  // The build has checked every entry of the table.
+  prove has_right_sizes
+  shapes[Int(kind)][bulk(wetness, fold)][turns]
+}
+
+pub spec fn are_all_different(cells: [Cell]) -> Bool {
+  every j in 0..cells.size {
+    every i in 0..j { cells[i] != cells[j] }
+  }
+}
+
+// Every shape, by kind, bulk and turns. The build reads the pictures, so a proof doesn't have to.
+const shapes: List<List<List<List<Cell>>>> = Kind.all.map(kind => {
+  List.filled_by(4, bulk => List.filled_by(4, turns => from_picture(kind, bulk, turns)))
+})
+
+const has_right_sizes: Bool = Kind.all.all(kind => {
+  every bulk in 0..4 {
+    every turns in 0..4 {
+      fills(shapes[Int(kind)][bulk][turns], kind.cells + kind.swell * bulk)
+    }
+  }
+})
+
+fn fills(cells: [Cell], count: Int) -> Bool {
+  cells.size == count and every j in 0..cells.size {
+    every i in 0..j { cells[i] != cells[j] }
+  }
+}
+
+fn from_picture(kind: Kind, bulk: Bulk, turns: Turns) -> List<Cell> {
   var cells = List<Cell>()
   for down, line in picture(kind).split(' ').list() {
     for column, mark in line.bytes {
-      if mark.to_digit(10) is some(needed) and needed <= bulk(wetness, fold) {
+      if mark.to_digit(10) is some(needed) and needed <= bulk {
         cells.push(turned(Cell { column, row: -down }, turns))
       }
     }

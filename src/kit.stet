@@ -19,6 +19,11 @@ pub fn Item.wetness(self) -> Wetness { gear.wetness_of(@water) }
 
 // The cells of the pack that it fills. They aren't stored, so they can't disagree with its wetness.
 pub fn Item.cells(self) -> List<Cell> {
+  // The room that it takes follows its wetness and its folding, wherever and however it's put in.
+  claim result.size
+    == if @place is :packed(aim, _) { gear.size(@kind, @wetness(), aim.fold) } else { 0 }
+  claim gear.are_all_different(result)
+
   :packed(aim, row) = @place else return []
   gear.shape(@kind, @wetness(), aim.fold, aim.turns)
     .map(cell => Cell { column: aim.column + cell.column, row: row + cell.row })
