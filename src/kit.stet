@@ -46,8 +46,18 @@ pub type Kit { pub readonly items: List<Item>, pub readonly here: Square }
   claim every i in 0..@items.size {
     every j in 0..@items.size { i == j or are_apart(@items[i], @items[j]) }
   }
+  // Nothing floats, whatever has been taken out.
+  claim every item in @items {
+    item.place is not :packed(_, _) or is_supported(@items, item)
+  }
   claim every method {
     every i in 0..@items.size { is_fair_change(old self, (old @items)[i], @items[i]) }
+  }
+  // A thing goes in from the top, so it never ends up under something that was already there.
+  claim every method {
+    every i in 0..@items.size {
+      (old @items)[i].place is :packed(_, _) or not has_anything_above(self, @items[i])
+    }
   }
 
 spec fn are_apart(a: Item, b: Item) -> Bool {
@@ -64,9 +74,20 @@ spec fn has_anything_above(kit: Kit, item: Item) -> Bool {
   }
 }
 
+// It's on the bottom of the pack, or directly on another thing.
+spec fn is_supported(items: [Item], item: Item) -> Bool {
+  any cell in item.cells() {
+    cell.row == 0 or any other in items {
+      other.kind != item.kind
+        and any under in other.cells() { under.column == cell.column and under.row + 1 == cell.row }
+    }
+  }
+}
+
 // What one change to `kit` may do to one of its things.
 spec fn is_fair_change(kit: Kit, was: Item, now: Item) -> Bool {
-  match was.place {
+  // Moving a thing doesn't wet or dry it, so it goes in at the size that it was.
+  (now.place == was.place or now.water == was.water) and match was.place {
     // A packed thing stays exactly as it is, unless it's laid out with nothing above it.
     :packed(_, _) =>
       now == was or (now.place == :lying(kit.here) and not has_anything_above(kit, was))
@@ -140,17 +161,36 @@ pub fn Kit.settled(self, kind: Kind, aim: Aim) -> Item {
     }
   }
 
+  claim if result.cells() returns cells {
+    any cell in cells { cell.row == @height_of(cell.column) }
+  }
+
   item = @item(kind)
   shape = gear.shape(kind, item.wetness(), aim.fold, aim.turns)
   row = shape.map(cell => @height_of(aim.column + cell.column) - cell.row).max()
     else panic("every shape has a cell")
-  Item { ..item, place: :packed(aim, row) }
+  rested = Item { ..item, place: :packed(aim, row) }
+  prove any i in 0..shape.size {
+    row + shape[i].row == @height_of(aim.column + shape[i].column)
+  }
+
+  prove if rested.cells() returns cells {
+    cells.size == shape.size and every i in 0..shape.size {
+      cells[i].row == row + shape[i].row and cells[i].column == aim.column + shape[i].column
+    }
+  }
+
+  rested
 }
 
 // The lowest row that's above everything in a column.
 pub fn Kit.height_of(self, column: Int) -> Int {
   claim every item in @items {
     every cell in item.cells() { cell.column != column or cell.row < result }
+  }
+
+  claim result == 0 or any item in @items {
+    any cell in item.cells() { cell.column == column and cell.row + 1 == result }
   }
 
   var height = 0
