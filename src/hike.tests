@@ -146,7 +146,7 @@ test "in dry weather, a neat repack puts everything back as it was" (seed: u32, 
   before = hike.kit
   hike.reach(kind)
   hike.repack(:neat)
-  expect hike.kit == before
+  expect hike.kit.items == before.items and hike.kit.here == before.here
   expect hike.repack(:neat) fails :nothing_laid_out
 }
 
@@ -185,7 +185,7 @@ test "she doesn't dig for a thing that would be no use" {
   before = hike.kit
   kind = each(Kind.food, Kind.stove, Kind.lamp, Kind.aid, Kind.towel, Kind.socks, Kind.tent)
   expect hike.use(kind) fails _
-  expect hike.kit == before and hike.elapsed() == 0
+  expect hike.kit.items == before.items and hike.kit.here == before.here and hike.elapsed() == 0
 }
 
 test "food, tea and first aid each mend one trouble" {

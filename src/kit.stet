@@ -30,12 +30,18 @@ pub fn Item.cells(self) -> List<Cell> {
 }
 
 pub fn Item.covers(self, other: Item) -> Bool {
+  claim result == is_above(self, other)
+
   below = other.cells()
   @kind != other.kind and @cells().any(a => below.any(b => a.column == b.column and a.row > b.row))
 }
 
 // `here` is the square that the walker and her pack are on.
-pub type Kit { pub readonly items: List<Item>, pub readonly here: Square }
+pub type Kit {
+  pub readonly items: List<Item>,
+  pub readonly here: Square,
+  stacking: ProofOnly<Stacking>,
+}
   // There's exactly one of each thing.
   claim @items.size == Kind.all.size and every i in 0..@items.size { Int(@items[i].kind) == i }
   // Nothing sticks out of the pack.
@@ -45,6 +51,14 @@ pub type Kit { pub readonly items: List<Item>, pub readonly here: Square }
   // No two things overlap.
   claim every i in 0..@items.size {
     every j in 0..@items.size { i == j or are_apart(@items[i], @items[j]) }
+  }
+  // What's on top went in later, so things never cover each other in a ring.
+  claim @stacking.turns.size == @items.size
+    and every turn in @stacking.turns { turn <= @stacking.count }
+  claim every i in 0..@items.size {
+    every j in 0..@items.size {
+      if is_above(@items[i], @items[j]) { @stacking.turns[i] > @stacking.turns[j] }
+    }
   }
   // Nothing floats, whatever has been taken out.
   claim every item in @items {
@@ -60,18 +74,23 @@ pub type Kit { pub readonly items: List<Item>, pub readonly here: Square }
     }
   }
 
+// How many times anything has been packed, and what that count was when each thing last went in.
+spec data Stacking { count: Int, turns: List<Int> }
+
 spec fn are_apart(a: Item, b: Item) -> Bool {
   every one in a.cells() {
     every other in b.cells() { one != other }
   }
 }
 
-spec fn has_anything_above(kit: Kit, item: Item) -> Bool {
-  any other in kit.items {
-    other.kind != item.kind and any upper in other.cells() {
-      any lower in item.cells() { upper.column == lower.column and upper.row > lower.row }
-    }
+pub spec fn is_above(upper: Item, lower: Item) -> Bool {
+  upper.kind != lower.kind and any top in upper.cells() {
+    any cell in lower.cells() { top.column == cell.column and top.row > cell.row }
   }
+}
+
+pub spec fn has_anything_above(kit: Kit, item: Item) -> Bool {
+  any other in kit.items { is_above(other, item) }
 }
 
 // It's on the bottom of the pack, or directly on another thing.
@@ -100,7 +119,11 @@ spec fn is_fair_change(kit: Kit, was: Item, now: Item) -> Bool {
 
 // Everything starts dry, and laid out.
 pub fn Kit.new(here: Square) -> Kit {
-  Kit { items: Kind.all.map(kind => Item { kind, water: 0, place: :lying(here) }), here }
+  Kit {
+    items: Kind.all.map(kind => Item { kind, water: 0, place: :lying(here) }),
+    here,
+    stacking: proof_only(Stacking { count: 0, turns: Kind.all.map(_ => 0) }),
+  }
 }
 
 pub fn Kit.item(self, kind: Kind) -> Item { @items[Int(kind)] }
@@ -121,9 +144,40 @@ pub fn Kit.is_covered(self, kind: Kind) -> Bool { @items.any(item => item.covers
 
 // Everything that has to come out before this thing can, in an order in which it can come out.
 pub fn Kit.in_the_way(self, kind: Kind) -> List<Kind> {
+  claim terminates
+  claim @has_all_above(result, kind) and @can_come_out(result)
+
+  // She never lays out more than she has to.
+  claim every i in 0..result.size { @is_needed(result, i, kind) }
+  claim has_no_repeats(result) and not result.has(kind)
+
   var order = List<Kind>()
-  @add_covers(@item(kind), edit order)
+  @add_covers(kind, edit order)
   order
+}
+
+pub spec fn Kit.has_all_above(self, kinds: [Kind], buried: Kind) -> Bool {
+  every item in @items {
+    if is_above(item, @item(buried)) { kinds.has(item.kind) }
+  }
+}
+
+// Each thing comes after all that covers it.
+pub spec fn Kit.can_come_out(self, order: [Kind]) -> Bool {
+  every i in 0..order.size { @has_all_above(order[..i], order[i]) }
+}
+
+// The thing at `index` covers the one that's wanted, or another that has still to come out.
+pub spec fn Kit.is_needed(self, order: [Kind], index: Int, wanted: Kind) -> Bool {
+  0 <= index < order.size
+    and (is_above(@item(order[index]), @item(wanted))
+      or any later in index + 1..order.size { is_above(@item(order[index]), @item(order[later])) })
+}
+
+pub spec fn has_no_repeats(kinds: [Kind]) -> Bool {
+  every j in 0..kinds.size {
+    every i in 0..j { kinds[i] != kinds[j] }
+  }
 }
 
 pub data Layer { kind: Kind, aim: Aim }
@@ -132,7 +186,7 @@ pub data Layer { kind: Kind, aim: Aim }
 pub fn Kit.layout(self) -> List<Layer> {
   var top_first = List<Kind>()
   for item in @items {
-    @add_covers(item, edit top_first)
+    @add_covers(item.kind, edit top_first)
     top_first.push_unique(item.kind)
   }
 
@@ -141,11 +195,30 @@ pub fn Kit.layout(self) -> List<Layer> {
   })
 }
 
-// Things only ever settle from the top, so no two cover each other and this recursion ends.
-fn Kit.add_covers(self, buried: Item, edit order: List<Kind>) {
-  for item in @items {
-    if item.covers(buried) and not order.has(item.kind) {
-      @add_covers(item, edit order)
+// Adds whatever is in a thing's way and isn't listed yet.
+fn Kit.add_covers(self, buried: Kind, edit order: List<Kind>) {
+  decreases @stacking.count - @stacking.turns[Int(buried)]
+  claim (old order).is_prefix_of(order) and @has_all_above(order, buried)
+  claim if @can_come_out(old order) { @can_come_out(order) }
+  claim if has_no_repeats(old order) { has_no_repeats(order) }
+  claim every i in (old order).size..order.size {
+    @is_needed(order, i, buried) and @stacking.turns[Int(order[i])] > @stacking.turns[Int(buried)]
+  }
+
+  for done, item in @items {
+    invariant (old order).is_prefix_of(order)
+    invariant every i in 0..done {
+      if is_above(@items[i], @item(buried)) { order.has(@items[i].kind) }
+    }
+
+    invariant if @can_come_out(old order) { @can_come_out(order) }
+    invariant if has_no_repeats(old order) { has_no_repeats(order) }
+    invariant every i in (old order).size..order.size {
+      @is_needed(order, i, buried) and @stacking.turns[Int(order[i])] > @stacking.turns[Int(buried)]
+    }
+
+    if item.covers(@item(buried)) and not order.has(item.kind) {
+      @add_covers(item.kind, edit order)
       order.push(item.kind)
     }
   }
@@ -222,6 +295,13 @@ pub fn Kit.pack(edit self, kind: Kind, aim: Aim) -> Bool {
   settled = @settled(kind, aim)
   if not settled.is_inside() { return false }
   @items[Int(kind)] = settled
+  @stacking = proof_only(
+    Stacking {
+      count: @stacking.count + 1,
+      turns: @stacking.turns.with_item_at(Int(kind), @stacking.count + 1),
+    }
+  )
+
   true
 }
 

@@ -63,7 +63,8 @@ test "the rules hold whatever is pressed, and every screen can be drawn" {
 
     // A key that's refused costs nothing.
     if not game.notice.is_empty() {
-      expect game.hike.time == before.time and game.hike.kit == before.kit
+      expect game.hike.time == before.time
+      expect game.hike.kit.items == before.kit.items and game.hike.kit.here == before.kit.here
     }
 
     _ = session.render((edit provider) => with ui.View = edit provider { view.show(edit game) })
