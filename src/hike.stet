@@ -61,6 +61,29 @@ pub type Hike {
   last_layout: List<Layer>,
   rng: Rng,
 }
+  // The land never changes, and only a step moves her.
+  claim every method { identical(@moor, old @moor) }
+  claim every method except [walk] { @kit.here == old @kit.here }
+  claim every method { leaves_things_where_they_fell(old @kit, @kit) }
+
+// What lies on another square stays there, and whatever falls lands on the square that she was on.
+pub spec fn leaves_things_where_they_fell(before: Kit, after: Kit) -> Bool {
+  every kind: Kind {
+    (was, now) = (before.item(kind).place, after.item(kind).place)
+    now == was
+      or ((was is not :lying(_) or was == :lying(before.here))
+        and (now is not :lying(_) or now == :lying(before.here)))
+  }
+}
+
+// Things that are out in the weather may be wetter or drier, but that's all.
+spec fn nothing_has_moved(before: Kit, after: Kit) -> Bool {
+  every kind: Kind { has_stayed(before.item(kind), after.item(kind)) }
+}
+
+spec fn has_stayed(was: Item, now: Item) -> Bool {
+  if was.place is :packed(_, _) { now == was } else { now.place == was.place }
+}
 
 pub fn Hike.new(seed: u32) -> Hike {
   var rng = random.new(seed)
@@ -128,6 +151,8 @@ pub fn Hike.conditions(self, activity: Activity) -> Conditions {
 
 // All time passes through here. It stops early if the walk ends.
 fn Hike.spend(edit self, minutes: Int, activity: Activity) {
+  claim nothing_has_moved(old @kit, @kit)
+
   for _ in 0..minutes {
     if @ending is not none { return }
     now = @conditions(activity)
@@ -156,6 +181,8 @@ fn Hike.drain_lamp(edit self) {
 }
 
 fn Hike.expose(edit self, kind: Kind, now: Conditions) {
+  claim nothing_has_moved(old @kit, @kit)
+
   was = @kit.item(kind).wetness()
   @kit.wet(kind, @wetting_of(@kit.item(kind), now))
   wetness = @kit.item(kind).wetness()

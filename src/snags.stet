@@ -20,11 +20,30 @@ data Loss { kind: Kind, missed_at: Int }
 // Whether it has fallen off, and she doesn't know yet.
 pub fn Hike.is_unmissed(self, kind: Kind) -> Bool { @losses.any(loss => loss.kind == kind) }
 
+// Nothing has moved, except that what dangled in a wood or on a stile may now be lying there.
+spec fn only_snags_have_fallen(before: Hike, after: Kit) -> Bool {
+  every kind: Kind {
+    (was, now) = (before.kit.item(kind), after.item(kind))
+    has_stayed(was, now)
+      or (was.place is :dangling
+        and now.place == :lying(before.kit.here)
+        and moor.is_on_moor(before.kit.here)
+        and before.moor.at(before.kit.here) is :wood | :stile)
+  }
+}
+
 // Returns the minutes that she loses.
 fn Hike.snag(edit self) -> Int {
+  claim only_snags_have_fallen(old self, @kit)
+
   terrain = @moor.at(@kit.here)
   var delay = 0
   for kind in @kit.kinds_at(:dangling) {
+    // The prover finds these by itself, but slowly.
+    invariant @kit.here == old @kit.here and only_snags_have_fallen(old self, @kit)
+
+    prove (old @kit).item(kind).place is :dangling
+
     if @rng.below(100) >= snag_chance(terrain) { continue }
     if @rng.below(100) < tear_chance {
       if not @kit.lay_out(kind) { panic("nothing covers a thing that dangles") }
@@ -41,6 +60,8 @@ fn Hike.snag(edit self) -> Int {
 }
 
 fn Hike.splash_dangling(edit self) {
+  claim nothing_has_moved(old @kit, @kit)
+
   for kind in @kit.kinds_at(:dangling).filter(kind => kind.is_soft()) {
     @kit.wet(kind, splash)
     @warn("The river splashes the {kind.title}.")

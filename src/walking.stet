@@ -17,10 +17,27 @@ pub fn Hike.minutes_to(self, square: Square) -> Int? {
 }
 
 pub fn Hike.walk(edit self, direction: Direction) {
+  spec from = old @kit.here
+  claim fails == (old @ending is not none or not @moor.is_walkable(from.toward(direction)))
+
+  // She moves one square, onto ground that she can walk on. Unless she's lost, it's the way she
+  // meant to go.
+  claim if succeeds {
+    (@kit.here.x - from.x).abs() + (@kit.here.y - from.y).abs() == 1
+      and @moor.is_walkable(@kit.here)
+  }
+
+  claim if succeeds and not (old self).is_lost() { @kit.here == from.toward(direction) }
+
+  // What was laid out stays on the square that she left, and so does anything that's torn off.
+  claim only_snags_have_fallen(old self, @kit)
+
   @refuse_if_over()
   if not @moor.is_walkable(@kit.here.toward(direction)) { fail Refusal.no_way }
   heading = @after_straying(direction)
   target = @kit.here.toward(heading)
+  prove (target.x - from.x).abs() + (target.y - from.y).abs() == 1 by { cases heading }
+  prove @moor.is_walkable(target)
   minutes = @minutes_to(target) else panic("she only strays onto walkable ground")
   @is_tent_up = false
   for kind in @kit.laid_out() { @warn("She leaves the {kind.title} behind.") }
@@ -29,6 +46,7 @@ pub fn Hike.walk(edit self, direction: Direction) {
   @kit.carry_to(target)
   @spend(minutes + delay, :walking)
   if @ending is none { @arrive() }
+  prove @kit.here == target
 }
 
 // Whether a step from here may go astray.
@@ -40,6 +58,8 @@ pub fn Hike.is_lost(self) -> Bool {
 const stray_chance = 0.35
 
 fn Hike.after_straying(edit self, intended: Direction) -> Direction {
+  claim result == intended or ((old self).is_lost() and @moor.is_walkable(@kit.here.toward(result)))
+
   if not @is_lost() or not @rng.chance(stray_chance) { return intended }
   sideways = Direction.all.filter(other => {
     other.dx * intended.dx + other.dy * intended.dy == 0
@@ -52,6 +72,8 @@ fn Hike.after_straying(edit self, intended: Direction) -> Direction {
 }
 
 fn Hike.arrive(edit self) {
+  claim nothing_has_moved(old @kit, @kit)
+
   terrain = @moor.at(@kit.here)
   if @kit.here == @moor.finish { @ending = :caught_train }
   if terrain is :bothy {
