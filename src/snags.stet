@@ -46,7 +46,7 @@ fn Hike.snag(edit self) -> Int {
 
     if @rng.below(100) >= snag_chance(terrain) { continue }
     if @rng.below(100) < tear_chance {
-      if not @kit.lay_out(kind) { panic("nothing covers a thing that dangles") }
+      @put_down(kind)
       @losses.push(Loss { kind, missed_at: @time + minutes_to_miss })
     } else {
       @warn(

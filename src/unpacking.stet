@@ -12,16 +12,25 @@ pub fn Hike.minutes_to_reach(self, kind: Kind) -> Int {
 
 // Lays a thing out, after laying out everything that's in its way.
 pub fn Hike.reach(edit self, kind: Kind) {
+  claim fails == (old @ending is not none or (old @kit).is_left_behind(kind))
+  claim if succeeds and @ending is none { @kit.is_laid_out(kind) }
+
+  // Everything else stays where it was.
+  claim every other: Kind {
+    has_stayed((old @kit).item(other), @kit.item(other))
+      or (@kit.is_laid_out(other) and (other == kind or (old @kit).in_the_way(kind).has(other)))
+  }
+
   @refuse_if_over()
   if @kit.is_left_behind(kind) { fail Refusal.left_behind }
-  @dig_for([kind])
+  @dig_for(kind)
 }
 
 // Empties the pack and its straps.
 pub fn Hike.lay_out_everything(edit self) {
   @refuse_if_over()
   carried = @kit.items.filter(item => item.place is :packed(_, _) | :dangling)
-  @dig_for(carried.map(item => item.kind))
+  @dig_for_each(carried.map(item => item.kind))
 }
 
 // Lays out whatever is wet, so that it can dry.
@@ -29,17 +38,55 @@ pub fn Hike.lay_out_wet_things(edit self) {
   @refuse_if_over()
   wet = @kit.items.filter(item => item.wetness() is not :dry and item.place is not :lying(_))
   if wet.is_empty() { fail Refusal.nothing_wet }
-  @dig_for(wet.map(item => item.kind))
+  @dig_for_each(wet.map(item => item.kind))
 }
 
-fn Hike.dig_for(edit self, wanted: [Kind]) {
-  for kind in wanted {
-    for next in @kit.in_the_way(kind) + [kind] {
-      if @ending is not none or @kit.is_laid_out(next) { continue }
-      if not @kit.lay_out(next) { panic("everything above it was laid out first") }
-      @spend(minutes_to_lay_out, :busy)
-    }
+fn Hike.dig_for_each(edit self, wanted: [Kind]) {
+  proved require every kind in wanted { not @kit.is_left_behind(kind) }
+
+  for kind in wanted { @dig_for(kind) }
+}
+
+fn Hike.dig_for(edit self, wanted: Kind) {
+  proved require not @kit.is_left_behind(wanted)
+  claim if @ending is none { @kit.is_laid_out(wanted) }
+  claim every kind: Kind {
+    has_stayed((old @kit).item(kind), @kit.item(kind))
+      or (@kit.is_laid_out(kind) and (kind == wanted or (old @kit).in_the_way(wanted).has(kind)))
   }
+
+  order = @kit.in_the_way(wanted) + [wanted]
+  prove @kit.can_come_out(order)
+  prove every kind in order { not @kit.is_left_behind(kind) }
+  for done, next in order {
+    invariant @kit.here == old @kit.here
+    invariant every kind: Kind {
+      if order[..done].has(kind) {
+        @kit.is_laid_out(kind)
+      } else {
+        has_stayed((old @kit).item(kind), @kit.item(kind))
+      }
+    }
+
+    if @ending is not none { return }
+    if @kit.is_laid_out(next) { continue }
+    prove (old @kit).has_all_above(order[..done], next)
+    @put_down(next)
+    @spend(minutes_to_lay_out, :busy)
+  }
+}
+
+// Every caller has to prove that the thing can come out.
+fn Hike.put_down(edit self, kind: Kind) {
+  proved require not kit.has_anything_above(@kit, @kit.item(kind)) and not @kit.is_left_behind(kind)
+  claim @kit.is_laid_out(kind)
+  claim every other: Kind { other == kind or @kit.item(other) == (old @kit).item(other) }
+
+  is_out = @kit.lay_out(kind)
+
+  // So the panic can't be reached.
+  prove is_out
+  if not is_out { panic("everything above it was laid out first") }
 }
 
 // Hard things don't fold, and numb fingers can only stuff things in.
