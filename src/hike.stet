@@ -2,7 +2,7 @@
 import random { Rng }
 import ./body { Activity, Body, Conditions, Shelter }
 import ./gear { Fold, Kind, Wetness }
-import ./kit { Aim, Item, Kit, Layer }
+import ./kit { Aim, Item, Kit, Layer, has_each_once }
 import ./moor { Moor, Terrain }
 import ./morning
 import ./repacking
@@ -61,6 +61,15 @@ pub type Hike {
   last_layout: List<Layer>,
   rng: Rng,
 }
+  // An action that's refused changes nothing, and they all are once the walk is over.
+  claim every method {
+    if fails { identical(self, old self) }
+  }
+  claim every pub method {
+    if old @ending is not none { fails :over }
+  }
+  // The layouts list nothing twice.
+  claim has_each_once(@morning_layout) and has_each_once(@last_layout)
   // The land never changes, and only a step moves her.
   claim every method { identical(@moor, old @moor) }
   claim every method except [walk] { @kit.here == old @kit.here }
@@ -79,6 +88,12 @@ pub spec fn leaves_things_where_they_fell(before: Kit, after: Kit) -> Bool {
 // Things that are out in the weather may be wetter or drier, but that's all.
 spec fn nothing_has_moved(before: Kit, after: Kit) -> Bool {
   every kind: Kind { has_stayed(before.item(kind), after.item(kind)) }
+}
+
+spec fn only_moves(before: Kit, after: Kit, moved: Kind) -> Bool {
+  every kind: Kind {
+    kind == moved or has_stayed(before.item(kind), after.item(kind))
+  }
 }
 
 spec fn has_stayed(was: Item, now: Item) -> Bool {

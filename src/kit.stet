@@ -129,6 +129,9 @@ pub fn Kit.new(here: Square) -> Kit {
 pub fn Kit.item(self, kind: Kind) -> Item { @items[Int(kind)] }
 
 pub fn Kit.kinds_at(self, place: Place) -> List<Kind> {
+  claim every kind: Kind { result.has(kind) == (@item(kind).place == place) }
+  claim has_no_repeats(result)
+
   @items.filter(item => item.place == place).map(item => item.kind)
 }
 
@@ -150,9 +153,11 @@ pub fn Kit.in_the_way(self, kind: Kind) -> List<Kind> {
   // She never lays out more than she has to.
   claim every i in 0..result.size { @is_needed(result, i, kind) }
   claim has_no_repeats(result) and not result.has(kind)
+  claim if @item(kind).place is not :packed(_, _) { result.is_empty() }
 
   var order = List<Kind>()
   @add_covers(kind, edit order)
+  prove order.is_empty() or @is_needed(order, order.size - 1, kind)
   order
 }
 
@@ -182,10 +187,20 @@ pub spec fn has_no_repeats(kinds: [Kind]) -> Bool {
 
 pub data Layer { kind: Kind, aim: Aim }
 
+pub spec fn has_each_once(layout: [Layer]) -> Bool {
+  every j in 0..layout.size {
+    every i in 0..j { layout[i].kind != layout[j].kind }
+  }
+}
+
 // What's in the pack, in an order that would pack it this way again.
 pub fn Kit.layout(self) -> List<Layer> {
+  claim has_each_once(result)
+
   var top_first = List<Kind>()
   for item in @items {
+    invariant has_no_repeats(top_first)
+
     @add_covers(item.kind, edit top_first)
     top_first.push_unique(item.kind)
   }
@@ -290,7 +305,7 @@ pub fn Kit.pack(edit self, kind: Kind, aim: Aim) -> Bool {
     @item(kind).place is :packed(_, _) and not has_anything_above(self, @item(kind))
   }
 
-  claim if not result { self == old self }
+  claim if not result { identical(self, old self) }
 
   settled = @settled(kind, aim)
   if not settled.is_inside() { return false }

@@ -8,17 +8,49 @@ pub data Step { kind: Kind, before: Aim? }
 
 // Tries each of the layouts, and then biggest first. The first that leaves the least outside wins.
 pub fn plan(carried: Kit, layouts: [List<Layer>], fold: Fold) -> List<Step> {
+  proved require every layout in layouts { kit.has_each_once(layout) }
+  claim is_whole_plan(carried, result)
+
   plans = layouts.map(layout => following(carried, layout)) + [following(carried, [])]
   plans.min_by(steps => cells_left_out(copy carried, steps, fold))
     else panic("there's always one plan")
 }
 
+// It has one step for each thing that's laid out, and no others.
+pub spec fn is_whole_plan(carried: Kit, steps: [Step]) -> Bool {
+  (every kind: Kind {
+    carried.is_laid_out(kind) == any step in steps { step.kind == kind }
+  })
+    and every j in 0..steps.size {
+      every i in 0..j { steps[i].kind != steps[j].kind }
+    }
+}
+
 fn following(carried: Kit, layout: [Layer]) -> List<Step> {
+  claim if kit.has_each_once(layout) { is_whole_plan(carried, result) }
+
   known = layout.filter(layer => carried.is_laid_out(layer.kind))
   others = carried.laid_out().filter(kind => not known.any(layer => layer.kind == kind))
+  spec unsorted = others
   biggest_first = others.sorted_by(kind => -gear.size(kind, carried.item(kind).wetness(), :neat))
-  known.map(layer => Step { kind: layer.kind, before: layer.aim })
+  prove if kit.has_each_once(layout) { kit.has_each_once(known) }
+  prove every layer in known { carried.is_laid_out(layer.kind) }
+  prove kit.has_no_repeats(unsorted)
+  prove kit.has_no_repeats(biggest_first)
+  prove every kind: Kind {
+    unsorted.has(kind)
+      == (carried.is_laid_out(kind) and not any layer in known { layer.kind == kind })
+  }
+
+  prove every kind: Kind { biggest_first.has(kind) == unsorted.has(kind) }
+  steps = known.map(layer => Step { kind: layer.kind, before: layer.aim })
     + biggest_first.map(kind => Step { kind, before: none })
+  prove steps.size == known.size + biggest_first.size
+  prove every i in 0..known.size { steps[i].kind == known[i].kind }
+  prove every i in 0..biggest_first.size { steps[known.size + i].kind == biggest_first[i] }
+  prove every i in known.size..steps.size { steps[i].kind == biggest_first[i - known.size] }
+  prove every step in steps { carried.is_laid_out(step.kind) }
+  steps
 }
 
 fn cells_left_out(take trial: Kit, steps: [Step], fold: Fold) -> Int {
@@ -33,6 +65,11 @@ fn cells_left_out(take trial: Kit, steps: [Step], fold: Fold) -> Int {
 
 // Where it went before if it still fits there, and otherwise wherever is snuggest.
 pub fn aim_for(carried: Kit, step: Step, fold: Fold) -> Aim? {
+  claim if result is some(aim) {
+    aim.fold == (if step.kind.is_soft() { fold } else { Fold.neat })
+      and carried.settled(step.kind, aim).is_inside()
+  }
+
   own_fold = if step.kind.is_soft() { fold } else { Fold.neat }
   if step.before is some(before) {
     aim = Aim { ..before, fold: own_fold }
@@ -44,6 +81,8 @@ pub fn aim_for(carried: Kit, step: Step, fold: Fold) -> Aim? {
 
 // The aim that shuts in the fewest empty cells, and then lies lowest. It's none if nothing fits.
 pub fn snuggest(carried: Kit, kind: Kind, fold: Fold) -> Aim? {
+  claim if result is some(aim) { aim.fold == fold and carried.settled(kind, aim).is_inside() }
+
   var fitting = List<(Aim, Item)>()
   for turns in 0..4 {
     for column in 0..kit.columns {

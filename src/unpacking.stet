@@ -16,6 +16,7 @@ pub fn Hike.reach(edit self, kind: Kind) {
   claim if succeeds and @ending is none { @kit.is_laid_out(kind) }
 
   // Everything else stays where it was.
+  claim if (old @kit).is_laid_out(kind) { nothing_has_moved(old @kit, @kit) }
   claim every other: Kind {
     has_stayed((old @kit).item(other), @kit.item(other))
       or (@kit.is_laid_out(other) and (other == kind or (old @kit).in_the_way(kind).has(other)))
@@ -101,6 +102,15 @@ pub fn minutes_to_pack(kind: Kind, fold: Fold) -> Int {
 // The thing goes in first, so that it's the size that the player saw. The rest then lie out for as
 // long as it took.
 pub fn Hike.pack(edit self, kind: Kind, aim: Aim) {
+  claim succeeds
+    == (old @ending is none
+      and (old @kit).is_laid_out(kind)
+      and not (aim.fold is :neat and kind.is_soft() and (old @body).is_numb())
+      and (old @kit).settled(kind, aim).is_inside())
+  claim if succeeds { @kit.item(kind).place is :packed(held, _) and held == aim }
+  claim @kit.item(kind).water == (old @kit).item(kind).water
+  claim only_moves(old @kit, @kit, kind)
+
   @refuse_if_over()
   if not @kit.is_laid_out(kind) { fail Refusal.not_laid_out }
   if aim.fold is :neat and @possible_fold(kind, :neat) is :hasty { fail Refusal.numb }
@@ -111,6 +121,13 @@ pub fn Hike.pack(edit self, kind: Kind, aim: Aim) {
 
 // Ties a thing to the outside of the pack, reaching it first if need be.
 pub fn Hike.hang(edit self, kind: Kind) {
+  claim fails
+    == (old @ending is not none
+      or (old @kit).item(kind).place is :dangling
+      or (old @kit).is_left_behind(kind))
+  claim if succeeds and @ending is none { @kit.item(kind).place is :dangling }
+  claim if (old @kit).is_laid_out(kind) { only_moves(old @kit, @kit, kind) }
+
   @refuse_if_over()
   if @kit.item(kind).place is :dangling { fail Refusal.already_dangling }
   @reach(kind)
@@ -123,11 +140,29 @@ pub fn Hike.hang(edit self, kind: Kind) {
 // Puts back everything that's laid out, and hangs whatever won't go in. Things may swell while she
 // works, so each is aimed when its turn comes.
 pub fn Hike.repack(edit self, wanted: Fold) {
+  claim fails == (old @ending is not none or (old @kit).laid_out().is_empty())
+  claim every kind: Kind {
+    if not (old @kit).is_laid_out(kind) {
+      has_stayed((old @kit).item(kind), @kit.item(kind))
+    } else if @ending is none {
+      @kit.item(kind).place is :packed(_, _) | :dangling
+    }
+  }
+
   @refuse_if_over()
   if @kit.laid_out().is_empty() { fail Refusal.nothing_laid_out }
   planned_fold = if @body.is_numb() { Fold.hasty } else { wanted }
   var overflow = List<Str>()
-  for step in repacking.plan(@kit, [@last_layout, @morning_layout], planned_fold) {
+  steps = repacking.plan(@kit, [@last_layout, @morning_layout], planned_fold)
+  for done, step in steps {
+    invariant @kit.here == old @kit.here
+    invariant every i in done..steps.size { @kit.is_laid_out(steps[i].kind) }
+    invariant @ending is not none
+      or every i in 0..done { @kit.item(steps[i].kind).place is :packed(_, _) | :dangling }
+    invariant every kind: Kind {
+      (old @kit).is_laid_out(kind) or has_stayed((old @kit).item(kind), @kit.item(kind))
+    }
+
     if @ending is not none { return }
     if repacking.aim_for(@kit, step, @possible_fold(step.kind, wanted)) is some(aim) {
       @pack(step.kind, aim)
