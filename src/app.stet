@@ -50,6 +50,11 @@ table direction_of(key: Key) -> Direction? {
 }
 
 pub fn App.press(edit self, key: Key) {
+  claim if old @hike.ending is none { is_fair_key(old @hike, @hike, key) }
+
+  // A key that shows a notice has cost her nothing.
+  claim if old @hike.ending is none and not @notice.is_empty() { identical(@hike, old @hike) }
+
   if @shows_help or key is :char('?') {
     (@shows_help, @last_key, @notice) = (not @shows_help, none, "")
     return
@@ -64,6 +69,15 @@ pub fn App.press(edit self, key: Key) {
   @last_key = if has_acted { none } else { key }
 }
 
+// What one key may do to a walk that isn't over.
+spec fn is_fair_key(before: Hike, after: Hike, key: Key) -> Bool {
+  (from, to) = (before.kit.here, after.kit.here)
+  (to.x - from.x).abs() + (to.y - from.y).abs() <= 1
+    and hike.leaves_things_where_they_fell(before.kit, after.kit)
+    // Only y walks away from gear.
+    and (to == from or key is :char('y') or every kind: Kind { not before.kit.is_laid_out(kind) })
+}
+
 // g and n mean nothing during a walk, so a key that was typed ahead can't start another.
 fn App.act_after_ending(edit self, key: Key) {
   match key {
@@ -75,6 +89,9 @@ fn App.act_after_ending(edit self, key: Key) {
 }
 
 fn App.act_on(edit self, key: Key) {
+  claim is_fair_key(old @hike, @hike, key)
+  claim if fails or @notice != old @notice { identical(@hike, old @hike) }
+
   if @screen is :aiming(aim) { return @act_on_aim(key, aim) }
   if Kind.all.first_where(kind => key == :char(letter_of(kind))) is some(kind) {
     return @choose(kind)
