@@ -7,12 +7,29 @@ import ./square { Square }
 // The height of each column. The search leaves no gaps, so this is all it needs to know.
 type Skyline = [Int; kit.columns]
 
+// The gear has as many cells as the pack, so when it's all in there's not one to spare.
+const gear_cells = Kind.all.sum(kind => gear.size(kind, :dry, :neat))
+claim gear_cells == kit.columns * kit.rows
+
+pub spec fn is_all_packed_dry_and_neat(packed: Kit) -> Bool {
+  every item in packed.items {
+    item.water == 0 and item.place is :packed(aim, _) and aim.fold is :neat
+  }
+}
+
 pub fn perfect_packing(edit rng: Rng, start: Square) -> Kit {
+  claim is_all_packed_dry_and_neat(result) and result.here == start
+
   var layers = List<Layer>(), packed = Kit.new(start)
 
   // The search tries every order, so whether it succeeds doesn't depend on the seed.
   if not fill([0; kit.columns], edit layers, edit rng) { panic("the gear no longer fits") }
-  for layer in layers {
+  for done, layer in layers {
+    invariant packed.here == start and every item in packed.items { item.water == 0 }
+    invariant every i in 0..done {
+      packed.item(layers[i].kind).place is :packed(aim, _) and aim.fold is :neat
+    }
+
     if not packed.pack(layer.kind, layer.aim) { panic("the search packed outside the pack") }
   }
 
@@ -21,6 +38,16 @@ pub fn perfect_packing(edit rng: Rng, start: Square) -> Kit {
 
 // Adds layers until the pack is full, always covering the lowest empty cell next.
 fn fill(skyline: Skyline, edit layers: List<Layer>, edit rng: Rng) -> Bool {
+  claim if result {
+    every kind: Kind {
+      any layer in layers { layer.kind == kind }
+    }
+  }
+
+  claim if every layer in old layers { layer.aim.fold is :neat } {
+    every layer in layers { layer.aim.fold is :neat }
+  }
+
   var unpacked = Kind.all.filter(kind => not layers.any(layer => layer.kind == kind))
   if unpacked.is_empty() { return true }
   rng.shuffle(edit unpacked)
