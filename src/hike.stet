@@ -102,6 +102,7 @@ spec fn has_stayed(was: Item, now: Item) -> Bool {
 
 pub fn Hike.new(seed: u32) -> Hike {
   claim morning.is_all_packed_dry_and_neat(result.kit) and result.kit.here == result.moor.start
+  claim result.moor.has_way_across()
 
   var rng = random.new(seed)
   land = moor.generate(edit rng)

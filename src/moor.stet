@@ -39,8 +39,41 @@ pub fn Moor.is_walkable(self, square: Square) -> Bool {
 
 pub fn Moor.set(edit self, square: Square, terrain: Terrain) {
   require is_on_moor(square)
+  claim @at(square) == terrain
+  claim if terrain.minutes is not none { blocks_nothing(old self, self) }
 
   @squares[square.y * width + square.x] = terrain
+}
+
+spec fn blocks_nothing(before: Moor, after: Moor) -> Bool {
+  every square: Square {
+    if before.is_walkable(square) { after.is_walkable(square) }
+  }
+}
+
+pub spec fn Moor.has_way_across(self) -> Bool {
+  any rows: List<Int> { @is_way_across(rows) }
+}
+
+// She can come into each column by the row that she left the last one in, and walk straight north
+// or south to the row that `rows` gives it. That takes her from one station to the other.
+spec fn Moor.is_way_across(self, rows: [Int]) -> Bool {
+  rows.size == width
+    and @start == Square { x: 0, y: rows[0] }
+    and @finish == Square { x: width - 1, y: rows[width - 1] }
+    and @is_open_along(rows)
+}
+
+spec fn Moor.is_open_along(self, rows: [Int]) -> Bool {
+  every square: Square {
+    if is_on_trail(square, rows) { @is_walkable(square) }
+  }
+}
+
+spec fn is_on_trail(square: Square, rows: [Int]) -> Bool {
+  if not 0 <= square.x < rows.size { return false }
+  (from, to) = (rows[max(square.x - 1, 0)], rows[square.x])
+  min(from, to) <= square.y <= max(from, to)
 }
 
 // A wall or a river crosses the whole moor once in each leg of the walk, at the leg's east end.
@@ -49,6 +82,8 @@ const legs = width / leg
 
 // The trail and the ways to the bothies are cut last, so nothing can block them.
 pub fn generate(edit rng: Rng) -> Moor {
+  claim result.has_way_across()
+
   trail = trail_rows(edit rng)
   var moor = Moor {
     squares: open_country(edit rng),
@@ -70,17 +105,22 @@ pub fn generate(edit rng: Rng) -> Moor {
 
   moor.add_trail(trail, edit rng)
   for index in 1..legs - 1 by 2 {
+    invariant moor.is_way_across(trail)
+
     x = index * leg + leg / 2
     moor.add_bothy(Square { x, y: row_away_from(trail[x], edit rng) }, trail[x])
   }
 
   moor.set(moor.start, :station)
   moor.set(moor.finish, :station)
+  prove moor.is_way_across(trail)
   moor
 }
 
 // The row in which the trail leaves each column. It runs straight near walls and rivers.
 fn trail_rows(edit rng: Rng) -> List<Int> {
+  claim result.size == width
+
   var rows = List<Int>(), y = height / 2, goal = y
   for x in 0..width {
     if x % leg == 0 { goal = rng.between(1, height - 2) }
@@ -153,15 +193,27 @@ fn Moor.add_crossing(edit self, square: Square, crossing: Terrain) {
 
 // The trail peters out here and there, which leaves the walker to find it again.
 fn Moor.add_trail(edit self, rows: [Int], edit rng: Rng) {
+  claim @is_open_along(rows)
+
   var is_faint = false
   for x, y in rows {
+    invariant @is_open_along(rows[..x])
+
     if x > 4 and rng.chance(if is_faint { 0.3 } else { 0.2 }) { is_faint = not is_faint }
     from = rows[max(x - 1, 0)]
-    for row in min(from, y)..=max(from, y) { @clear_way(Square { x, y: row }, is_faint) }
+    spec before = self
+    for row in min(from, y)..max(from, y) + 1 {
+      invariant blocks_nothing(before, self)
+      invariant every done in min(from, y)..row { @is_walkable(Square { x, y: done }) }
+
+      @clear_way(Square { x, y: row }, is_faint)
+    }
   }
 }
 
 fn Moor.add_bothy(edit self, bothy: Square, trail_row: Int) {
+  claim blocks_nothing(old self, self)
+
   for y in min(bothy.y, trail_row)..=max(bothy.y, trail_row) {
     @clear_way(Square { x: bothy.x, y }, false)
   }
@@ -170,6 +222,8 @@ fn Moor.add_bothy(edit self, bothy: Square, trail_row: Int) {
 }
 
 fn Moor.clear_way(edit self, square: Square, is_faint: Bool) {
+  claim @is_walkable(square) and blocks_nothing(old self, self)
+
   match @at(square) {
     :wall => @set(square, :stile)
     :tarn => @set(square, :bog)
