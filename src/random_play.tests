@@ -1,13 +1,17 @@
 // Presses keys at random, and checks the rules in NOTES.md after each. The checks look only at the
 // cells and squares that things are in, and use none of the pack's own rules.
-import random
+import random { Rng }
 import extra/term_ui as ui
 import extra/tui { Key }
 import ./app { App }
+import ./body
 import ./gear { Cell, Kind }
 import ./hike { Hike }
 import ./kit { Item }
+import ./routes
+import ./square { Direction, Square }
 import ./view
+import ./weather
 
 fn keys() -> List<Key> {
   var all: List<Key> = [:up, :up, :down, :down, :left, :enter, :escape, :tab, :home]
@@ -36,7 +40,8 @@ fn is_above(upper: Item, lower: Item) -> Bool {
 fn expect_fair_move(before: Hike, after: Hike) {
   for was in before.kit.items {
     now = after.kit.item(was.kind)
-    if was.place is :lying(square) and square != before.kit.here { expect now.place == was.place }
+    is_out_of_reach = was.place != :lying(before.kit.here) or after.kit.here != before.kit.here
+    if was.place is :lying(_) and is_out_of_reach { expect now.place == was.place }
     if now.place is :lying(square) and now.place != was.place { expect square == before.kit.here }
     if was.place is :packed(_, _) and now != was {
       for other in before.kit.items.filter(
@@ -51,22 +56,184 @@ fn expect_fair_move(before: Hike, after: Hike) {
   expect (to.x - from.x).abs() + (to.y - from.y).abs() <= 1 and after.moor.is_walkable(to)
 }
 
-test "the rules hold whatever is pressed, and every screen can be drawn" {
-  seed = each(0..40)
-  choices = keys()
-  var game = App.new(u32(seed)), rng = random.new(seed), session = ui.Session.new((80 + seed, 24))
-  while game.hike.ending is none {
-    before = copy game.hike
-    game.press(choices[rng.below(choices.size)])
-    expect_sound_pack(game.hike)
-    expect_fair_move(before, game.hike)
+// What has to happen in some of the walks, or the checks would pass without having been tried.
+type Event =
+  | refusal
+  | overflow
+  | gear_left
+  | tear
+  | return_for_gear
+  | return_for_torn_gear
+  | splash
+  | night_in_tent
+  | caught_train
+  | missed_train
+  | rescued
 
-    // A key that's refused costs nothing.
-    if not game.notice.is_empty() {
-      expect game.hike.time == before.time
-      expect game.hike.kit.items == before.kit.items and game.hike.kit.here == before.kit.here
+type Player {
+  game: App,
+  rng: Rng,
+  session: ui.Session,
+  // What has been pulled off, and not yet picked up.
+  torn_off: Set<Kind> = Set(),
+  events: Set<Event> = Set(),
+  // The distances to each square that she has headed for.
+  ways: Map<Square, Map<Square, Int>> = Map(),
+}
+
+fn Player.new(seed: Int) -> Player {
+  Player {
+    game: App.new(u32(seed)),
+    rng: random.new(seed),
+    session: ui.Session.new((80 + seed, 24)),
+  }
+}
+
+fn Player.is_walking(self) -> Bool { @game.hike.ending is none }
+
+fn Player.press(edit self, key: Key) {
+  if not @is_walking() { return }
+  before = copy @game.hike
+  @game.press(key)
+  expect_sound_pack(@game.hike)
+  expect_fair_move(before, @game.hike)
+
+  // A key that's refused costs nothing.
+  if not @game.notice.is_empty() {
+    expect @game.hike.time == before.time
+    expect @game.hike.kit.items == before.kit.items and @game.hike.kit.here == before.kit.here
+    @events.add(:refusal)
+  }
+
+  @note_events(before)
+  edit game = @game
+  _ = @session.render((edit provider) => with ui.View = edit provider { view.show(edit game) })
+}
+
+fn Player.note_events(edit self, before: Hike) {
+  after = @game.hike
+  has_moved = after.kit.here != before.kit.here
+  for was in before.kit.items {
+    now = after.kit.item(was.kind)
+    if not has_moved {
+      if now.place is not :lying(_) { _ = @torn_off.swap_remove(was.kind) }
+    } else if was.place == :lying(before.kit.here) {
+      @events.add(:gear_left)
+    } else if was.place == :lying(after.kit.here) {
+      @events.add(if @torn_off.has(was.kind) { :return_for_torn_gear } else { :return_for_gear })
+    } else if was.place is :dangling and now.place is :lying(_) {
+      @torn_off.add(was.kind)
+      @events.add(:tear)
+    } else if was.place is :dangling
+        and was.kind.is_soft()
+        and after.moor.at(after.kit.here) is :river {
+      @events.add(:splash)
+    }
+  }
+
+  has_slept_until_dawn =
+    after.time - before.time >= 6 * weather.hour and after.time % weather.day == weather.dawn
+  if has_slept_until_dawn and after.is_tent_up { @events.add(:night_in_tent) }
+  news = after.journal[before.journal.size..]
+  if news.any(note => note.text.contains("Left dangling")) { @events.add(:overflow) }
+  match after.ending {
+    some(:caught_train) => @events.add(:caught_train)
+    some(:missed_train) => @events.add(:missed_train)
+    some(:rescued) => @events.add(:rescued)
+    none => {}
+  }
+}
+
+fn Player.press_at_random(edit self) {
+  choices = keys()
+  @press(choices[@rng.below(choices.size)])
+}
+
+// Closes the help, puts down whatever she's holding, and closes the gear list.
+fn Player.show_moor(edit self) {
+  while @is_walking() and (@game.shows_help or @game.screen is not :moor) { @press(:escape) }
+}
+
+fn Player.use(edit self, kind: Kind) {
+  @show_moor()
+  for _ in 0..2 { @press(:char(app.letter_of(kind))) }
+}
+
+table arrow(direction: Direction) -> Key {
+  :north => :up
+  :east  => :right
+  :south => :down
+  :west  => :left
+}
+
+// She usually repacks first, and sometimes walks away from her gear.
+fn Player.head_for(edit self, goal: Square, steps: Int) {
+  to_go = @ways.get_or_insert_by(goal, () => routes.distances(@game.hike, goal))
+  if not @game.hike.kit.laid_out().is_empty() and @rng.chance(0.9) {
+    @show_moor()
+    @press(:char(if @rng.chance(0.7) { 'r' } else { 'x' }))
+  }
+
+  @show_moor()
+  for _ in 0..steps {
+    if @game.hike.kit.here == goal { return }
+    @press(arrow(routes.best_step(@game.hike, to_go)))
+    if not @game.notice.is_empty() { @press(:char('y')) }
+  }
+}
+
+fn Player.set_worn(edit self, kind: Kind, is_wanted: Bool) {
+  if @game.hike.is_wearing(kind) != is_wanted { @use(kind) }
+}
+
+// Does what a player might do next, since random keys alone never get far.
+fn Player.run_an_errand(edit self, goes_back: Bool) {
+  walk = copy @game.hike
+  if walk.is_dark() and walk.time < 2 * weather.day + weather.dawn {
+    @use(:tent)
+    if @game.hike.is_tent_up {
+      @set_worn(:coat, false)
+      @use(:towel)
+      @use(:bag)
+    }
+  }
+
+  sky = @game.hike.sky()
+  if sky.is_falling() or sky is :clear { @set_worn(:coat, sky.is_falling()) }
+  if walk.body.is_shivering() {
+    @use(if walk.is_wearing(:jumper) { :stove } else { :jumper })
+  }
+
+  if walk.body.energy < 35 * body.percent { @use(:food) }
+  if walk.body.is_sweating(walk.conditions(:walking)) { @set_worn(:jumper, false) }
+  if walk.body.is_limping { @use(:aid) }
+  dropped = walk.kit.items.filter_map(item => match item.place {
+    :lying(square) if goes_back and 0 < walk.kit.here.x - square.x <= 4 => square
+    else => none
+  })
+
+  @head_for(dropped.first() else walk.moor.finish, 2)
+}
+
+test "the rules hold whatever is pressed, and every screen can be drawn" {
+  var player = Player.new(each(0..40))
+  while player.is_walking() { player.press_at_random() }
+}
+
+test "the rules hold on walks that get as far as tears, rivers, nights out and the train" {
+  set_time_limit(120s)
+  var events = List<Event>()
+  for seed in 0..36 {
+    var player = Player.new(seed)
+    while player.is_walking() {
+      // Some players fumble more than others.
+      while player.rng.below(100) < [5, 30, 70][seed % 3] { player.press_at_random() }
+      player.run_an_errand(goes_back: seed % 2 == 0)
     }
 
-    _ = session.render((edit provider) => with ui.View = edit provider { view.show(edit game) })
+    events.extend(player.events.keys())
   }
+
+  // Each happens in at least two walks.
+  expect Event.all.filter(event => events.count(each => each == event) < 2) == []
 }

@@ -4,36 +4,9 @@ import ./app { App }
 import ./body { percent }
 import ./gear { Kind }
 import ./hike { Ending, Hike }
-import ./square { Direction, Square }
+import ./routes
 import ./view
 import ./weather
-
-// The minutes from each square to the far station, for someone who knows the whole moor.
-fn distances(walk: Hike) -> Map<Square, Int> {
-  var found = Map.of_pairs([(walk.moor.finish, 0)]), waiting = Deque<Square>()
-  waiting.push_back(walk.moor.finish)
-  while waiting.pop_front() is some(square) {
-    total = (found.get(square) else panic("it was found")) + (walk.minutes_to(square) else 0)
-    for direction in Direction.all {
-      next = square.toward(direction)
-      if walk.moor.is_walkable(next) and (found.get(next) is not some(known) or total < known) {
-        found[next] = total
-        waiting.push_back(next)
-      }
-    }
-  }
-
-  found
-}
-
-fn best_step(walk: Hike, to_go: Map<Square, Int>) -> Direction {
-  choices = Direction.all.filter_map(direction => {
-    next = walk.kit.here.toward(direction)
-    (direction, try to_go.get(next) + try walk.minutes_to(next))
-  })
-
-  (choices.min_by(choice => choice.1) else panic("she isn't walled in")).0
-}
 
 // A player who's refused just carries on.
 fn try_to_use(edit walk: Hike, kind: Kind) {
@@ -71,10 +44,10 @@ type Habit = never_unpacks | never_sleeps | sensible
 
 fn play(seed: Int, habit: Habit) -> Hike {
   var walk = Hike.new(u32(seed))
-  to_go = distances(walk)
+  to_go = routes.distances(walk, walk.moor.finish)
   while walk.ending is none {
     if habit is not :never_unpacks { look_after(edit walk, habit is :sensible) }
-    if walk.ending is none { walk.walk(best_step(walk, to_go)) }
+    if walk.ending is none { walk.walk(routes.best_step(walk, to_go)) }
   }
 
   walk
