@@ -38,3 +38,10 @@ test "trees keep off most of the rain, and wind dries things faster" {
   expect wetting(:rain, false, :trees) == 10 and wetting(:rain, false, :open_air) == 30
   expect wetting(:clear, false, :wind) == -18 and wetting(:clear, true, :wind) == 1
 }
+
+test "walking at night costs energy, and with none left she chills fast" {
+  expect after_hours(2, Conditions { ..in_sun, is_dark: true }).energy
+    < after_hours(2, in_sun).energy
+  expect Body { energy: 1 }.warmth_change(in_sun) > 0
+    and Body { energy: 0 }.warmth_change(in_sun) < -15
+}

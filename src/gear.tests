@@ -34,3 +34,16 @@ test "water makes a thing damp, and then soaked" {
   expect wetness_of(699) == :damp and wetness_of(700) == :soaked
   expect after_wetting(990, 30) == 1000 and after_wetting(5, -10) == 0
 }
+
+test "a step of wetness or haste adds two cells to the tent and the bag, and one to other cloth" {
+  kind = each(Kind.all)
+  step = match kind {
+    :tent | :bag => 2
+    :jumper | :coat | :towel | :socks | :map => 1
+    :stove | :food | :wellies | :lamp | :aid => 0
+  }
+
+  (wetness, fold) = (each(Wetness.all), each(Fold.all))
+  extra = shape(kind, wetness, fold, 0).size - shape(kind, :dry, :neat, 0).size
+  expect extra == step * (Int(wetness != :dry) + Int(wetness == :soaked) + Int(fold == :hasty))
+}

@@ -1,3 +1,4 @@
+import ./moor_view
 import ./score
 
 // A walk under an unchanging sky, which starts with these squares to the east.
@@ -305,6 +306,15 @@ test "a thing that's pulled off lies where it caught, and she misses it an hour 
   expect hike.journal.any(note => note.text.contains("lost the lamp"))
 }
 
+test "the map marks a thing that's pulled off only once she misses it, on the hour" {
+  var hike = hike_with_lost_lamp()
+  hike.spend(60 - 15 - 1, :resting)
+  marks = moor_view.draw(hike, 40).text().count("!!")
+  expect hike.is_unmissed(:lamp)
+  hike.spend(1, :resting)
+  expect moor_view.draw(hike, 40).text().count("!!") == marks + 1
+}
+
 test "she finds a thing that she hadn't missed if she steps back onto it" {
   var hike = hike_with_lost_lamp()
   hike.walk(:west)
@@ -342,4 +352,177 @@ test "the score counts the train, the time to spare, the gear and whether it sti
   careless.reach(:lamp)
   careless.walk(:east)
   expect careless.points() == [200, 20, 550]
+}
+
+// She stands on this ground, with only these in her pack.
+fn hike_on(terrain: Terrain, sky: Sky, layers: [(Kind, Int)], seed: u32 = 1) -> Hike {
+  var hike = hike_over([:path], sky, seed)
+  hike.moor.set(hike.moor.start, terrain)
+  hike.start_with(layers)
+  hike
+}
+
+test "what ten minutes on the ground do to a thing depends on the ground and the sky" {
+  (terrain, sky, time, change) = each(
+    (Terrain.heather, Sky.clear, weather.setting_out, -90),
+    (Terrain.tops, Sky.clear, weather.setting_out, -180),
+    (Terrain.heather, Sky.cloud, weather.setting_out, -20),
+    (Terrain.heather, Sky.rain, weather.setting_out, 300),
+    (Terrain.wood, Sky.rain, weather.setting_out, 100),
+    (Terrain.bothy, Sky.rain, weather.dusk, -140),
+    (Terrain.heather, Sky.clear, weather.dusk, 10),
+    (Terrain.river, Sky.clear, weather.setting_out, 500),
+  )
+  var hike = hike_on(terrain, sky, [(:map, 0), (:stove, 2)])
+  expect hike.kit.lay_out(:map) and hike.kit.lay_out(:stove)
+  hike.kit.wet(:map, 500)
+  hike.time = time
+  hike.spend(10, :resting)
+  expect hike.kit.item(:map).water == 500 + change and hike.kit.item(:stove).water == 0
+}
+
+test "rain wets what dangles or is worn, except for a jumper under a coat" {
+  has_coat = each(true, false)
+  var hike = hike_on(:path, :cloud, [(:jumper, 0), (:coat, 3), (:map, 0)])
+  hike.hang(:map)
+  hike.use(:jumper)
+  if has_coat { hike.use(:coat) }
+  hike.weather = weather.constant(:rain)
+  hike.spend(10, :resting)
+  expect hike.kit.item(:map).water == 300
+  expect hike.kit.item(:jumper).water == if has_coat { 0 } else { 300 }
+}
+
+test "the tent needs path, heather, wood or high ground, and the bag anything but a river" {
+  terrain = each(Terrain.all.filter(terrain => terrain.minutes is not none))
+  var hike = hike_on(terrain, :clear, [(:tent, 0), (:bag, 0)])
+  if terrain is :path | :heather | :wood | :tops {
+    hike.use(:tent)
+    expect hike.use(:tent) fails :already_pitched
+  } else {
+    expect hike.use(:tent) fails :no_pitch
+  }
+
+  if terrain is :river {
+    expect hike.use(:bag) fails :no_bed
+  } else {
+    expect hike.use(:bag) succeeds
+  }
+}
+
+type Striking = packed | hung | left
+
+test "a tent shelters its own square, until it's packed, hung or left" {
+  var hike = hike_on(:heather, :cloud, [(:tent, 0)])
+  camp = hike.kit.here
+  hike.use(:tent)
+  expect hike.shelter_at(camp) == :tent and hike.shelter_at(camp.toward(:east)) == :open_air
+  match each(Striking.all) {
+    :packed => hike.pack(:tent, flat(0))
+    :hung => hike.hang(:tent)
+    :left => for direction in [Direction.east, Direction.west] { hike.walk(direction) }
+  }
+
+  expect hike.shelter_at(camp) == :open_air
+}
+
+test "the bag gives a two-hour nap, or from 18:00 sleep until 06:00, and the lamp is off meanwhile" {
+  (in_bed, awake) =
+    each((18 * 60 - 1, "Day 1 19:59"), (18 * 60, "Day 2 06:00"), (29 * 60, "Day 2 06:00"))
+  var hike = hike_on(:bothy, :cloud, [(:bag, 0), (:lamp, 4)])
+  hike.use(:lamp)
+  hike.reach(:bag)
+  hike.time = in_bed
+  battery = hike.battery
+  hike.use(:bag)
+  expect weather.clock(hike.time) == awake and hike.battery == battery
+}
+
+test "if the train goes while she's busy, she stops where she's got to" {
+  var hike = hike_on(:bothy, :cloud, [(:food, 0), (:coat, 1), (:lamp, 3), (:bag, 3)])
+  hike.time = weather.last_train - 2
+  kind = each(Kind.food, Kind.bag)
+  hike.use(kind)
+  expect hike.ending == :missed_train and hike.time == weather.last_train + 1
+  expect hike.meals == 5 and hike.kit.item(:food).place is :packed(_, _)
+}
+
+test "there are five meals, and gas for four brews" {
+  (kind, uses, refusal) = each((Kind.food, 5, Refusal.no_food), (Kind.stove, 4, Refusal.no_gas))
+  var hike = hike_over([], :clear)
+  for _ in 0..uses { hike.use(kind) }
+  expect hike.use(kind) fails reason and reason == refusal
+}
+
+test "below 30% warmth, a neat repack comes out hasty" {
+  (warmth, cells) = each((30 * body.percent, 8), (30 * body.percent - 1, 10))
+  var hike = hike_on(:path, :cloud, [(:tent, 0)])
+  hike.reach(:tent)
+  hike.body.warmth = warmth
+  hike.repack(:neat)
+  expect hike.kit.item(:tent).cells().size == cells
+}
+
+test "a repack keeps the order that she chose before her last step" {
+  var hike = hike_over([:path], :clear)
+  hike.lay_out_everything()
+  for kind in [Kind.lamp, Kind.tent] { hike.pack(kind, flat(0)) }
+  chosen = hike.kit.item(:tent)
+  hike.walk(:east)
+  hike.reach(:lamp)
+  hike.repack(:neat)
+  expect hike.kit.item(:tent) == chosen and hike.kit.in_the_way(:lamp) == [:tent]
+}
+
+test "weariness adds half to a step, and each dangling thing a minute" {
+  var hike = hike_on(:path, :cloud, [(:lamp, 0), (:map, 1)])
+  next = hike.kit.here.toward(:east)
+  for kind in [Kind.lamp, Kind.map] { hike.hang(kind) }
+  hike.body.energy = 20 * body.percent
+  expect hike.minutes_to(next) == 14 + 2
+  hike.body.energy -= 1
+  expect hike.minutes_to(next) == 21 + 2
+}
+
+// In how many of 300 tries she turns an ankle as she arrives.
+fn ankles_turned(terrain: Terrain, sky: Sky, time: Int = weather.setting_out) -> Int {
+  var hike = hike_on(terrain, sky, []), turned = 0
+  hike.time = time
+  for _ in 0..300 {
+    hike.body.is_limping = false
+    hike.arrive()
+    if hike.body.is_limping { turned += 1 }
+  }
+
+  turned
+}
+
+test "she turns an ankle off the path, most often in the dark, in a river or on wet high ground" {
+  expect ankles_turned(:path, :rain, weather.dusk) == 0
+  expect ankles_turned(:heather, :rain) < 10 and ankles_turned(:tops, :clear) < 10
+  expect ankles_turned(:river, :clear) > 20 and ankles_turned(:tops, :rain) > 20
+  expect ankles_turned(:heather, :clear, weather.dusk) > 40
+}
+
+test "she's only lost on open ground, in mist or unlit dark" {
+  terrain = each(Terrain.all.filter(terrain => terrain.minutes is not none))
+  (sky, time) = (each(Sky.all), each(weather.setting_out, weather.dusk))
+  var hike = hike_on(terrain, sky, [(:lamp, 0)])
+  hike.time = time
+  is_open = terrain is :heather | :bog | :tops
+  expect hike.is_lost() == (is_open and (sky == :mist or time == weather.dusk))
+  hike.use(:lamp)
+  expect hike.is_lost() == (is_open and sky == :mist)
+}
+
+test "a bearing lasts three hours, and a soaked map gives none" {
+  water = each(0, 1000)
+  var hike = hike_on(:heather, :mist, [(:map, 0)])
+  hike.reach(:map)
+  hike.kit.wet(:map, water)
+  hike.use(:map)
+  hike.time += 3 * 60 - 1
+  expect hike.is_lost() == (water == 1000)
+  hike.time += 1
+  expect hike.is_lost()
 }
