@@ -21,13 +21,14 @@ pub fn Hike.walk(edit self, direction: Direction) {
   claim fails == (old @ending is not none or not @moor.is_walkable(from.toward(direction)))
 
   // She moves one square, onto ground that she can walk on. Unless she's lost, it's the way she
-  // meant to go.
+  // meant to go, and it's never backward.
   claim if succeeds {
     (@kit.here.x - from.x).abs() + (@kit.here.y - from.y).abs() == 1
       and @moor.is_walkable(@kit.here)
   }
 
   claim if succeeds and not (old self).is_lost() { @kit.here == from.toward(direction) }
+  claim @kit.here.x != from.x - direction.dx or @kit.here.y != from.y - direction.dy
 
   // What was laid out stays on the square that she left, and so does anything that's torn off.
   claim only_snags_have_fallen(old self, @kit)
@@ -59,6 +60,7 @@ const stray_chance = 0.35
 
 fn Hike.after_straying(edit self, intended: Direction) -> Direction {
   claim result == intended or ((old self).is_lost() and @moor.is_walkable(@kit.here.toward(result)))
+  claim result == intended or result.dx * intended.dx + result.dy * intended.dy == 0
 
   if not @is_lost() or not @rng.chance(stray_chance) { return intended }
   sideways = Direction.all.filter(other => {
