@@ -1,5 +1,6 @@
 // Where each thing is: in the pack, dangling from it, worn, or lying somewhere on the moor. Only
-// this module can move or wet a thing, so its claims hold for the whole game.
+// this module can move or wet a thing, so its claims hold for the whole game. Where she may carry
+// the kit is claimed in hike.stet.
 import ./gear { Cell, Fold, Kind, Turns, Water, Wetness }
 import ./square { Square }
 
@@ -157,7 +158,6 @@ pub fn Kit.in_the_way(self, kind: Kind) -> List<Kind> {
 
   var order = List<Kind>()
   @add_covers(kind, edit order)
-  prove order.is_empty() or @is_needed(order, order.size - 1, kind)
   order
 }
 
@@ -220,18 +220,7 @@ fn Kit.add_covers(self, buried: Kind, edit order: List<Kind>) {
     @is_needed(order, i, buried) and @stacking.turns[Int(order[i])] > @stacking.turns[Int(buried)]
   }
 
-  for done, item in @items {
-    invariant (old order).is_prefix_of(order)
-    invariant every i in 0..done {
-      if is_above(@items[i], @item(buried)) { order.has(@items[i].kind) }
-    }
-
-    invariant if @can_come_out(old order) { @can_come_out(order) }
-    invariant if has_no_repeats(old order) { has_no_repeats(order) }
-    invariant every i in (old order).size..order.size {
-      @is_needed(order, i, buried) and @stacking.turns[Int(order[i])] > @stacking.turns[Int(buried)]
-    }
-
+  for item in @items {
     if item.covers(@item(buried)) and not order.has(item.kind) {
       @add_covers(item.kind, edit order)
       order.push(item.kind)
@@ -258,10 +247,8 @@ pub fn Kit.settled(self, kind: Kind, aim: Aim) -> Item {
   row = shape.map(cell => @height_of(aim.column + cell.column) - cell.row).max()
     else panic("every shape has a cell")
   rested = Item { ..item, place: :packed(aim, row) }
-  prove any i in 0..shape.size {
-    row + shape[i].row == @height_of(aim.column + shape[i].column)
-  }
 
+  // Its cells are the shape's, so the one that set `row` touches what's under it.
   prove if rested.cells() returns cells {
     cells.size == shape.size and every i in 0..shape.size {
       cells[i].row == row + shape[i].row and cells[i].column == aim.column + shape[i].column

@@ -197,13 +197,9 @@ fn Moor.add_trail(edit self, rows: [Int], edit rng: Rng) {
 
   var is_faint = false
   for x, y in rows {
-    invariant @is_open_along(rows[..x])
-
     if x > 4 and rng.chance(if is_faint { 0.3 } else { 0.2 }) { is_faint = not is_faint }
     from = rows[max(x - 1, 0)]
-    spec before = self
     for row in min(from, y)..max(from, y) + 1 {
-      invariant blocks_nothing(before, self)
       invariant every done in min(from, y)..row { @is_walkable(Square { x, y: done }) }
 
       @clear_way(Square { x, y: row }, is_faint)

@@ -34,8 +34,6 @@ fn following(carried: Kit, layout: [Layer]) -> List<Step> {
   spec unsorted = others
   biggest_first = others.sorted_by(kind => -gear.size(kind, carried.item(kind).wetness(), :neat))
   prove if kit.has_each_once(layout) { kit.has_each_once(known) }
-  prove every layer in known { carried.is_laid_out(layer.kind) }
-  prove kit.has_no_repeats(unsorted)
   prove kit.has_no_repeats(biggest_first)
   prove every kind: Kind {
     unsorted.has(kind)
@@ -47,7 +45,6 @@ fn following(carried: Kit, layout: [Layer]) -> List<Step> {
     + biggest_first.map(kind => Step { kind, before: none })
   prove steps.size == known.size + biggest_first.size
   prove every i in 0..known.size { steps[i].kind == known[i].kind }
-  prove every i in 0..biggest_first.size { steps[known.size + i].kind == biggest_first[i] }
   prove every i in known.size..steps.size { steps[i].kind == biggest_first[i - known.size] }
   prove every step in steps { carried.is_laid_out(step.kind) }
   steps

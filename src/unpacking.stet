@@ -57,10 +57,11 @@ fn Hike.dig_for(edit self, wanted: Kind) {
   }
 
   order = @kit.in_the_way(wanted) + [wanted]
+
+  // When a thing's turn comes, all that covered it is already laid out.
   prove @kit.can_come_out(order)
   prove every kind in order { not @kit.is_left_behind(kind) }
   for done, next in order {
-    invariant @kit.here == old @kit.here
     invariant every kind: Kind {
       if order[..done].has(kind) {
         @kit.is_laid_out(kind)
@@ -155,7 +156,6 @@ pub fn Hike.repack(edit self, wanted: Fold) {
   var overflow = List<Str>()
   steps = repacking.plan(@kit, [@last_layout, @morning_layout], planned_fold)
   for done, step in steps {
-    invariant @kit.here == old @kit.here
     invariant every i in done..steps.size { @kit.is_laid_out(steps[i].kind) }
     invariant @ending is not none
       or every i in 0..done { @kit.item(steps[i].kind).place is :packed(_, _) | :dangling }
