@@ -526,3 +526,9 @@ test "a bearing lasts three hours, and a soaked map gives none" {
   hike.time += 1
   expect hike.is_lost()
 }
+
+test "things that no layout knows go back biggest first" {
+  var hike = hike_on(:path, :clear, [(:lamp, 0), (:tent, 1), (:coat, 0)])
+  hike.lay_out_everything()
+  expect repacking.plan(hike.kit, [], :neat).map(step => step.kind) == [:tent, :coat, :lamp]
+}

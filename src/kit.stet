@@ -16,7 +16,11 @@ pub type Place = packed(aim: Aim, row: Int) | dangling | worn | lying(Square)
 
 pub data Item { kind: Kind, water: Water, place: Place }
 
-pub fn Item.wetness(self) -> Wetness { gear.wetness_of(@water) }
+pub fn Item.wetness(self) -> Wetness {
+  claim Int(result) == Int(@water >= 200) + Int(@water >= 700)
+
+  gear.wetness_of(@water)
+}
 
 // The cells of the pack that it fills. They aren't stored, so they can't disagree with its wetness.
 pub fn Item.cells(self) -> List<Cell> {
@@ -127,7 +131,11 @@ pub fn Kit.new(here: Square) -> Kit {
   }
 }
 
-pub fn Kit.item(self, kind: Kind) -> Item { @items[Int(kind)] }
+pub fn Kit.item(self, kind: Kind) -> Item {
+  claim result.kind == kind
+
+  @items[Int(kind)]
+}
 
 pub fn Kit.kinds_at(self, place: Place) -> List<Kind> {
   claim every kind: Kind { result.has(kind) == (@item(kind).place == place) }

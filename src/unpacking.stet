@@ -10,10 +10,19 @@ pub fn Hike.minutes_to_reach(self, kind: Kind) -> Int {
   if @kit.is_laid_out(kind) { 0 } else { minutes_to_lay_out * (@kit.in_the_way(kind).size + 1) }
 }
 
+// All that covered the thing is now on the ground beside her.
+spec fn is_dug_out(before: Kit, after: Kit, kind: Kind) -> Bool {
+  every item in before.items {
+    if kit.is_above(item, before.item(kind)) { after.is_laid_out(item.kind) }
+  }
+}
+
 // Lays a thing out, after laying out everything that's in its way.
 pub fn Hike.reach(edit self, kind: Kind) {
   claim fails == (old @ending is not none or (old @kit).is_left_behind(kind))
-  claim if succeeds and @ending is none { @kit.is_laid_out(kind) }
+  claim if succeeds and @ending is none {
+    @kit.is_laid_out(kind) and is_dug_out(old @kit, @kit, kind)
+  }
 
   // Everything else stays where it was.
   claim if (old @kit).is_laid_out(kind) { nothing_has_moved(old @kit, @kit) }
@@ -50,7 +59,10 @@ fn Hike.dig_for_each(edit self, wanted: [Kind]) {
 
 fn Hike.dig_for(edit self, wanted: Kind) {
   proved require not @kit.is_left_behind(wanted)
-  claim if @ending is none { @kit.is_laid_out(wanted) }
+  claim if @ending is none {
+    @kit.is_laid_out(wanted) and is_dug_out(old @kit, @kit, wanted)
+  }
+
   claim every kind: Kind {
     has_stayed((old @kit).item(kind), @kit.item(kind))
       or (@kit.is_laid_out(kind) and (kind == wanted or (old @kit).in_the_way(wanted).has(kind)))

@@ -32,6 +32,13 @@ fn Hike.objection_to(self, kind: Kind) -> Refusal? {
 // Reaches a thing and uses it. Unless it's put on, it's then lying out with whatever covered it.
 // Using something that she's wearing takes it off.
 pub fn Hike.use(edit self, kind: Kind) {
+  claim fails == (old @ending is not none or (old self).objection_to(kind) is not none)
+
+  // Nothing is used from inside the pack, or from another square.
+  claim if succeeds and @ending is none {
+    (@kit.is_laid_out(kind) or @is_wearing(kind)) and is_dug_out(old @kit, @kit, kind)
+  }
+
   @refuse_if_over()
   if @objection_to(kind) is some(refusal) { fail refusal }
   was_worn = @is_wearing(kind)
@@ -53,6 +60,8 @@ pub fn Hike.use(edit self, kind: Kind) {
 }
 
 fn Hike.put_on(edit self, kind: Kind) {
+  claim @is_wearing(kind) and only_moves(old @kit, @kit, kind)
+
   @kit.wear(kind)
   @note("She puts on the {kind.title}.")
   @spend(1, :busy)
