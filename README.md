@@ -30,31 +30,58 @@ lets it go. So `c` `c` `r` digs out the raincoat, puts it on and repacks, and `t
 the tent and sleeps.
 
 ## What's proved, and what's tested
-Proved, for each operation that moves or wets a thing:
-- No two things in the pack overlap, and nothing sticks out of it.
+Proved of the pack, for every operation that moves or wets a thing:
+- No two things overlap, nothing sticks out, and each rests on the bottom or on another thing.
 - A packed thing doesn't move, or get wetter or drier, until it's laid out, and that only happens
-  when nothing is above it. A thing that's packed never goes under what was already there.
-- A thing that falls or is laid out lands on the walker's square. It never moves to another while
-  it's on the ground, and can only be picked up from that square.
+  when nothing is above it. A thing that goes in never ends up under what was already there.
+- A packed thing fills exactly as many cells as its wetness and its fold say, however it's turned. A
+  soft thing is bigger when damp, again when soaked and again with a hasty fold, and a hard thing
+  never changes.
 - There's always exactly one of each thing.
 
-It's also proved that the formula for size makes a soft thing bigger with each step of wetness and
-with a hasty fold, and leaves a hard thing alone. That each shape has that many cells is tested, for
-every thing, wetness, fold and turn.
+Proved of a walk:
+- What's listed as in a thing's way is all that covers it, and all that covers those, and nothing
+  else, in an order in which they can come out. Reaching a thing moves only it and those. Unless the
+  walk ends meanwhile, reaching or using it gets it out, with all that covered it laid out.
+- A repack packs or hangs all that's laid out, unless the walk ends meanwhile, and moves nothing
+  else.
+- Only a step moves her, and it goes one square, onto ground that she can walk on. It goes the way
+  she chose unless she's lost, and then at worst sideways.
+- What's laid out or torn off stays on the square that she left, and can only be picked up there. A
+  step only ever shakes off what dangles, and only as she leaves a wood or a stile.
+- An action that's refused changes nothing at all, and every action is refused once the walk is
+  over.
+- During a walk, no key moves her more than a square, or takes anything off another square. Only `y`
+  walks away from gear that's laid out.
+- Every moor has a way on foot from one station to the other, and the land never changes.
 
-The rest is only tested: that things come to rest on something, that the keys call those operations
-rightly (by random play), that the far station can be reached (on generated moors), the weather's
-effects, snagging, the score and the screen. Scripted walkers check that the game can be won, and
-not without opening the pack. That everything fits in the morning is tested, and checked at the start
-of every walk.
+Checked at the start of every walk: that everything fits. It's proved that no walk starts unless all
+the gear is packed, dry and neat, and that this leaves no cell spare. That the search always finds
+such a fit is only tested, and the program would stop if it didn't.
+
+The proofs are about calls that return. They don't rule out a panic or a hang, though digging is
+proved never to find a thing still covered. The cells of all the shapes are counted by the build,
+and the proof of size rests on that count.
+
+The rest is only tested:
+- That each key does the action that it should, and that the screen shows the true state.
+- That each shape is in one piece, and which layout a repack chooses.
+- How the weather wets and dries things, her warmth and energy, what each thing does, how long it
+  all takes, when she's lost, how often things snag, and the score.
+- That the way across can be walked in time. Scripted walkers check that the game can be won, and
+  not without opening the pack.
+
+Random play checks the pack and the dropped things again after every key, and draws every screen. It
+fails unless its walks get as far as an overflow, a tear, a return for a dropped thing, a river, a
+night in the tent and each of the three endings.
 
 ## The code
 | In src/ | What it has |
 |-|-|
-| gear, kit | Shapes, and where each thing is. The proofs are here |
+| gear, kit | Shapes, and where each thing is, with the claims about the pack |
 | morning, repacking | Finding a perfect fit, and planning a repack |
 | square, moor, weather, body | The land, the sky and the walker |
-| hike, with walking, unpacking, using and snags | One walk, and each action in it |
+| hike, with walking, unpacking, using and snags | One walk, and each action in it, with the claims about a walk |
 | score | What a finished walk is worth |
 | app | What each key does |
 | view, the `_view` files, pages, paint | The screen |
