@@ -39,6 +39,13 @@ test "quitting takes two presses in a row" {
   expect not after("q").has_quit and not after("qzq").has_quit and after("qq").has_quit
 }
 
+test "a q that puts down what she's holding isn't the first of those two" {
+  var app = after("tpqq")
+  expect not app.has_quit and app.screen == :gear
+  app.type_in("q")
+  expect app.has_quit
+}
+
 test "packing by hand chooses the order, so what's needed next can go on top" {
   var app = after("cu")
   for kind in [Kind.jumper, Kind.coat] {
