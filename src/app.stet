@@ -55,6 +55,14 @@ pub fn App.press(edit self, key: Key) {
   // A key that shows a notice has cost her nothing.
   claim if old @hike.ending is none and not @notice.is_empty() { identical(@hike, old @hike) }
 
+  // She never gives up a walk, or leaves gear, unless the screen has just asked whether to.
+  claim if old @hike.ending is none {
+    (@has_quit == old @has_quit or old @notice == "Press q again to give up the walk.")
+      and (@hike.kit.here == old @hike.kit.here
+        or (old @hike).kit.laid_out().is_empty()
+        or old @notice == "Gear is still laid out! Press r to repack, or y to walk on without it.")
+  }
+
   if @shows_help or key is :char('?') {
     (@shows_help, @last_key, @notice) = (not @shows_help, none, "")
     return
