@@ -44,5 +44,6 @@ SPEC.md is a short brief. These are the readings that were chosen.
 - Things snag as she leaves a wood or a stile. One that's pulled off lies on that square, and is
   only marked on the map once she misses it, an hour later. Wading wets what dangles.
 - Walking away from gear that's laid out has to be confirmed with `y`.
+- While she packs by hand, `q` only puts the thing down. It takes two more to quit.
 - Repacking tries the layout from her last step, then the morning's, then biggest first, and uses
   whichever leaves least outside. It leaves alone what's already packed or dangling.

@@ -52,7 +52,8 @@ Proved of a walk:
 - An action that's refused changes nothing at all, and every action is refused once the walk is
   over.
 - During a walk, no key moves her more than a square, or takes anything off another square. Only `y`
-  walks away from gear that's laid out.
+  walks away from gear that's laid out, and only `q` gives up the walk, each straight after a key
+  that raised the question. That the question is then drawn is only tested.
 - Every moor has a way on foot from one station to the other, and the land never changes.
 
 Checked at the start of every walk: that everything fits. It's proved that no walk starts unless all

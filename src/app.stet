@@ -1,13 +1,24 @@
 // The state of the interface, and what each key does to it.
 import extra/tui { Key }
 import ./gear { Kind }
-import ./hike { Hike }
+import ./hike { Hike, Refusal }
 import ./kit { Aim }
 import ./repacking
 import ./square { Direction }
 
 // While `aiming`, the selected thing is held over the pack.
 pub type Screen = moor | gear | aiming(Aim)
+
+// Why a key did nothing. Only the very next key can confirm it.
+pub type Notice = refused(Refusal) | confirm_quitting | confirm_leaving(Direction)
+
+pub fn Notice.message(self) -> Str {
+  match self {
+    :refused(refusal) => refusal.message
+    :confirm_quitting => "Press q again to give up the walk."
+    :confirm_leaving(_) => "Gear is still laid out! Press r to repack, or y to walk on without it."
+  }
+}
 
 pub data App {
   seed: u32,
@@ -17,10 +28,7 @@ pub data App {
   selected: Kind = :tent,
   // Where the notes that came from the last action begin, in the journal.
   first_new_note: Int = 0,
-  // Why the last key did nothing.
-  notice: Text = "",
-  // The last key, if it did nothing. The next key may confirm it.
-  last_key: Key? = none,
+  notice: Notice? = none,
   has_quit: Bool = false,
 }
 
@@ -50,40 +58,37 @@ table direction_of(key: Key) -> Direction? {
 }
 
 pub fn App.press(edit self, key: Key) {
-  claim if old @hike.ending is none { is_fair_key(old @hike, @hike, key) }
+  claim if old @hike.ending is none { is_fair_key(old @hike, @hike, key, old @notice) }
 
   // A key that shows a notice has cost her nothing.
-  claim if old @hike.ending is none and not @notice.is_empty() { identical(@hike, old @hike) }
+  claim if old @hike.ending is none and @notice is not none { identical(@hike, old @hike) }
 
-  // She never gives up a walk, or leaves gear, unless the screen has just asked whether to.
-  claim if old @hike.ending is none {
-    (@has_quit == old @has_quit or old @notice == "Press q again to give up the walk.")
-      and (@hike.kit.here == old @hike.kit.here
-        or (old @hike).kit.laid_out().is_empty()
-        or old @notice == "Gear is still laid out! Press r to repack, or y to walk on without it.")
+  // A walk is only given up by a q, when the screen has just asked for one.
+  claim if old @hike.ending is none and not old @has_quit and @has_quit {
+    key is :char('q') and old @notice == :confirm_quitting
   }
 
+  shown = @notice.take()
   if @shows_help or key is :char('?') {
-    (@shows_help, @last_key, @notice) = (not @shows_help, none, "")
+    @shows_help = not @shows_help
     return
   }
 
   if @hike.ending is not none { return @act_after_ending(key) }
   (time, notes) = (@hike.time, @hike.journal.size)
-  @notice = ""
-  @act_on(key) catch refusal { @notice = refusal.message }
-  has_acted = @hike.time != time or @hike.journal.size != notes
-  if has_acted { @first_new_note = notes }
-  @last_key = if has_acted { none } else { key }
+  @act_on(key, shown) catch refusal { @notice = :refused(refusal) }
+  if @hike.time != time or @hike.journal.size != notes { @first_new_note = notes }
 }
 
 // What one key may do to a walk that isn't over.
-spec fn is_fair_key(before: Hike, after: Hike, key: Key) -> Bool {
+spec fn is_fair_key(before: Hike, after: Hike, key: Key, shown: Notice?) -> Bool {
   (from, to) = (before.kit.here, after.kit.here)
   (to.x - from.x).abs() + (to.y - from.y).abs() <= 1
     and hike.leaves_things_where_they_fell(before.kit, after.kit)
-    // Only y walks away from gear.
-    and (to == from or key is :char('y') or every kind: Kind { not before.kit.is_laid_out(kind) })
+    // Only y walks away from gear, and only when the screen has just asked for it.
+    and (to == from
+      or (key is :char('y') and shown is some(:confirm_leaving(_)))
+      or every kind: Kind { not before.kit.is_laid_out(kind) })
 }
 
 // g and n mean nothing during a walk, so a key that was typed ahead can't start another.
@@ -96,8 +101,9 @@ fn App.act_after_ending(edit self, key: Key) {
   }
 }
 
-fn App.act_on(edit self, key: Key) {
-  claim is_fair_key(old @hike, @hike, key)
+fn App.act_on(edit self, key: Key, shown: Notice?) {
+  claim is_fair_key(old @hike, @hike, key, shown)
+  claim @has_quit == old @has_quit or (key is :char('q') and shown == :confirm_quitting)
   claim if fails or @notice != old @notice { identical(@hike, old @hike) }
 
   if @screen is :aiming(aim) { return @act_on_aim(key, aim) }
@@ -111,9 +117,9 @@ fn App.act_on(edit self, key: Key) {
     :char('e') => @hike.lay_out_everything()
     :char('d') => @hike.lay_out_wet_things()
     :char('z') => @hike.wait()
-    :char('q') if @last_key == key => @has_quit = true
-    :char('q') => @notice = "Press q again to give up the walk."
-    _ if @screen is :moor => @act_on_moor(key)
+    :char('q') if shown == :confirm_quitting => @has_quit = true
+    :char('q') => @notice = :confirm_quitting
+    _ if @screen is :moor => @act_on_moor(key, shown)
     else => @act_on_gear(key)
   }
 }
@@ -134,17 +140,17 @@ fn App.repack(edit self, fold: gear.Fold) {
   @screen = :moor
 }
 
-fn App.act_on_moor(edit self, key: Key) {
+fn App.act_on_moor(edit self, key: Key, shown: Notice?) {
   if key is :char(' ') | :tab | :enter { @screen = :gear }
 
   // It takes a different key to leave gear behind, so that an arrow that's held down can't do it.
-  if key is :char('y') and @last_key is some(arrow) and direction_of(arrow) is some(confirmed) {
+  if key is :char('y') and shown is some(:confirm_leaving(confirmed)) {
     return @hike.walk(confirmed)
   }
 
   direction = direction_of(key) else return
   if not @hike.kit.laid_out().is_empty() {
-    @notice = "Gear is still laid out! Press r to repack, or y to walk on without it."
+    @notice = :confirm_leaving(direction)
     return
   }
 

@@ -30,7 +30,7 @@ test "three keys put the coat on and the rest back" {
 test "walking away from gear takes a y, however often the arrow is pressed" {
   var app = after("lu ")
   for _ in 0..3 { app.press(:right) }
-  expect app.hike.kit.is_laid_out(:lamp) and app.notice.contains("still laid out")
+  expect app.hike.kit.is_laid_out(:lamp) and app.notice == :confirm_leaving(:east)
   app.type_in("yy")
   expect app.hike.kit.is_left_behind(:lamp) and app.hike.kit.here.x == 1
 }
@@ -72,7 +72,7 @@ test "a thing that won't go in stays in her hands, and can be hung outside" {
   var app = after("lp")
   app.press(:left)
   app.press(:down)
-  expect app.screen is :aiming(_) and app.notice == "It won't go in like that."
+  expect app.screen is :aiming(_) and app.notice == :refused(:no_room)
   app.type_in("h")
   expect app.hike.kit.item(:lamp).place is :dangling and app.screen == :moor
 }

@@ -99,7 +99,7 @@ fn Player.press(edit self, key: Key) {
   expect_fair_move(before, @game.hike)
 
   // A key that's refused costs nothing.
-  if not @game.notice.is_empty() {
+  if @game.notice is not none {
     expect @game.hike.time == before.time
     expect @game.hike.kit.items == before.kit.items and @game.hike.kit.here == before.kit.here
     @events.add(:refusal)
@@ -178,7 +178,7 @@ fn Player.head_for(edit self, goal: Square, steps: Int) {
   for _ in 0..steps {
     if @game.hike.kit.here == goal { return }
     @press(arrow(routes.best_step(@game.hike, to_go)))
-    if not @game.notice.is_empty() { @press(:char('y')) }
+    if @game.notice is not none { @press(:char('y')) }
   }
 }
 

@@ -63,10 +63,10 @@ fn draw(edit frame: Frame, app: App) {
     app.hike.journal,
     app.first_new_note,
   )
-  if app.notice.is_empty() {
-    status_view.draw_loose_gear(edit frame, frame.rows - 2, app.hike)
+  if app.notice is some(notice) {
+    frame.put(1, frame.rows - 2, notice.message(), bold(paint.alarm))
   } else {
-    frame.put(1, frame.rows - 2, app.notice, bold(paint.alarm))
+    status_view.draw_loose_gear(edit frame, frame.rows - 2, app.hike)
   }
 
   status_view.draw_keys(edit frame, frame.rows - 1, keys_for(app))

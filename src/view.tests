@@ -25,6 +25,11 @@ test "an arrow takes a step, which moves the clock on" {
 
 test "a step that's refused says why" { expect screen_after(left).contains("no way through") }
 
+test "the screen asks before she gives up, or leaves gear" {
+  expect screen_after("q").contains("Press q again to give up the walk.")
+  expect screen_after("lu " + right).contains("still laid out! Press r to repack, or y to walk on")
+}
+
 test "a small window asks for more room, and a huge one works" {
   expect screen_after("", each((79, 24), (80, 23))).contains("Make the window 80 by 24.")
   expect screen_after("", (300, 90)).contains("@")
