@@ -85,3 +85,8 @@ test "a long night's weather doesn't push bad news off the screen" {
   status_view.draw_journal(edit frame, 0, 3, notes, 0)
   expect frame.text().contains("lost the tent")
 }
+
+test "a lot of bad news doesn't push the first of it off the screen" {
+  screen = screen_after("e" + right + "y")
+  expect screen.contains("leaves the tent behind") and screen.contains("the first aid behind")
+}
