@@ -107,7 +107,15 @@ fn Player.press(edit self, key: Key) {
 
   @note_events(before)
   edit game = @game
-  _ = @session.render((edit provider) => with ui.View = edit provider { view.show(edit game) })
+  frame = @session.render((edit provider) => with ui.View = edit provider { view.show(edit game) })
+  expect_bad_news_shown(before, @game.hike, frame.text())
+}
+
+// A note may be wrapped anywhere between its words.
+fn expect_bad_news_shown(before: Hike, after: Hike, screen: Str) {
+  for note in after.journal[before.journal.size..].filter(note => note.is_bad) {
+    expect screen.words().list().join(" ").contains(note.text)
+  }
 }
 
 fn Player.note_events(edit self, before: Hike) {
