@@ -47,3 +47,5 @@ SPEC.md is a short brief. These are the readings that were chosen.
 - While she packs by hand, `q` only puts the thing down. It takes two more to quit.
 - Repacking tries the layout from her last step, then the morning's, then biggest first, and uses
   whichever leaves least outside. It leaves alone what's already packed or dangling.
+- All the bad news from an action is shown. If the journal is too small for it, it covers the bottom
+  of the map and the pack until the next key. Good news is left out when there's no room for both.

@@ -28,6 +28,8 @@ pub data App {
   selected: Kind = :tent,
   // Where the notes that came from the last action begin, in the journal.
   first_new_note: Int = 0,
+  // Whether the last key was the one that did that action.
+  has_just_acted: Bool = false,
   notice: Notice? = none,
   has_quit: Bool = false,
 }
@@ -69,6 +71,7 @@ pub fn App.press(edit self, key: Key) {
   }
 
   shown = @notice.take()
+  @has_just_acted = false
   if @shows_help or key is :char('?') {
     @shows_help = not @shows_help
     return
@@ -77,7 +80,8 @@ pub fn App.press(edit self, key: Key) {
   if @hike.ending is not none { return @act_after_ending(key) }
   (time, notes) = (@hike.time, @hike.journal.size)
   @act_on(key, shown) catch refusal { @notice = :refused(refusal) }
-  if @hike.time != time or @hike.journal.size != notes { @first_new_note = notes }
+  @has_just_acted = @hike.time != time or @hike.journal.size != notes
+  if @has_just_acted { @first_new_note = notes }
 }
 
 // What one key may do to a walk that isn't over.

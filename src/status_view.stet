@@ -84,12 +84,17 @@ pub fn draw_journal(edit frame: Frame, top: Int, rows: Int, journal: [Note], fir
   }
 
   news = journal[first_new..]
-  all_news = paragraph(news, frame.columns - 2)
-  bad_news = paragraph(news.filter(note => note.is_bad), frame.columns - 2)
+  all_news = paragraph(news, frame.columns)
+  bad_news = bad_news_in(news, frame.columns)
   lines.extend(if all_news.size > rows and not bad_news.is_empty() { bad_news } else { all_news })
   for index, line in lines.last_items(rows) { frame.put_row(1, top + index, line) }
 }
 
+pub fn bad_news_in(notes: [Note], columns: Int) -> List<List<Run>> {
+  paragraph(notes.filter(note => note.is_bad), columns)
+}
+
+// Wraps the notes for a screen this wide, with a margin on each side.
 fn paragraph(notes: [Note], columns: Int) -> List<List<Run>> {
   if notes.is_empty() { return [] }
   runs = notes.map(note => Run {
@@ -97,7 +102,7 @@ fn paragraph(notes: [Note], columns: Int) -> List<List<Run>> {
     style: ink(if note.is_bad { paint.amber } else { paint.chalk }),
   })
 
-  tui.wrap(runs, columns)
+  tui.wrap(runs, columns - 2)
 }
 
 // Says what she's standing on, and how long a step each way would take.

@@ -13,8 +13,7 @@ const min_columns = 80
 const min_rows = 24
 
 const main_top = 2
-const walker_row = main_top + pack_view.height
-const journal_top = walker_row + 1
+const journal_top = main_top + pack_view.height + 1
 
 // This runs again after every key, so the state only changes inside the handler.
 pub fn show(edit app: App) {
@@ -29,10 +28,7 @@ pub fn show(edit app: App) {
 }
 
 fn draw(edit frame: Frame, app: App) {
-  for row in 0..frame.rows {
-    frame.put(0, row, " ".repeat(frame.columns), ink(paint.chalk))
-  }
-
+  clear_from(edit frame, 0)
   if frame.columns < min_columns or frame.rows < min_rows {
     return frame.put(0, 0, "Make the window {min_columns} by {min_rows}.", ink(paint.chalk))
   }
@@ -53,16 +49,7 @@ fn draw(edit frame: Frame, app: App) {
   }
 
   frame.put_frame(pack_left, main_top, pack_picture(app))
-  status_view.draw_walker(edit frame, walker_row, app.hike)
-
-  journal_rows = frame.rows - journal_top - 2
-  status_view.draw_journal(
-    edit frame,
-    journal_top,
-    journal_rows,
-    app.hike.journal,
-    app.first_new_note,
-  )
+  draw_walker_and_journal(edit frame, app)
   if app.notice is some(notice) {
     frame.put(1, frame.rows - 2, notice.message(), bold(paint.alarm))
   } else {
@@ -70,6 +57,27 @@ fn draw(edit frame: Frame, app: App) {
   }
 
   status_view.draw_keys(edit frame, frame.rows - 1, keys_for(app))
+}
+
+fn clear_from(edit frame: Frame, top: Int) {
+  for row in top..frame.rows {
+    frame.put(0, row, " ".repeat(frame.columns), ink(paint.chalk))
+  }
+}
+
+// If the bad news needs more rows than the journal has, it takes them from above until the next
+// key.
+fn draw_walker_and_journal(edit frame: Frame, app: App) {
+  bottom = frame.rows - 2
+  var top = journal_top
+  if app.has_just_acted {
+    news = app.hike.journal[app.first_new_note..]
+    top = min(top, bottom - status_view.bad_news_in(news, frame.columns).size)
+  }
+
+  clear_from(edit frame, top - 1)
+  status_view.draw_walker(edit frame, top - 1, app.hike)
+  status_view.draw_journal(edit frame, top, bottom - top, app.hike.journal, app.first_new_note)
 }
 
 fn pack_picture(app: App) -> Frame {

@@ -90,3 +90,9 @@ test "a lot of bad news doesn't push the first of it off the screen" {
   screen = screen_after("e" + right + "y")
   expect screen.contains("leaves the tent behind") and screen.contains("the first aid behind")
 }
+
+test "the rows that bad news borrows go back to the map and the pack at the next key" {
+  expect not screen_after("e" + right + "y").contains("┗━")
+  expect screen_after("e" + right + "y").contains("warmth")
+  expect screen_after("e" + right + "y ").contains("┗━")
+}
