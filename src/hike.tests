@@ -532,3 +532,10 @@ test "things that no layout knows go back biggest first" {
   hike.lay_out_everything()
   expect repacking.plan(hike.kit, [], :neat).map(step => step.kind) == [:tent, :coat, :lamp]
 }
+
+test "she keeps her socks on if the spare pair got wetter than them while she dug it out" {
+  var hike = hike_on(:river, :cloud, [(:socks, 0)])
+  hike.body.feet = 100
+  hike.use(:socks)
+  expect hike.kit.item(:socks).wetness() == :damp and not hike.body.has_wet_feet()
+}
