@@ -539,3 +539,19 @@ test "she keeps her socks on if the spare pair got wetter than them while she du
   hike.use(:socks)
   expect hike.kit.item(:socks).wetness() == :damp and not hike.body.has_wet_feet()
 }
+
+test "using a thing never leaves her feet wetter" (
+  kind: Kind,
+  sky: Sky,
+  is_wading: Bool,
+  hers: gear.Water,
+  its: gear.Water,
+) {
+  var hike = hike_on(if is_wading { :river } else { :path }, sky, [(kind, 0)])
+  expect hike.kit.lay_out(kind)
+  hike.kit.wet(kind, its)
+  expect hike.kit.pack(kind, flat(0))
+  hike.body.feet = hers
+  hike.use(kind) catch _ {}
+  expect hike.body.feet <= hers
+}

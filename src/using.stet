@@ -45,6 +45,13 @@ pub fn Hike.use(edit self, kind: Kind) {
   @reach(kind)
   if @ending is not none { return }
   if was_worn { return @note("She takes off the {kind.title}.") }
+  @put_to_use(kind)
+}
+
+// There has to be a point to it now, and not just when she began to dig.
+fn Hike.put_to_use(edit self, kind: Kind) {
+  proved require @kit.is_laid_out(kind) and @objection_to(kind) is none
+  claim only_moves(old @kit, @kit, kind) and (@kit.is_laid_out(kind) or @is_wearing(kind))
 
   match kind {
     :coat | :jumper | :wellies | :lamp => @put_on(kind)
@@ -80,6 +87,8 @@ fn Hike.is_too_cold_to_sleep(self) -> Bool {
 pub fn Hike.is_bedtime(self) -> Bool { @is_dark() or @time % weather.day >= bedtime }
 
 fn Hike.sleep(edit self) {
+  claim nothing_has_moved(old @kit, @kit)
+
   until_dawn = (weather.dawn - @time).floor_mod(weather.day)
   for _ in 0..if @is_bedtime() { until_dawn } else { nap } {
     if @ending is not none { return }
