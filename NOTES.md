@@ -23,6 +23,8 @@ SPEC.md is a short brief. These are the readings that were chosen.
 - Each step of wetness (damp from 20%, soaked from 70%) and a hasty fold add one cell to a soft
   thing, or two to the tent and the sleeping bag.
 - Time passes only when she acts, and an action that's refused takes none.
+- If a thing has stopped being of use by the time that she has dug it out, as when the spare socks
+  get wetter than her feet, she leaves it laid out. The digging has still taken its time.
 - The walk ends at the far station, when her warmth runs out, or once 18:00 on day 3 has passed.
 - Only a walker who catches the train scores: 200, 50 for each thing that she still has, 1 for each
   5 minutes to spare, and 300 if nothing is lost or dangling.

@@ -45,6 +45,9 @@ pub fn Hike.use(edit self, kind: Kind) {
   @reach(kind)
   if @ending is not none { return }
   if was_worn { return @note("She takes off the {kind.title}.") }
+
+  // The weather has been at it, and at her, while she dug.
+  if @objection_to(kind) is some(refusal) { return @warn(refusal.message) }
   @put_to_use(kind)
 }
 
