@@ -555,3 +555,12 @@ test "using a thing never leaves her feet wetter" (
   hike.use(kind) catch _ {}
   expect hike.body.feet <= hers
 }
+
+test "if the walk ends while she pitches the tent or reads the map, she doesn't finish" {
+  var hike = hike_on(:path, :clear, [(:tent, 0), (:map, 4)])
+  hike.time = weather.last_train - 3
+  notes = hike.journal.size
+  hike.use(each(Kind.tent, Kind.map))
+  expect hike.ending == :missed_train and hike.journal.size == notes
+  expect not hike.is_tent_up and not hike.seen.has(Square { x: 16, y: 0 })
+}
