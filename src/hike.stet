@@ -131,9 +131,19 @@ pub fn Hike.is_wearing(self, kind: Kind) -> Bool { @kit.item(kind).place is :wor
 
 pub fn Hike.has_light(self) -> Bool { not @is_dark() or (@is_wearing(:lamp) and @battery > 0) }
 
-fn Hike.note(edit self, text: Str) { @journal.push(Note { text, is_bad: false }) }
+// Nothing more happens to her once the walk is over, even partway through an action. So whatever
+// writes in the journal has to prove that it's still going on.
+fn Hike.note(edit self, text: Str) {
+  proved require @ending is none
 
-fn Hike.warn(edit self, text: Str) { @journal.push(Note { text, is_bad: true }) }
+  @journal.push(Note { text, is_bad: false })
+}
+
+fn Hike.warn(edit self, text: Str) {
+  proved require @ending is none
+
+  @journal.push(Note { text, is_bad: true })
+}
 
 fn Hike.refuse_if_over(self) {
   if @ending is not none { fail Refusal.over }
@@ -193,12 +203,15 @@ fn Hike.spend(edit self, minutes: Int, activity: Activity) {
 }
 
 fn Hike.drain_lamp(edit self) {
+  proved require @ending is none
+
   if not @is_wearing(:lamp) or @battery == 0 { return }
   @battery -= 1
   if @battery == 0 { @warn("The lamp flickers and dies.") }
 }
 
 fn Hike.expose(edit self, kind: Kind, now: Conditions) {
+  proved require @ending is none
   claim nothing_has_moved(old @kit, @kit)
 
   was = @kit.item(kind).wetness()
@@ -232,6 +245,8 @@ table onset(sky: Sky) -> Str {
 }
 
 fn Hike.note_changes(edit self, before: Conditions, was: Body) {
+  proved require @ending is none
+
   if @sky() != before.sky { @note(onset(@sky())) }
   if @is_dark() != before.is_dark {
     @note(if @is_dark() { "Night falls." } else { "Day breaks." })

@@ -34,6 +34,7 @@ spec fn only_snags_have_fallen(before: Hike, after: Kit) -> Bool {
 
 // Returns the minutes that she loses.
 fn Hike.snag(edit self) -> Int {
+  proved require @ending is none
   claim only_snags_have_fallen(old self, @kit)
 
   terrain = @moor.at(@kit.here)
@@ -60,6 +61,7 @@ fn Hike.snag(edit self) -> Int {
 }
 
 fn Hike.splash_dangling(edit self) {
+  proved require @ending is none
   claim nothing_has_moved(old @kit, @kit)
 
   for kind in @kit.kinds_at(:dangling).filter(kind => kind.is_soft()) {
@@ -69,6 +71,8 @@ fn Hike.splash_dangling(edit self) {
 }
 
 fn Hike.notice_losses(edit self) {
+  proved require @ending is none
+
   for loss in replace(edit @losses, []) {
     if @kit.is_laid_out(loss.kind) {
       @note("There on the ground: the {loss.kind.title}!")

@@ -53,6 +53,7 @@ pub fn Hike.use(edit self, kind: Kind) {
 
 // There has to be a point to it now, and not just when she began to dig.
 fn Hike.put_to_use(edit self, kind: Kind) {
+  proved require @ending is none
   proved require @kit.is_laid_out(kind) and @objection_to(kind) is none
   claim only_moves(old @kit, @kit, kind) and (@kit.is_laid_out(kind) or @is_wearing(kind))
 
@@ -70,6 +71,7 @@ fn Hike.put_to_use(edit self, kind: Kind) {
 }
 
 fn Hike.put_on(edit self, kind: Kind) {
+  proved require @ending is none
   claim @is_wearing(kind) and only_moves(old @kit, @kit, kind)
 
   @kit.wear(kind)
@@ -90,6 +92,7 @@ fn Hike.is_too_cold_to_sleep(self) -> Bool {
 pub fn Hike.is_bedtime(self) -> Bool { @is_dark() or @time % weather.day >= bedtime }
 
 fn Hike.sleep(edit self) {
+  proved require @ending is none
   claim nothing_has_moved(old @kit, @kit)
 
   until_dawn = (weather.dawn - @time).floor_mod(weather.day)
@@ -103,6 +106,8 @@ fn Hike.sleep(edit self) {
 }
 
 fn Hike.eat(edit self) {
+  proved require @ending is none
+
   @meals -= 1
   @body.restore(warmth: meal_warmth, energy: meal_energy)
   @note("She eats, which leaves {@meals.with_noun("meal", "meals")}.")
@@ -110,6 +115,8 @@ fn Hike.eat(edit self) {
 }
 
 fn Hike.brew(edit self) {
+  proved require @ending is none
+
   @brews -= 1
   @body.restore(warmth: brew_warmth)
   @note("Hot tea. There's gas for {@brews} more.")
@@ -138,6 +145,8 @@ fn Hike.read_map(edit self) {
 }
 
 fn Hike.strap_ankle(edit self) {
+  proved require @ending is none
+
   @body.is_limping = false
   @note("She straps up her ankle.")
   @spend(10, :busy)
@@ -145,6 +154,8 @@ fn Hike.strap_ankle(edit self) {
 
 // The towel takes as much water as it has room for.
 fn Hike.towel_down(edit self) {
+  proved require @ending is none
+
   taken = min(@body.clothes, 1000 - @kit.item(:towel).water)
   @body.clothes -= taken
   @kit.wet(:towel, taken)
@@ -154,6 +165,8 @@ fn Hike.towel_down(edit self) {
 
 // The pair that she takes off becomes the spare.
 fn Hike.change_socks(edit self) {
+  proved require @ending is none
+
   spare = @kit.item(:socks).water
   @kit.wet(:socks, @body.feet - spare)
   @body.feet = spare

@@ -57,6 +57,7 @@ pub fn Hike.is_lost(self) -> Bool {
 const stray_chance = 0.35
 
 fn Hike.after_straying(edit self, intended: Direction) -> Direction {
+  proved require @ending is none
   claim result == intended or ((old self).is_lost() and @moor.is_walkable(@kit.here.toward(result)))
   claim result == intended or result.dx * intended.dx + result.dy * intended.dy == 0
 
@@ -72,6 +73,7 @@ fn Hike.after_straying(edit self, intended: Direction) -> Direction {
 }
 
 fn Hike.arrive(edit self) {
+  proved require @ending is none
   claim nothing_has_moved(old @kit, @kit)
 
   terrain = @moor.at(@kit.here)
