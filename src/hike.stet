@@ -198,6 +198,7 @@ fn Hike.spend(edit self, minutes: Int, activity: Activity) {
     }
   }
 
+  if @ending is not none { return }
   @look_around()
   @notice_losses()
 }

@@ -184,6 +184,7 @@ pub fn Hike.repack(edit self, wanted: Fold) {
     }
   }
 
+  if @ending is not none { return }
   if overflow.is_empty() { return @note("It all goes back in.") }
   @warn("It fit this morning! Left dangling: {overflow.join(", ")}.")
 }

@@ -81,6 +81,7 @@ fn Hike.put_on(edit self, kind: Kind) {
 
 fn Hike.pitch_tent(edit self) {
   @spend(12, :busy)
+  if @ending is not none { return }
   @is_tent_up = true
   @note("The tent is up. It shelters her and all that's laid out.")
 }
@@ -97,9 +98,9 @@ fn Hike.sleep(edit self) {
 
   until_dawn = (weather.dawn - @time).floor_mod(weather.day)
   for _ in 0..if @is_bedtime() { until_dawn } else { nap } {
-    if @ending is not none { return }
     if @is_too_cold_to_sleep() { return @warn("She wakes, too cold to sleep.") }
     @spend(1, :sleeping)
+    if @ending is not none { return }
   }
 
   @note("She wakes, and crawls out of the bag.")
@@ -135,6 +136,7 @@ const bearing_lasts = 3 * weather.hour
 fn Hike.read_map(edit self) {
   range = legible_range(@kit.item(:map).wetness())
   @spend(4, :busy)
+  if @ending is not none { return }
   if range == 0 { return @warn("The map is pulp until it dries.") }
   for x in max(@kit.here.x - range, 0)..min(@kit.here.x + range + 1, moor.width) {
     for y in 0..moor.height { @seen.add(Square { x, y }) }

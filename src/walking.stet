@@ -77,7 +77,11 @@ fn Hike.arrive(edit self) {
   claim nothing_has_moved(old @kit, @kit)
 
   terrain = @moor.at(@kit.here)
-  if @kit.here == @moor.finish { @ending = :caught_train }
+  if @kit.here == @moor.finish {
+    @ending = :caught_train
+    return
+  }
+
   if terrain is :bothy {
     @note("A bothy, with a fire. Anything laid out here will dry.")
   }
