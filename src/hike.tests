@@ -1,3 +1,5 @@
+import extra/tui { Frame }
+import ./gear_view
 import ./moor_view
 import ./score
 
@@ -563,4 +565,16 @@ test "if the walk ends while she pitches the tent or reads the map, she doesn't 
   hike.use(each(Kind.tent, Kind.map))
   expect hike.ending == :missed_train and hike.journal.size == notes
   expect not hike.is_tent_up and not hike.seen.has(Square { x: 16, y: 0 })
+}
+
+fn Hike.gear_list(self, selected: Kind) -> Text {
+  var frame = Frame.new((80, 24))
+  gear_view.draw(edit frame, 0, self, selected)
+  frame.text()
+}
+
+test "the gear list doesn't offer sleep until dawn if it'll be dawn before the bag is out" {
+  var hike = hike_over([], :clear)
+  hike.time = weather.day + weather.dawn - 5
+  expect not hike.gear_list(:bag).contains("Sleep until dawn")
 }
