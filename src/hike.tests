@@ -578,3 +578,23 @@ test "the gear list doesn't offer sleep until dawn if it'll be dawn before the b
   hike.time = weather.day + weather.dawn - 5
   expect not hike.gear_list(:bag).contains("Sleep until dawn")
 }
+
+test "she sleeps for as long as the gear list says, whenever she turns in" {
+  var hike = hike_over([], :clear, u32(each(0..3)))
+  hike.moor.set(hike.moor.start, :bothy)
+  hike.time = each(18 * 60, 20 * 60, 30 * 60) + each(-25..=1)
+  (promise, in_bed) = (hike.gear_list(:bag), hike.time + hike.minutes_to_reach(:bag))
+  hike.use(:bag)
+  if promise.contains("Sleep until dawn") {
+    expect weather.clock(hike.time) == "Day 2 06:00"
+  } else {
+    expect promise.contains("Nap two hours") and hike.time == in_bed + 2 * 60
+  }
+}
+
+test "reaching a thing takes as long as the gear list says" (seed: u32, kind: Kind) {
+  var hike = hike_over([], :rain, seed)
+  promise = hike.gear_list(kind)
+  hike.reach(kind)
+  expect promise.contains("to lay out first: {hike.elapsed()} min.")
+}
