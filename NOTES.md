@@ -33,8 +33,8 @@ SPEC.md is a short brief. These are the readings that were chosen.
   bothy. Trees keep off two thirds of the rain. Dew falls at night. A river soaks what's laid in it.
 - A pitched tent shelters all that's laid out except itself, until it's packed, hung or left. It
   needs path, heather, wood or high ground.
-- The sleeping bag gives a two-hour nap, or from 18:00 sleep until 06:00. She wakes if she gets too
-  cold.
+- The sleeping bag gives a two-hour nap, or from 18:00 sleep until 06:00, going by the time at
+  which she has it out. She wakes if she gets too cold.
 - There are five meals, gas for four brews, and five hours of light, which run down whenever she's
   awake with the lamp on.
 - Below 30% warmth she can only fold hastily. With no energy left, she chills fast.

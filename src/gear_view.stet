@@ -87,7 +87,7 @@ fn whereabouts(walk: Hike, kind: Kind) -> Text {
 fn purpose(walk: Hike, kind: Kind) -> Text {
   match kind {
     :tent => "Shelters her, and all that's laid out."
-    :bag if walk.is_bedtime() => "Sleep until dawn. It's only warm if dry."
+    :bag if walk.would_sleep_until_dawn() => "Sleep until dawn. It's only warm if dry."
     :bag => "Nap two hours, or after 18:00 until dawn."
     :jumper => "Warm while it's dry. Sweaty in the sun."
     :coat => "Keeps rain off her. Sweaty in the sun."

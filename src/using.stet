@@ -90,14 +90,18 @@ fn Hike.is_too_cold_to_sleep(self) -> Bool {
   @body.warmth < too_cold_to_sleep and @body.warmth_change(@conditions(:sleeping)) < 0
 }
 
-pub fn Hike.is_bedtime(self) -> Bool { @is_dark() or @time % weather.day >= bedtime }
+// What counts is the time at which she'd have the bag out.
+pub fn Hike.would_sleep_until_dawn(self) -> Bool {
+  in_bed = @time + @minutes_to_reach(:bag)
+  weather.is_dark(in_bed) or in_bed % weather.day >= bedtime
+}
 
 fn Hike.sleep(edit self) {
   proved require @ending is none
   claim nothing_has_moved(old @kit, @kit)
 
   until_dawn = (weather.dawn - @time).floor_mod(weather.day)
-  for _ in 0..if @is_bedtime() { until_dawn } else { nap } {
+  for _ in 0..if @would_sleep_until_dawn() { until_dawn } else { nap } {
     if @is_too_cold_to_sleep() { return @warn("She wakes, too cold to sleep.") }
     @spend(1, :sleeping)
     if @ending is not none { return }
