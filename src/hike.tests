@@ -2,6 +2,7 @@ import extra/tui { Frame }
 import ./gear_view
 import ./moor_view
 import ./score
+import ./status_view
 
 // A walk under an unchanging sky, which starts with these squares to the east.
 fn hike_over(ahead: [Terrain], sky: Sky = :cloud, seed: u32 = 1) -> Hike {
@@ -597,4 +598,16 @@ test "reaching a thing takes as long as the gear list says" (seed: u32, kind: Ki
   promise = hike.gear_list(kind)
   hike.reach(kind)
   expect promise.contains("to lay out first: {hike.elapsed()} min.")
+}
+
+// What the screen says is left, with her this far west and south of the far station.
+fn distance_shown(west: Int, south: Int) -> Text {
+  var hike = hike_over([]), frame = Frame.new((80, 2))
+  hike.kit.carry_to(Square { x: hike.moor.finish.x - west, y: hike.moor.finish.y + south })
+  status_view.draw_forecast(edit frame, hike)
+  frame.text().lines()[1].first_bytes(17).trim()
+}
+
+test "there are still squares left if she reaches the east edge away from the station" {
+  expect distance_shown(0, -1) == "1 square left"
 }
