@@ -611,3 +611,13 @@ fn distance_shown(west: Int, south: Int) -> Text {
 test "there are still squares left if she reaches the east edge away from the station" {
   expect distance_shown(0, -1) == "1 square left"
 }
+
+fn squares_left(west: Int, south: Int) -> Int? { distance_shown(west, south).cut(' ').0.to_int() }
+
+test "no squares are left at the station, and each step away from it adds one" {
+  // The far station of this moor is in row 13.
+  (west, north) = (each(0, 1, 35, 70), each(0..13))
+  here = squares_left(west, -north) else panic("it's a number")
+  expect squares_left(west + 1, -north) == here + 1 and squares_left(west, -north - 1) == here + 1
+  expect squares_left(0, 0) == 0 and squares_left(0, 1) == 1
+}
