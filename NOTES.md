@@ -51,3 +51,4 @@ SPEC.md is a short brief. These are the readings that were chosen.
   whichever leaves least outside. It leaves alone what's already packed or dangling.
 - All the bad news from an action is shown. If the journal is too small for it, it covers the bottom
   of the map and the pack until the next key. Good news is left out when there's no room for both.
+- "Squares left" is the number of steps to the far station, if nothing were in the way.

@@ -3,7 +3,6 @@
 import extra/tui { Frame, Run }
 import ./body { Level }
 import ./hike { Hike, Note }
-import ./moor
 import ./pack_view
 import ./paint { Rgb, bold, ink, rgb }
 import ./square { Direction }
@@ -21,7 +20,9 @@ table sky_color(sky: Sky) -> u32 {
 // Each forecast hour has its time above it. One that's only a guess has a question mark.
 pub fn draw_forecast(edit frame: Frame, walk: Hike) {
   frame.put(1, 0, weather.clock(walk.time), bold(paint.chalk))
-  frame.put(1, 1, "{moor.width - 1 - walk.kit.here.x} squares left", ink(paint.faded))
+  (here, station) = (walk.kit.here, walk.moor.finish)
+  to_go = (station.x - here.x).abs() + (station.y - here.y).abs()
+  frame.put(1, 1, "{to_go.with_noun("square", "squares")} left", ink(paint.faded))
   for ahead in 0..=weather.forecast_hours {
     then = walk.time + ahead * weather.hour
     sky = walk.weather.forecast(walk.time, ahead)

@@ -19,8 +19,8 @@ test "the pack shows each thing by name" {
 }
 
 test "an arrow takes a step, which moves the clock on" {
-  expect screen_after("").contains("Day 1 08:00") and screen_after("").contains("71 squares")
-  expect not screen_after(right).contains("08:00") and screen_after(right).contains("70 squares")
+  expect screen_after("").contains("Day 1 08:00") and screen_after("").contains("77 squares")
+  expect not screen_after(right).contains("08:00") and screen_after(right).contains("76 squares")
 }
 
 test "a step that's refused says why" { expect screen_after(left).contains("no way through") }

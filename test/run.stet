@@ -28,9 +28,9 @@ fn main() {
   var screen = tui.Pane.new(80, 24, 0)
   wait_for(terminal, edit screen, "IT FIT THIS MORNING")
   terminal.add(" ".bytes)
-  wait_for(terminal, edit screen, "71 squares left")
+  wait_for(terminal, edit screen, "72 squares left")
   terminal.add("\x1b[C".bytes)
-  wait_for(terminal, edit screen, "70 squares left")
+  wait_for(terminal, edit screen, "71 squares left")
 
   // Empty the pack and stuff it all back, and then wait out the rest of the walk.
   terminal.add("ex".bytes)
