@@ -44,7 +44,8 @@ Proved of a walk:
   else, in an order in which they can come out. Reaching a thing moves only it and those. Unless the
   walk ends meanwhile, reaching or using it gets it out, with all that covered it laid out.
 - A repack packs or hangs all that's laid out, unless the walk ends meanwhile, and moves nothing
-  else.
+  else. It only hangs a thing that won't go in, in any column and however it's turned, when its turn
+  comes. Another order might still have fitted it.
 - Only a step moves her, and it goes one square, onto ground that she can walk on. It goes the way
   she chose unless she's lost, and then at worst sideways.
 - What's laid out or torn off stays on the square that she left, and can only be picked up there. A

@@ -67,6 +67,10 @@ pub fn aim_for(carried: Kit, step: Step, fold: Fold) -> Aim? {
       and carried.settled(step.kind, aim).is_inside()
   }
 
+  claim if result is none {
+    has_no_room(carried, step.kind, if step.kind.is_soft() { fold } else { Fold.neat })
+  }
+
   own_fold = if step.kind.is_soft() { fold } else { Fold.neat }
   if step.before is some(before) {
     aim = Aim { ..before, fold: own_fold }
@@ -76,13 +80,28 @@ pub fn aim_for(carried: Kit, step: Step, fold: Fold) -> Aim? {
   snuggest(carried, step.kind, own_fold)
 }
 
+// It would stick out, however it was turned and whichever column it was let go in.
+pub spec fn has_no_room(carried: Kit, kind: Kind, fold: Fold) -> Bool {
+  every turns in 0..4 {
+    every column in 0..kit.columns {
+      not carried.settled(kind, Aim { column, turns, fold }).is_inside()
+    }
+  }
+}
+
 // The aim that shuts in the fewest empty cells, and then lies lowest. It's none if nothing fits.
 pub fn snuggest(carried: Kit, kind: Kind, fold: Fold) -> Aim? {
   claim if result is some(aim) { aim.fold == fold and carried.settled(kind, aim).is_inside() }
+  claim if result is none { has_no_room(carried, kind, fold) }
 
   var fitting = List<(Aim, Item)>()
   for turns in 0..4 {
     for column in 0..kit.columns {
+      // The prover finds this by itself, but slowly.
+      invariant not fitting.is_empty() or every tried in 0..column {
+        not carried.settled(kind, Aim { column: tried, turns, fold }).is_inside()
+      }
+
       aim = Aim { column, turns, fold }
       settled = carried.settled(kind, aim)
       if settled.is_inside() { fitting.push((aim, settled)) }

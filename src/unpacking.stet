@@ -162,6 +162,11 @@ pub fn Hike.repack(edit self, wanted: Fold) {
     }
   }
 
+  // She only hangs a thing if there's no room for it when its turn comes.
+  claim before Hike.hang(walk, kind) {
+    repacking.has_no_room(walk.kit, kind, walk.possible_fold(kind, wanted))
+  }
+
   @refuse_if_over()
   if @kit.laid_out().is_empty() { fail Refusal.nothing_laid_out }
   planned_fold = if @body.is_numb() { Fold.hasty } else { wanted }
