@@ -41,8 +41,9 @@ Proved of the pack, for every operation that moves or wets a thing:
 
 Proved of a walk:
 - What's listed as in a thing's way is all that covers it, and all that covers those, and nothing
-  else, in an order in which they can come out. Reaching a thing moves only it and those. Unless the
-  walk ends meanwhile, reaching or using it gets it out, with all that covered it laid out.
+  else, in an order in which they can come out. Reaching, using or hanging a thing moves only it and
+  those, and waiting moves nothing. Unless it's refused or the walk ends meanwhile, reaching or using
+  a thing gets it out, with all that covered it laid out. When using it is refused is only tested.
 - A repack packs or hangs all that's laid out, unless the walk ends meanwhile, and moves nothing
   else. It only hangs a thing that won't go in, in any column and however it's turned, when its turn
   comes. Another order might still have fitted it.

@@ -17,6 +17,15 @@ spec fn is_dug_out(before: Kit, after: Kit, kind: Kind) -> Bool {
   }
 }
 
+// Apart from the thing itself, only what was in its way has moved, and that's laid out.
+spec fn only_digs_for(before: Kit, after: Kit, kind: Kind) -> Bool {
+  every other: Kind {
+    other == kind
+      or has_stayed(before.item(other), after.item(other))
+      or (after.is_laid_out(other) and before.in_the_way(kind).has(other))
+  }
+}
+
 // Lays a thing out, after laying out everything that's in its way.
 pub fn Hike.reach(edit self, kind: Kind) {
   claim fails == (old @ending is not none or (old @kit).is_left_behind(kind))
@@ -140,6 +149,7 @@ pub fn Hike.hang(edit self, kind: Kind) {
       or (old @kit).is_left_behind(kind))
   claim if succeeds and @ending is none { @kit.item(kind).place is :dangling }
   claim if (old @kit).is_laid_out(kind) { only_moves(old @kit, @kit, kind) }
+  claim only_digs_for(old @kit, @kit, kind)
 
   @refuse_if_over()
   if @kit.item(kind).place is :dangling { fail Refusal.already_dangling }
@@ -195,6 +205,8 @@ pub fn Hike.repack(edit self, wanted: Fold) {
 }
 
 pub fn Hike.wait(edit self) {
+  claim nothing_has_moved(old @kit, @kit)
+
   @refuse_if_over()
   @spend(minutes_to_wait, :resting)
 }

@@ -39,6 +39,8 @@ pub fn Hike.use(edit self, kind: Kind) {
     (@kit.is_laid_out(kind) or @is_wearing(kind)) and is_dug_out(old @kit, @kit, kind)
   }
 
+  claim only_digs_for(old @kit, @kit, kind)
+
   @refuse_if_over()
   if @objection_to(kind) is some(refusal) { fail refusal }
   was_worn = @is_wearing(kind)
