@@ -47,7 +47,7 @@ Proved of a walk:
 - A repack packs or hangs all that's laid out, unless the walk ends meanwhile, and moves nothing
   else. It only hangs a thing that won't go in, in any column and however it's turned, when its turn
   comes. Another order might still have fitted it.
-- Only a step moves her, and it goes one square, onto ground that she can walk on. It goes the way
+- Only a step moves her, and it goes one square, never into a wall or a tarn. It goes the way
   she chose unless she's lost, and then at worst sideways.
 - What's laid out or torn off stays on the square that she left, and can only be picked up there. A
   step only ever shakes off what dangles, and only as she leaves a wood or a stile.

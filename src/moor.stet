@@ -34,6 +34,9 @@ pub fn Moor.at(self, square: Square) -> Terrain {
 }
 
 pub fn Moor.is_walkable(self, square: Square) -> Bool {
+  // The claims about steps and about the way across all rest on this.
+  claim result == (is_on_moor(square) and @at(square) is not :wall | :tarn)
+
   is_on_moor(square) and @at(square).minutes is not none
 }
 
@@ -83,6 +86,7 @@ const legs = width / leg
 // The trail and the ways to the bothies are cut last, so nothing can block them.
 pub fn generate(edit rng: Rng) -> Moor {
   claim result.has_way_across()
+  claim result.at(result.start) is :station and result.at(result.finish) is :station
 
   trail = trail_rows(edit rng)
   var moor = Moor {
