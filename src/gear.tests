@@ -7,7 +7,7 @@ test "every shape has as many different cells as its wetness and folding say" {
 }
 
 test "every shape is in one piece" {
-  cells = shape(each(Kind.all), each(Wetness.all), each(Fold.all), 0)
+  cells = shape(each(Kind.all), each(Wetness.all), each(Fold.all), each(0..4))
   var joined: List<Cell> = [cells[0]]
   for _ in cells {
     joined = cells.filter(a => joined.any(b => a == b or touches(a, b)))

@@ -231,12 +231,15 @@ test "the rules hold whatever is pressed, and every screen can be drawn" {
 test "the rules hold on walks that get as far as tears, rivers, nights out and the train" {
   set_time_limit(120s)
   var events = List<Event>()
-  for seed in 0..36 {
+  for seed in 0..46 {
     var player = Player.new(seed)
+
+    // Some players fumble more than others, and few catch the train. So the last ten just hurry.
+    is_hurrying = seed >= 36
+    fumbles = if is_hurrying { 0 } else { [5, 30, 70][seed % 3] }
     while player.is_walking() {
-      // Some players fumble more than others.
-      while player.rng.below(100) < [5, 30, 70][seed % 3] { player.press_at_random() }
-      player.run_an_errand(goes_back: seed % 2 == 0)
+      while player.rng.below(100) < fumbles { player.press_at_random() }
+      player.run_an_errand(goes_back: seed % 2 == 0 and not is_hurrying)
     }
 
     events.extend(player.events.keys())
