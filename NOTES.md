@@ -8,6 +8,13 @@ SPEC.md is a short brief. These are the readings that were chosen.
 - **Can gear get wet inside the pack?** No, and it can't dry there either. Otherwise a shape would
   have to grow into its neighbours.
 - **Does everything swell?** Only cloth and paper. A stove is the same size in any weather.
+- **Should a repack remember how the pack was a moment ago?** It doesn't. It only knows the layouts
+  from her last step and from the morning, so repacking twice on one square can leave out a thing
+  that just fitted, though nothing has grown. On moor 193, `c` `c` `x` and then `s` `u` `x` hangs
+  the jumper. It could also try the layout from just before she dug, which would make the game
+  easier.
+- **Should keys work while the window is too small?** They do, so time can pass and she can walk
+  while the screen only asks for more room. It could ignore all but quitting.
 
 ## Rules that must always hold
 1. Nothing comes out of my pack while anything covers it.
@@ -26,29 +33,36 @@ SPEC.md is a short brief. These are the readings that were chosen.
 - If a thing has stopped being of use by the time that she has dug it out, as when the spare socks
   get wetter than her feet, she leaves it laid out. The digging has still taken its time.
 - The walk ends at the far station, when her warmth runs out, or once 18:00 on day 3 has passed.
+  Nothing more happens to her after that, even partway through an action.
 - Only a walker who catches the train scores: 200, 50 for each thing that she still has, 1 for each
   5 minutes to spare, and 300 if nothing is lost or dangling.
-- The forecast is right about this hour and the next. Later changes may be an hour out.
+- The forecast is right about this hour and the next. Later changes may be an hour out, so a
+  two-hour spell may not be forecast at all until it's an hour away.
 - Gear dries in the sun, twice as fast on high ground, slowly under cloud, and in any weather at a
-  bothy. Trees keep off two thirds of the rain. Dew falls at night. A river soaks what's laid in it.
-- A pitched tent shelters all that's laid out except itself, until it's packed, hung or left. It
-  needs path, heather, wood or high ground.
+  bothy. Dew falls at night. A river soaks what's laid in it.
+- Trees keep off two thirds of the rain and of the sun, and all the mist and dew. Nothing dries
+  under them in cloud.
+- A pitched tent shelters all that's laid out except itself, until it's packed, hung or left. What
+  it shelters dries very slowly, whatever the sky. It needs path, heather, wood or high ground.
 - The sleeping bag gives a two-hour nap, or from 18:00 sleep until 06:00, going by the time at
   which she has it out. She wakes if she gets too cold.
 - There are five meals, gas for four brews, and five hours of light, which run down whenever she's
   awake with the lamp on.
 - Below 30% warmth she can only fold hastily. With no energy left, she chills fast.
-- A limp, weariness (below 20% energy) and walking in the dark with no lamp each add half to a step's
-  time. Each dangling thing adds a minute. Wet feet, sweating and walking at night cost energy.
+- A limp, weariness (below 20% energy) and walking in the dark with no lamp each add half to a
+  step's time. Each dangling thing adds a minute. Wet feet, sweating and walking at night cost
+  energy.
 - She may turn an ankle off the path, most often in the dark, in a river or on wet high ground.
-- In mist or unlit dark, she may stray sideways from heather, bog or high ground, unless she has read
-  the map in the last three hours. A damp map shows half as far, and a soaked one can't be read.
+- In mist or unlit dark, she may stray sideways from heather, bog or high ground, unless she has
+  read the map in the last three hours. A damp map shows half as far, and a soaked one can't be
+  read.
 - Things snag as she leaves a wood or a stile. One that's pulled off lies on that square, and is
   only marked on the map once she misses it, an hour later. Wading wets what dangles.
 - Walking away from gear that's laid out has to be confirmed with `y`.
 - While she packs by hand, `q` only puts the thing down. It takes two more to quit.
 - Repacking tries the layout from her last step, then the morning's, then biggest first, and uses
-  whichever leaves least outside. It leaves alone what's already packed or dangling.
+  whichever leaves least outside, counting each thing at its dry size. It leaves alone what's
+  already packed or dangling.
 - All the bad news from an action is shown. If the journal is too small for it, it covers the bottom
   of the map and the pack until the next key. Good news is left out when there's no room for both.
 - "Squares left" is the number of steps to the far station, if nothing were in the way.

@@ -5,7 +5,8 @@ A long hike with a backpack packed in layers, played in the terminal.
 Walk east across a generated moor, and catch the last train at 18:00 on day 3. Everything fits when
 you set out. But reaching a thing means laying out all that's above it, in whatever is falling, and
 damp or hastily folded gear comes back bigger. What won't go in dangles outside, where it snags in
-woods and on stiles, and may be pulled off. Watch the forecast, and put on top what you'll need next.
+woods and on stiles, and may be pulled off. Watch the forecast, and put on top what you'll need
+next.
 
     stet build
     tmp/main        # a new moor
@@ -26,8 +27,8 @@ It needs a UTF-8 terminal of at least 80 by 24. A walk is one sitting, and nothi
 | `?`, `q` | Help, and quit (twice) |
 
 While you pack by hand, Left and Right move the thing, Up turns it, `f` changes its fold and Down
-lets it go. So `c` `c` `r` digs out the raincoat, puts it on and repacks, and `t` `t` `b` `b` pitches
-the tent and sleeps.
+lets it go. So `c` `c` `r` digs out the raincoat, puts it on and repacks, and `t` `t` `b` `b`
+pitches the tent and sleeps.
 
 ## What's proved, and what's tested
 Proved of the pack, for every operation that moves or wets a thing:
@@ -42,8 +43,8 @@ Proved of the pack, for every operation that moves or wets a thing:
 Proved of a walk:
 - What's listed as in a thing's way is all that covers it, and all that covers those, and nothing
   else, in an order in which they can come out. Reaching, using or hanging a thing moves only it and
-  those, and waiting moves nothing. Unless it's refused or the walk ends meanwhile, reaching or using
-  a thing gets it out, with all that covered it laid out. When using it is refused is only tested.
+  those, and waiting moves nothing. Unless it's refused or the walk ends meanwhile, reaching or
+  using a thing gets it out, with all that covered it laid out. Which uses are refused is only tested.
 - A repack packs or hangs all that's laid out, unless the walk ends meanwhile, and moves nothing
   else. It only hangs a thing that won't go in, in any column and however it's turned, when its turn
   comes. Another order might still have fitted it.
@@ -52,7 +53,8 @@ Proved of a walk:
 - What's laid out or torn off stays on the square that she left, and can only be picked up there. A
   step only ever shakes off what dangles, and only as she leaves a wood or a stile.
 - An action that's refused changes nothing at all, and every action is refused once the walk is
-  over.
+  over. The two functions that write in the journal are never called after that, even by an action
+  that it cut short.
 - During a walk, no key moves her more than a square, or takes anything off another square. Only `y`
   walks away from gear that's laid out, and only `q` gives up the walk, each straight after a key
   that raised the question. That the question is then drawn is only tested.
@@ -70,13 +72,13 @@ The rest is only tested:
 - That each key does the action that it should, and that the screen shows the true state.
 - That each shape is in one piece, and which layout a repack chooses.
 - How the weather wets and dries things, her warmth and energy, what each thing does, how long it
-  all takes, when she's lost, how often things snag, and the score.
+  all takes, when she's lost, how often things snag, when the walk ends, and the score.
 - That the way across can be walked in time. Scripted walkers check that the game can be won, and
   not without opening the pack.
 
-Random play checks the pack and the dropped things again after every key, and draws every screen. It
-fails unless its walks get as far as an overflow, a tear, a return for a dropped thing, a river, a
-night in the tent and each of the three endings.
+Random play checks the pack and the dropped things again after every key, draws every screen, and
+looks on it for each piece of bad news. It fails unless its walks get as far as an overflow, a tear,
+a return for a dropped thing, a river, a night in the tent and each of the three endings.
 
 ## The code
 | In src/ | What it has |

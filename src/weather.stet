@@ -44,7 +44,8 @@ pub type Weather { actual: List<Sky>, expected: List<Sky> }
 
 const hours = last_train / hour + forecast_hours + 1
 
-// It always starts fine. The forecast has each spell right, but may be an hour out on when it ends.
+// It always starts fine. The forecast may be an hour out on when each spell ends, and so may miss a
+// short one.
 pub fn generate(edit rng: Rng) -> Weather {
   var weather = Weather { actual: [], expected: [] }
   var sky = Sky.clear, end = setting_out / hour + 2
