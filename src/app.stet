@@ -70,6 +70,9 @@ pub fn App.press(edit self, key: Key) {
     key is :char('q') and old @notice == :confirm_quitting
   }
 
+  // A question never outlasts the key that raised it.
+  claim is_raised_by(@notice, key)
+
   shown = @notice.take()
   @has_just_acted = false
   if @shows_help or key is :char('?') {
@@ -95,6 +98,14 @@ spec fn is_fair_key(before: Hike, after: Hike, key: Key, shown: Notice?) -> Bool
       or every kind: Kind { not before.kit.is_laid_out(kind) })
 }
 
+spec fn is_raised_by(notice: Notice?, key: Key) -> Bool {
+  match notice {
+    some(:confirm_quitting) => key is :char('q')
+    some(:confirm_leaving(direction)) => direction_of(key) == direction
+    else => true
+  }
+}
+
 // g and n mean nothing during a walk, so a key that was typed ahead can't start another.
 fn App.act_after_ending(edit self, key: Key) {
   match key {
@@ -108,6 +119,7 @@ fn App.act_after_ending(edit self, key: Key) {
 fn App.act_on(edit self, key: Key, shown: Notice?) {
   claim is_fair_key(old @hike, @hike, key, shown)
   claim @has_quit == old @has_quit or (key is :char('q') and shown == :confirm_quitting)
+  claim @notice == old @notice or is_raised_by(@notice, key)
   claim if fails or @notice != old @notice { identical(@hike, old @hike) }
 
   if @screen is :aiming(aim) { return @act_on_aim(key, aim) }
