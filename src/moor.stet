@@ -109,6 +109,7 @@ pub fn generate(edit rng: Rng) -> Moor {
 
   moor.add_trail(trail, edit rng)
   for index in 1..legs - 1 by 2 {
+    // A bothy and the way to it block nothing.
     invariant moor.is_way_across(trail)
 
     x = index * leg + leg / 2
@@ -117,6 +118,8 @@ pub fn generate(edit rng: Rng) -> Moor {
 
   moor.set(moor.start, :station)
   moor.set(moor.finish, :station)
+
+  // The way across is the trail.
   prove moor.is_way_across(trail)
   moor
 }

@@ -35,7 +35,7 @@ spec fn only_snags_have_fallen(before: Hike, after: Kit) -> Bool {
 // Returns the minutes that she loses.
 fn Hike.snag(edit self) -> Int {
   proved require @ending is none
-  claim only_snags_have_fallen(old self, @kit)
+  claim only_snags_have_fallen(old self, @kit) and moor.is_on_moor(@kit.here)
 
   terrain = @moor.at(@kit.here)
   var delay = 0

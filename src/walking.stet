@@ -37,9 +37,6 @@ pub fn Hike.walk(edit self, direction: Direction) {
   if not @moor.is_walkable(@kit.here.toward(direction)) { fail Refusal.no_way }
   heading = @after_straying(direction)
   target = @kit.here.toward(heading)
-
-  // The prover finds this by itself, but slowly.
-  prove moor.is_on_moor(target) and @moor.is_walkable(target)
   minutes = @minutes_to(target) else panic("she only strays onto walkable ground")
   @is_tent_up = false
   for kind in @kit.laid_out() { @warn("She leaves the {kind.title} behind.") }
