@@ -1,9 +1,11 @@
+import ./weather
+
 fn App.type_in(edit self, letters: Str) {
   for letter in letters.chars { @press(:char(letter)) }
 }
 
-fn after(letters: Str) -> App {
-  var app = App.new(1)
+fn after(letters: Str, seed: u32 = 1) -> App {
+  var app = App.new(seed)
   app.type_in(letters)
   app
 }
@@ -75,4 +77,30 @@ test "a thing that won't go in stays in her hands, and can be hung outside" {
   expect app.screen is :aiming(_) and app.notice == :refused(:no_room)
   app.type_in("h")
   expect app.hike.kit.item(:lamp).place is :dangling and app.screen == :moor
+}
+
+fn App.has_packed(self, kinds: [Kind]) -> Bool {
+  kinds.all(kind => @hike.kit.item(kind).place is :packed(_, _))
+}
+
+test "what was stuffed in a moment ago can be stuffed in again" {
+  expect after("ccx", 193).hike.kit.kinds_at(:dangling) == [:socks, :map, :lamp]
+  app = after("ccxsux", 193)
+  expect app.hike.kit.kinds_at(:dangling) == [:socks, :map, :lamp]
+  expect app.has_packed([:bag, :jumper, :towel, :stove, :wellies])
+  expect weather.clock(app.hike.time) == "Day 1 08:45"
+  expect app.hike.journal.last()?.text == "It all goes back in."
+}
+
+test "what was stuffed in a moment ago goes back in when it's folded smaller" {
+  app = after("ccxsur", 10)
+  expect app.hike.kit.kinds_at(:dangling) == [:socks, :map]
+  expect app.has_packed([:stove, :aid, :jumper])
+  jumper = app.hike.kit.item(:jumper)
+  expect jumper.place is :packed(aim, _) and aim.fold == :neat and jumper.cells().size == 4
+  expect weather.clock(app.hike.time) == "Day 1 08:35"
+}
+
+test "a tent that's stuffed in doesn't fit the room that it left" {
+  expect after("tux", 7).hike.kit.kinds_at(:dangling) == [:tent]
 }
