@@ -8,11 +8,6 @@ SPEC.md is a short brief. These are the readings that were chosen.
 - **Can gear get wet inside the pack?** No, and it can't dry there either. Otherwise a shape would
   have to grow into its neighbours.
 - **Does everything swell?** Only cloth and paper. A stove is the same size in any weather.
-- **Should a repack remember how the pack was a moment ago?** It doesn't. It only knows the layouts
-  from her last step and from the morning, so repacking twice on one square can leave out a thing
-  that just fitted, though nothing has grown. On moor 193, `c` `c` `x` and then `s` `u` `x` hangs
-  the jumper. It could also try the layout from just before she dug, which would make the game
-  easier.
 - **Should keys work while the window is too small?** They do, so time can pass and she can walk
   while the screen only asks for more room. It could ignore all but quitting.
 
@@ -25,6 +20,8 @@ SPEC.md is a short brief. These are the readings that were chosen.
 5. None of my gear ever vanishes or doubles.
 6. It did fit this morning: I set out with everything packed, and not a cell to spare.
 7. There's always a way across the moor.
+8. What came out of my pack since I last packed anything goes back in, so long as none of it has
+   grown and nothing else is laid out with it.
 
 ## Other rules that a player would notice
 - Each step of wetness (damp from 20%, soaked from 70%) and a hasty fold add one cell to a soft
@@ -63,6 +60,11 @@ SPEC.md is a short brief. These are the readings that were chosen.
 - Repacking tries the layout from her last step, then the morning's, then biggest first, and uses
   whichever leaves least outside, counting each thing at its dry size. It leaves alone what's
   already packed or dangling.
+- If that would hang something, she tries retracing her digging: the last thing out goes in first,
+  and each goes where it was. She does so if it leaves less outside, or if the other way breaks
+  rule 8. In that case she does so even if rain or cold then swells a thing, and more dangles.
+- For rule 8, a thing has grown if it's bigger, when its turn comes to go back, than it was in the
+  pack. Wearing it, hanging it or walking on meanwhile makes no difference.
 - All the bad news from an action is shown. If the journal is too small for it, it covers the bottom
   of the map and the pack until the next key. Good news is left out when there's no room for both.
 - "Squares left" is the number of steps to the far station, if nothing were in the way.

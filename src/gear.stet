@@ -98,9 +98,19 @@ pub spec fn are_all_different(cells: [Cell]) -> Bool {
   }
 }
 
+// Where a shape's bottom left corner is, in the thing's picture. A thing
+// may shrink on any side, so its corner moves.
+pub fn corner(kind: Kind, wetness: Wetness, fold: Fold, turns: Turns) -> Cell {
+  corners[Int(kind)][bulk(wetness, fold)][turns]
+}
+
 // Every shape, by kind, bulk and turns. The build reads the pictures, so a proof doesn't have to.
 const shapes: List<List<List<List<Cell>>>> = Kind.all.map(kind => {
   List.filled_by(4, bulk => List.filled_by(4, turns => from_picture(kind, bulk, turns)))
+})
+
+const corners: List<List<List<Cell>>> = Kind.all.map(kind => {
+  List.filled_by(4, bulk => List.filled_by(4, turns => corner_of(drawn(kind, bulk, turns))))
 })
 
 const has_right_sizes: Bool = Kind.all.all(kind => {
@@ -118,6 +128,12 @@ fn fills(cells: [Cell], count: Int) -> Bool {
 }
 
 fn from_picture(kind: Kind, bulk: Bulk, turns: Turns) -> List<Cell> {
+  cells = drawn(kind, bulk, turns)
+  origin = corner_of(cells)
+  cells.map(cell => Cell { column: cell.column - origin.column, row: cell.row - origin.row })
+}
+
+fn drawn(kind: Kind, bulk: Bulk, turns: Turns) -> List<Cell> {
   var cells = List<Cell>()
   for down, line in picture(kind).split(' ').list() {
     for column, mark in line.bytes {
@@ -127,9 +143,13 @@ fn from_picture(kind: Kind, bulk: Bulk, turns: Turns) -> List<Cell> {
     }
   }
 
+  cells
+}
+
+fn corner_of(cells: [Cell]) -> Cell {
   left = cells.map(cell => cell.column).min() else panic("every picture has a cell")
   bottom = cells.map(cell => cell.row).min() else panic("every picture has a cell")
-  cells.map(cell => Cell { column: cell.column - left, row: cell.row - bottom })
+  Cell { column: left, row: bottom }
 }
 
 fn turned(cell: Cell, turns: Turns) -> Cell {

@@ -621,3 +621,28 @@ test "no squares are left at the station, and each step away from it adds one" {
   expect squares_left(west + 1, -north) == here + 1 and squares_left(west, -north - 1) == here + 1
   expect squares_left(0, 0) == 0 and squares_left(0, 1) == 1
 }
+
+test "a repack doesn't retrace her digging if the layout from her last step does as well" {
+  var hike = hike_on(:path, :clear, [(:tent, 0), (:lamp, 0)])
+  before = hike.kit.items
+  hike.lay_out_everything()
+  for kind in [Kind.lamp, Kind.tent] { hike.pack(kind, flat(2)) }
+  hike.reach(:lamp)
+  hike.repack(:neat)
+  expect hike.kit.items == before
+}
+
+test "retracing puts a thing that has shrunk back within its old cells, however it was turned" {
+  (kind, turns) = (each(Kind.all), each(0..4))
+  var carried = Kit.new(Square { x: 0, y: 0 })
+  carried.wet(kind, 1000)
+  expect carried.pack(kind, Aim { column: 1, turns, fold: :hasty })
+  room = carried.item(kind).cells()
+  expect carried.lay_out(kind)
+  carried.wet(kind, -each(0, 500, 1000))
+  aim = repacking.aim_for(carried, repacking.retracing(carried)[0], each(Fold.all))
+    else panic("the pack is empty")
+  expect carried.settled(kind, aim).cells().all(cell => {
+    room.any(was => was.column == cell.column and was.row >= cell.row)
+  })
+}

@@ -45,6 +45,8 @@ pub fn Item.covers(self, other: Item) -> Bool {
 pub type Kit {
   pub readonly items: List<Item>,
   pub readonly here: Square,
+  // What has come out since anything last went in, in that order, and each as it was in the pack.
+  pub readonly came_out: List<Item> = [],
   stacking: ProofOnly<Stacking>,
 }
   // There's exactly one of each thing.
@@ -305,6 +307,7 @@ pub fn Kit.pack(edit self, kind: Kind, aim: Aim) -> Bool {
   settled = @settled(kind, aim)
   if not settled.is_inside() { return false }
   @items[Int(kind)] = settled
+  @came_out.clear()
   @stacking = proof_only(
     Stacking {
       count: @stacking.count + 1,
@@ -322,6 +325,7 @@ pub fn Kit.lay_out(edit self, kind: Kind) -> Bool {
   claim if result { @is_laid_out(kind) } else { self == old self }
 
   if @is_covered(kind) or @is_left_behind(kind) { return false }
+  if @item(kind).place is :packed(_, _) { @came_out.push(@item(kind)) }
   @items[Int(kind)].place = :lying(@here)
   true
 }

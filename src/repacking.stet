@@ -1,10 +1,13 @@
 // Plans how to put back everything that's laid out, for a player who doesn't want to place each
-// thing. It knows a few old layouts and one rule of thumb. It has no idea what will be needed next.
-import ./gear { Fold, Kind }
+// thing. It knows a few old layouts, how things came out, and one rule of thumb. It has no idea
+// what will be needed next.
+import ./gear { Fold, Kind, Wetness }
 import ./kit { Aim, Item, Kit, Layer }
 
-// A thing to put in, and where it went before.
-pub data Step { kind: Kind, before: Aim? }
+// Where to try a thing first: as an old layout held it, or in the room that it has just left.
+pub type Spot = anywhere | aimed(Aim) | vacated(Item)
+
+pub data Step { kind: Kind, spot: Spot }
 
 // Tries each of the layouts, and then biggest first. The first that leaves the least outside wins.
 pub fn plan(carried: Kit, layouts: [List<Layer>], fold: Fold) -> List<Step> {
@@ -16,36 +19,54 @@ pub fn plan(carried: Kit, layouts: [List<Layer>], fold: Fold) -> List<Step> {
     else panic("there's always one plan")
 }
 
+// Undoes her digging, so that the last thing to come out is the first to go back.
+pub fn retracing(carried: Kit) -> List<Step> {
+  claim is_whole_plan(carried, result)
+
+  completed(carried, carried.came_out.reversed()
+    .map(was => Step { kind: was.kind, spot: :vacated(was) }))
+}
+
 // It has one step for each thing that's laid out, and no others.
 pub spec fn is_whole_plan(carried: Kit, steps: [Step]) -> Bool {
   (every kind: Kind {
     carried.is_laid_out(kind) == any step in steps { step.kind == kind }
-  })
-    and every j in 0..steps.size {
-      every i in 0..j { steps[i].kind != steps[j].kind }
-    }
+  }) and has_each_once(steps)
+}
+
+spec fn has_each_once(steps: [Step]) -> Bool {
+  every j in 0..steps.size {
+    every i in 0..j { steps[i].kind != steps[j].kind }
+  }
 }
 
 fn following(carried: Kit, layout: [Layer]) -> List<Step> {
   claim if kit.has_each_once(layout) { is_whole_plan(carried, result) }
 
-  known = layout.filter(layer => carried.is_laid_out(layer.kind))
-  others = carried.laid_out().filter(kind => not known.any(layer => layer.kind == kind))
+  completed(carried, layout.map(layer => Step { kind: layer.kind, spot: :aimed(layer.aim) }))
+}
+
+// Keeps the steps for what's laid out, and adds any other things, biggest first.
+fn completed(carried: Kit, remembered: [Step]) -> List<Step> {
+  claim if has_each_once(remembered) { is_whole_plan(carried, result) }
+
+  known = remembered.filter(step => carried.is_laid_out(step.kind))
+  others = carried.laid_out().filter(kind => not known.any(step => step.kind == kind))
   spec unsorted = others
   biggest_first = others.sorted_by(kind => -gear.size(kind, carried.item(kind).wetness(), :neat))
-  prove if kit.has_each_once(layout) { kit.has_each_once(known) }
+  prove if has_each_once(remembered) { has_each_once(known) }
   prove kit.has_no_repeats(biggest_first)
   prove every kind: Kind {
     unsorted.has(kind)
-      == (carried.is_laid_out(kind) and not any layer in known { layer.kind == kind })
+      == (carried.is_laid_out(kind) and not any step in known { step.kind == kind })
   }
 
   prove every kind: Kind { biggest_first.has(kind) == unsorted.has(kind) }
-  steps = known.map(layer => Step { kind: layer.kind, before: layer.aim })
-    + biggest_first.map(kind => Step { kind, before: none })
-  prove steps.size == known.size + biggest_first.size
-  prove every i in 0..known.size { steps[i].kind == known[i].kind }
-  prove every i in known.size..steps.size { steps[i].kind == biggest_first[i - known.size] }
+  spec first = known
+  steps = known + biggest_first.map(kind => Step { kind, spot: :anywhere })
+  prove steps.size == first.size + biggest_first.size
+  prove every i in 0..first.size { steps[i].kind == first[i].kind }
+  prove every i in first.size..steps.size { steps[i].kind == biggest_first[i - first.size] }
   prove every step in steps { carried.is_laid_out(step.kind) }
   steps
 }
@@ -72,12 +93,22 @@ pub fn aim_for(carried: Kit, step: Step, fold: Fold) -> Aim? {
   }
 
   own_fold = if step.kind.is_soft() { fold } else { Fold.neat }
-  if step.before is some(before) {
-    aim = Aim { ..before, fold: own_fold }
-    if carried.settled(step.kind, aim).is_inside() { return aim }
+  first_try: Aim? = match step.spot {
+    :anywhere => none
+    :aimed(before) => Aim { ..before, fold: own_fold }
+    :vacated(was) => lined_up(was, carried.item(step.kind).wetness(), own_fold)
   }
 
+  if first_try is some(aim) and carried.settled(step.kind, aim).is_inside() { return aim }
   snuggest(carried, step.kind, own_fold)
+}
+
+// Holds a thing so that each part of it is over the column where that part was.
+fn lined_up(was: Item, wetness: Wetness, fold: Fold) -> Aim? {
+  :packed(aim, _) = was.place else return none
+  then = gear.corner(was.kind, was.wetness(), aim.fold, aim.turns)
+  now = gear.corner(was.kind, wetness, fold, aim.turns)
+  Aim { column: aim.column + now.column - then.column, turns: aim.turns, fold }
 }
 
 // It would stick out, however it was turned and whichever column it was let go in.

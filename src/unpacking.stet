@@ -160,8 +160,7 @@ pub fn Hike.hang(edit self, kind: Kind) {
   @spend(minutes_to_hang, :busy)
 }
 
-// Puts back everything that's laid out, and hangs whatever won't go in. Things may swell while she
-// works, so each is aimed when its turn comes.
+// Puts back everything that's laid out, and hangs whatever won't go in.
 pub fn Hike.repack(edit self, wanted: Fold) {
   claim fails == (old @ending is not none or (old @kit).laid_out().is_empty())
   claim every kind: Kind {
@@ -180,8 +179,38 @@ pub fn Hike.repack(edit self, wanted: Fold) {
   @refuse_if_over()
   if @kit.laid_out().is_empty() { fail Refusal.nothing_laid_out }
   planned_fold = if @body.is_numb() { Fold.hasty } else { wanted }
-  var overflow = List<Str>()
   steps = repacking.plan(@kit, [@last_layout, @morning_layout], planned_fold)
+  var retraced = copy self
+  var outcome = @put_back(steps, wanted)
+
+  // A plan can't tell what will swell or shrink while she works, so this is judged by doing both.
+  if not outcome.overflow.is_empty() {
+    other = retraced.put_back(repacking.retracing(retraced.kit), wanted)
+    if not outcome.has_excuse or cells_outside(retraced.kit) < cells_outside(@kit) {
+      self = retraced
+      outcome = other
+    }
+  }
+
+  if @ending is not none { return }
+  if outcome.overflow.is_empty() { return @note("It all goes back in.") }
+  @warn("It fit this morning! Left dangling: {outcome.overflow.join(", ")}.")
+}
+
+fn cells_outside(carried: Kit) -> Int {
+  carried.items.filter(item => item.place is not :packed(_, _)).sum(item => item.kind.cells)
+}
+
+// There's an excuse for an overflow if some thing was bigger at its turn than when it came out, or
+// hadn't come out since she last packed anything.
+data Outcome { overflow: List<Text> = [], has_excuse: Bool = false }
+
+// Things may swell while she works, so each is aimed when its turn comes.
+fn Hike.put_back(edit self, steps: [repacking.Step], wanted: Fold) -> Outcome {
+  proved require repacking.is_whole_plan(@kit, steps)
+
+  came_out = @kit.came_out
+  var outcome = Outcome {}
   for done, step in steps {
     invariant every i in done..steps.size { @kit.is_laid_out(steps[i].kind) }
     invariant @ending is not none
@@ -190,18 +219,22 @@ pub fn Hike.repack(edit self, wanted: Fold) {
       (old @kit).is_laid_out(kind) or has_stayed((old @kit).item(kind), @kit.item(kind))
     }
 
-    if @ending is not none { return }
-    if repacking.aim_for(@kit, step, @possible_fold(step.kind, wanted)) is some(aim) {
+    if @ending is not none { break }
+    fold = @possible_fold(step.kind, wanted)
+    size = gear.size(step.kind, @kit.item(step.kind).wetness(), fold)
+    if not came_out.any(was => was.kind == step.kind and size <= was.cells().size) {
+      outcome.has_excuse = true
+    }
+
+    if repacking.aim_for(@kit, step, fold) is some(aim) {
       @pack(step.kind, aim)
     } else {
       @hang(step.kind)
-      overflow.push(step.kind.title)
+      outcome.overflow.push(step.kind.title)
     }
   }
 
-  if @ending is not none { return }
-  if overflow.is_empty() { return @note("It all goes back in.") }
-  @warn("It fit this morning! Left dangling: {overflow.join(", ")}.")
+  outcome
 }
 
 pub fn Hike.wait(edit self) {
