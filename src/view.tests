@@ -5,6 +5,7 @@ import ./weather
 
 const right = "\x1b[C"
 const left = "\x1b[D"
+const down = "\x1b[B"
 
 // Returns the text on the screen after these keys are typed.
 fn screen_after(keys: Str, size: (Int, Int) = (80, 24)) -> Text {
@@ -95,4 +96,67 @@ test "the rows that bad news borrows go back to the map and the pack at the next
   expect not screen_after("e" + right + "y").contains("┗━")
   expect screen_after("e" + right + "y").contains("warmth")
   expect screen_after("e" + right + "y ").contains("┗━")
+}
+
+const roomy = (80, 24)
+const tiny = (40, 10)
+const question = "Press q again to give up the walk."
+
+// A game on moor 7, in a window that can be resized.
+type Window { app: App, session: ui.Session }
+
+fn Window.new() -> Window { Window { app: App.new(7), session: ui.Session.new(roomy) } }
+
+// Resizes the window, types these keys, and returns the text on the screen.
+fn Window.type_at(edit self, size: (Int, Int), keys: Str = "") -> Text {
+  @session.resize(size)
+  @session.send_keys(keys, uses_alt: false)
+  edit app = @app
+  @session.render((edit provider) => with ui.View = edit provider { show(edit app) }).text()
+}
+
+test "keys do nothing while the window is too small" {
+  var window = Window.new()
+  before = window.type_at(roomy)
+  _ = window.type_at(each(tiny, (79, 24), (80, 23)), "z{right}e?")
+  expect window.type_at(roomy) == before
+  expect before.contains("08:00") and before.contains("75 squares left") and before.contains("@")
+  expect window.app.hike.kit.items.all(item => item.place is :packed(_, _))
+}
+
+test "a small window asks before she gives up, and leaves what she's holding in her hands" {
+  var window = Window.new()
+  before = window.type_at(roomy, "tp")
+  expect window.type_at(tiny, "q").lines()[1].trim_end() == question
+  expect not window.type_at(tiny, down).contains("Press q")
+  expect window.type_at(roomy) == before
+  expect before.contains("08:02") and before.contains("Packing the tent")
+  _ = window.type_at(tiny, "qq")
+  expect window.session.has_quit()
+}
+
+test "a y in a small window withdraws the question about leaving gear" {
+  var window = Window.new()
+  expect window.type_at(roomy, "e{right}").contains("still laid out!")
+  _ = window.type_at(tiny, "y")
+  expect window.type_at(roomy, "y").contains("08:24")
+  walk = window.app.hike
+  expect walk.kit.here == walk.moor.start and walk.kit.laid_out().size == 12
+}
+
+test "a small window shows as much of the question as fits, even over the help" {
+  var window = Window.new()
+  _ = window.type_at(roomy, "?")
+  expect window.type_at((13, 2), "q").lines() == ["Make the wind", "Press q again"]
+  _ = window.type_at(tiny, "z")
+  expect window.type_at(roomy).contains("IT FIT THIS MORNING")
+}
+
+test "once the walk is over, one q quits in a small window, and g and n do nothing" {
+  var window = Window.new()
+  before = window.type_at(roomy, "z".repeat(120) + each("", "?"))
+  _ = window.type_at(tiny, "gn")
+  expect window.type_at(roomy) == before
+  _ = window.type_at(tiny, "q")
+  expect window.session.has_quit()
 }
