@@ -1,5 +1,6 @@
 // A Session runs the view with no terminal.
 
+import random
 import ./hike
 import ./weather
 
@@ -159,4 +160,42 @@ test "once the walk is over, one q quits in a small window, and g and n do nothi
   expect window.type_at(roomy) == before
   _ = window.type_at(tiny, "q")
   expect window.session.has_quit()
+}
+
+// Ctrl-A and Shift-Right are among them.
+fn any_keys() -> List<Text> {
+  var keys: List<Text> = [right, right, left, down, "\x1b[A", "\r", "\t", "\x01", "\x1b[1;2C"]
+  for letter in "tbcslupphfrxdezyygn ?qqq".chars { keys.push("{letter}") }
+  keys
+}
+
+test "whatever is pressed, nothing happens unseen, and q quits just when the screen has asked" {
+  var rng = random.new(each(0..30)), window = Window.new(), size = roomy
+  (keys, sizes) = (any_keys(), [roomy, roomy, (120, 40), tiny, (79, 60), (200, 23)])
+  for _ in 0..300 {
+    if rng.chance(0.3) { size = sizes[rng.below(sizes.size)] }
+    screen = window.type_at(size)
+    (before, key) = (copy window.app, keys[rng.below(keys.size)])
+    is_over = before.hike.ending is not none
+    after = window.type_at(size, key)
+    if not is_over {
+      expect window.app.has_quit == (key == "q" and screen.contains(question))
+    }
+
+    if screen.contains("Make the window") {
+      now = window.app
+      expect now.hike.time == before.hike.time and now.hike.kit.here == before.hike.kit.here
+      expect now.hike.kit.items == before.hike.kit.items and now.seed == before.seed
+      expect now.screen == before.screen and now.selected == before.selected
+      expect now.shows_help == before.shows_help and now.has_just_acted == before.has_just_acted
+      expect now.notice is not some(:confirm_leaving(_))
+      if is_over { expect now.has_quit == (key == "q") }
+      if not now.has_quit { expect after.contains(question) == (key == "q") }
+    }
+
+    // Carry on as if she hadn't quit.
+    if window.app.has_quit {
+      window = Window { app: App { ..window.app, has_quit: false }, session: ui.Session.new(size) }
+    }
+  }
 }
