@@ -8,8 +8,6 @@ SPEC.md is a short brief. These are the readings that were chosen.
 - **Can gear get wet inside the pack?** No, and it can't dry there either. Otherwise a shape would
   have to grow into its neighbours.
 - **Does everything swell?** Only cloth and paper. A stove is the same size in any weather.
-- **Should keys work while the window is too small?** They do, so time can pass and she can walk
-  while the screen only asks for more room. It could ignore all but quitting.
 
 ## Rules that must always hold
 1. Nothing comes out of my pack while anything covers it.
@@ -22,6 +20,7 @@ SPEC.md is a short brief. These are the readings that were chosen.
 7. There's always a way across the moor.
 8. What came out of my pack since I last packed anything goes back in, so long as none of it has
    grown and nothing else is laid out with it.
+9. While the window is too small, no key passes time, moves her or moves any gear.
 
 ## Other rules that a player would notice
 - Each step of wetness (damp from 20%, soaked from 70%) and a hasty fold add one cell to a soft
@@ -57,6 +56,10 @@ SPEC.md is a short brief. These are the readings that were chosen.
   only marked on the map once she misses it, an hour later. Wading wets what dangles.
 - Walking away from gear that's laid out has to be confirmed with `y`.
 - While she packs by hand, `q` only puts the thing down. It takes two more to quit.
+- In a window that's too small, `q` asks before giving up, even over the help or while she packs by
+  hand, and once the walk is over it quits at once. Any other key only withdraws a question.
+- A question outlasts a resize. If `q` has asked, that shows on every screen, and the next `q` quits.
+  The question about leaving gear only shows, and can only be confirmed, in a big enough window.
 - Repacking tries the layout from her last step, then the morning's, then biggest first, and uses
   whichever leaves least outside, counting each thing at its dry size. It leaves alone what's
   already packed or dangling.

@@ -12,7 +12,8 @@ next.
     tmp/main        # a new moor
     tmp/main 7      # moor 7, with the same weather and pack each time
 
-It needs a UTF-8 terminal of at least 80 by 24. A walk is one sitting, and nothing is saved.
+It needs a UTF-8 terminal of at least 80 by 24. In a smaller window the game waits, and only `q`
+works. A walk is one sitting, and nothing is saved.
 
 ## Keys
 | Key | What it does |

@@ -75,6 +75,13 @@ pub fn App.press(edit self, key: Key) {
 
   shown = @notice.take()
   @has_just_acted = false
+
+  // This comes first, since a small window may have asked it over the help or a thing that's held.
+  if key is :char('q') and shown == :confirm_quitting {
+    @has_quit = true
+    return
+  }
+
   if @shows_help or key is :char('?') {
     @shows_help = not @shows_help
     return
@@ -85,6 +92,22 @@ pub fn App.press(edit self, key: Key) {
   @act_on(key, shown) catch refusal { @notice = :refused(refusal) }
   @has_just_acted = @hike.time != time or @hike.journal.size != notes
   if @has_just_acted { @first_new_note = notes }
+}
+
+// While the window is too small to show the game, all that she can do is give up.
+pub fn App.press_unseen(edit self, key: Key) {
+  claim @has_quit
+    == (old @has_quit
+      or (key is :char('q') and (old @notice == :confirm_quitting or @hike.ending is not none)))
+  claim is_raised_by(@notice, key)
+
+  if key is not :char('q') { return @withdraw_question() }
+  if @notice == :confirm_quitting or @hike.ending is not none { @has_quit = true }
+  @notice = :confirm_quitting
+}
+
+pub fn App.withdraw_question(edit self) {
+  if @notice is some(:confirm_quitting | :confirm_leaving(_)) { @notice = none }
 }
 
 // What one key may do to a walk that isn't over.
@@ -118,7 +141,7 @@ fn App.act_after_ending(edit self, key: Key) {
 
 fn App.act_on(edit self, key: Key, shown: Notice?) {
   claim is_fair_key(old @hike, @hike, key, shown)
-  claim @has_quit == old @has_quit or (key is :char('q') and shown == :confirm_quitting)
+  claim @has_quit == old @has_quit
   claim @notice == old @notice or is_raised_by(@notice, key)
   claim if fails or @notice != old @notice { identical(@hike, old @hike) }
 
@@ -133,7 +156,6 @@ fn App.act_on(edit self, key: Key, shown: Notice?) {
     :char('e') => @hike.lay_out_everything()
     :char('d') => @hike.lay_out_wet_things()
     :char('z') => @hike.wait()
-    :char('q') if shown == :confirm_quitting => @has_quit = true
     :char('q') => @notice = :confirm_quitting
     _ if @screen is :moor => @act_on_moor(key, shown)
     else => @act_on_gear(key)

@@ -1,6 +1,6 @@
 // Passes the keys to the app, and draws it.
 import extra/term_ui as ui
-import extra/tui { Frame }
+import extra/tui { Event, Frame }
 import ./app { App }
 import ./gear_view
 import ./moor_view
@@ -17,23 +17,49 @@ const journal_top = main_top + pack_view.height + 1
 
 // This runs again after every key, so the state only changes inside the handler.
 pub fn show(edit app: App) {
-  ui.intercept_keys(event => {
-    :key(key, :plain) = event else return false
-    app.press(key)
-    if app.has_quit { ui.quit() }
-    true
-  })
+  ui.with_size((columns, rows) => {
+    ui.intercept_keys(event => {
+      is_taken = handle(edit app, event, columns, rows)
+      if app.has_quit { ui.quit() }
+      is_taken
+    })
 
-  ui.canvas((edit frame) => draw(edit frame, app))
+    ui.canvas((edit frame) => draw(edit frame, app))
+  })
+}
+
+fn is_too_small(columns: Int, rows: Int) -> Bool { columns < min_columns or rows < min_rows }
+
+// Returns false for what's left to the library, such as Ctrl-C.
+fn handle(edit app: App, event: Event, columns: Int, rows: Int) -> Bool {
+  // In a window that's too small, a key can only ask a question, withdraw one or quit.
+  claim if columns < 80 or rows < 24 {
+    identical(app, App { ..old app, notice: app.notice, has_quit: app.has_quit })
+  }
+
+  :key(key, mods) = event else return false
+  if not is_too_small(columns, rows) {
+    if mods is :plain { app.press(key) }
+  } else if mods is :plain {
+    app.press_unseen(key)
+  } else {
+    app.withdraw_question()
+  }
+
+  mods is :plain
 }
 
 fn draw(edit frame: Frame, app: App) {
   clear_from(edit frame, 0)
-  if frame.columns < min_columns or frame.rows < min_rows {
-    return frame.put(0, 0, "Make the window {min_columns} by {min_rows}.", ink(paint.chalk))
+  if is_too_small(frame.columns, frame.rows) {
+    frame.put(0, 0, "Make the window {min_columns} by {min_rows}.", ink(paint.chalk))
+    return draw_quit_question(edit frame, 0, 1, app)
   }
 
-  if app.shows_help { return pages.draw_help(edit frame, app.seed) }
+  if app.shows_help {
+    pages.draw_help(edit frame, app.seed)
+    return draw_quit_question(edit frame, 2, frame.rows - 2, app)
+  }
 
   pack_left = frame.columns - pack_view.width
   status_view.draw_forecast(edit frame, app.hike)
@@ -57,6 +83,12 @@ fn draw(edit frame: Frame, app: App) {
   }
 
   status_view.draw_keys(edit frame, frame.rows - 1, keys_for(app))
+}
+
+fn draw_quit_question(edit frame: Frame, column: Int, row: Int, app: App) {
+  if app.notice is some(notice) and notice is :confirm_quitting {
+    frame.put(column, row, notice.message(), bold(paint.alarm))
+  }
 }
 
 fn clear_from(edit frame: Frame, top: Int) {

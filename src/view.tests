@@ -199,3 +199,21 @@ test "whatever is pressed, nothing happens unseen, and q quits just when the scr
     }
   }
 }
+
+test "a question from a small window is still showing when it grows, and a q then quits" {
+  var window = Window.new()
+  _ = window.type_at(roomy, each("", "?", "tp"))
+  _ = window.type_at(tiny, "q")
+  expect window.type_at(roomy).contains(question)
+  _ = window.type_at(roomy, "q")
+  expect window.session.has_quit()
+}
+
+test "a window with no room at all, or that's small from the start, still only heeds q" {
+  size = each((0, 0), (1, 1), tiny)
+  var window = Window { app: App.new(7), session: ui.Session.new(size) }
+  _ = window.type_at(size, "zqzq")
+  expect window.app.hike.time == weather.setting_out and not window.session.has_quit()
+  _ = window.type_at(size, "q")
+  expect window.session.has_quit()
+}

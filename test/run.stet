@@ -13,6 +13,11 @@ fn wait_for(terminal: net.Conn, edit screen: tui.Pane, text: Str) {
   }
 }
 
+fn resize(terminal: net.Conn, edit screen: tui.Pane, columns: tui.Dimension, rows: tui.Dimension) {
+  screen.resize(columns, rows)
+  if Exec.resize(terminal, rows, columns) is not :done { panic("it can't be resized") }
+}
+
 fn main() {
   program = settings.program("PROGRAM") else panic("PROGRAM isn't set")
   options = exec.Start {
@@ -30,6 +35,14 @@ fn main() {
   terminal.add(" ".bytes)
   wait_for(terminal, edit screen, "72 squares left")
   terminal.add("\x1b[C".bytes)
+  wait_for(terminal, edit screen, "71 squares left")
+
+  // In a small window, a step isn't taken and q asks first.
+  resize(terminal, edit screen, 40, 10)
+  wait_for(terminal, edit screen, "Make the window 80 by 24.")
+  terminal.add("\x1b[Cq".bytes)
+  wait_for(terminal, edit screen, "Press q again to give up the walk.")
+  resize(terminal, edit screen, 80, 24)
   wait_for(terminal, edit screen, "71 squares left")
 
   // Empty the pack and stuff it all back, and then wait out the rest of the walk.
