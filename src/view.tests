@@ -1,6 +1,7 @@
 // A Session runs the view with no terminal.
 
 import random
+import ./gear { Kind }
 import ./hike
 import ./weather
 
@@ -216,4 +217,23 @@ test "a window with no room at all, or that's small from the start, still only h
   expect window.app.hike.time == weather.setting_out and not window.session.has_quit()
   _ = window.type_at(size, "q")
   expect window.session.has_quit()
+}
+
+// The things whose rows begin with a star. The text has no colours.
+fn marked_on(screen: Str) -> List<Kind> {
+  rows = screen.lines().filter(line => line.starts_with("*"))
+  kinds = Kind.all.filter(kind => rows.any(row => row[3..].starts_with(kind.title)))
+  expect kinds.size == rows.size
+  kinds
+}
+
+test "the gear list marks what's in the way of the thing that's picked" {
+  var window = Window.new()
+  expect marked_on(window.type_at(roomy, "s")) == [:tent, :food]
+  expect marked_on(window.type_at(roomy, "b")) == [:tent, :socks, :stove, :food, :lamp]
+  expect marked_on(window.type_at(roomy, "t")) == []
+}
+
+test "the help explains the mark" {
+  expect screen_after("?").lines().any(line => line.contains("*") and line.contains("in the way"))
 }
