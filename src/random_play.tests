@@ -109,6 +109,20 @@ fn Player.press(edit self, key: Key) {
   edit game = @game
   frame = @session.render((edit provider) => with ui.View = edit provider { view.show(edit game) })
   expect_bad_news_shown(before, @game.hike, frame.text())
+  if @game.screen is :gear and not @game.shows_help { expect_way_marked(@game, frame.text()) }
+}
+
+// The rows that have a star are those of the things that she lays out if she does reach for it.
+fn expect_way_marked(game: App, screen: Str) {
+  var after = copy game.hike
+  after.reach(game.selected) catch _ {}
+  if after.ending is not none { return }
+  for kind in Kind.all {
+    label = "{app.letter_of(kind)} {kind.title}"
+    comes_out_first =
+      kind != game.selected and after.kit.is_laid_out(kind) and not game.hike.kit.is_laid_out(kind)
+    expect screen.contains("*{label}") == (comes_out_first and screen.contains(label))
+  }
 }
 
 // A note may be wrapped anywhere between its words.
