@@ -21,6 +21,7 @@ SPEC.md is a short brief. These are the readings that were chosen.
 8. What came out of my pack since I last packed anything goes back in, so long as none of it has
    grown and nothing else is laid out with it.
 9. While the window is too small, no key passes time, moves her or moves any gear.
+10. The things that are marked as in the way are exactly those that she lays out first.
 
 ## Other rules that a player would notice
 - Each step of wetness (damp from 20%, soaked from 70%) and a hasty fold add one cell to a soft

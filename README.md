@@ -27,6 +27,9 @@ works. A walk is one sitting, and nothing is saved.
 | `z` | Wait half an hour, as for things to dry |
 | `?`, `q` | Help, and quit (twice) |
 
+In the gear list, `*` marks each thing that she'd have to lay out first to reach the one that's
+picked. In colour, the rest of the pack is shaded too.
+
 While you pack by hand, Left and Right move the thing, Up turns it, `f` changes its fold and Down
 lets it go. So `c` `c` `r` digs out the raincoat, puts it on and repacks, and `t` `t` `b` `b`
 pitches the tent and sleeps.

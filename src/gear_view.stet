@@ -12,8 +12,11 @@ const highlight = rgb(0x343a42)
 
 pub fn draw(edit frame: Frame, top: Int, walk: Hike, selected: Kind) {
   frame.put(16, top, "where      water      cells", ink(paint.faded))
+  in_the_way = walk.kit.in_the_way(selected)
   for index, kind in Kind.all {
-    draw_row(edit frame, top + 1 + index, walk, kind, kind == selected)
+    row = top + 1 + index
+    draw_row(edit frame, row, walk, kind, kind == selected)
+    if in_the_way.has(kind) { frame.put(0, row, "*", ink(paint.chalk)) }
   }
 
   below = top + 1 + Kind.all.size

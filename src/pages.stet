@@ -36,6 +36,7 @@ const key_notes: List<(Text, Text)> = [
   ("arrows", "walk"),
   ("space", "open or close the gear list"),
   ("letter", "pick that thing; again to use it"),
+  ("*", "  marks what's in the way of it"),
   ("u", "  lay it out"),
   ("p", "  pack it by hand"),
   ("h", "  hang it outside the pack"),
