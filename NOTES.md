@@ -1,13 +1,7 @@
 # Notes
 
 ## Open questions
-SPEC.md is a short brief. These are the readings that were chosen.
-
-- **What does "cover" mean?** One thing covers another if any of its cells is above any of the
-  other's, in the same column of the pack, whether or not they touch.
-- **Can gear get wet inside the pack?** No, and it can't dry there either. Otherwise a shape would
-  have to grow into its neighbours.
-- **Does everything swell?** Only cloth and paper. A stove is the same size in any weather.
+None.
 
 ## Rules that must always hold
 1. Nothing comes out of my pack while anything covers it.
@@ -24,6 +18,10 @@ SPEC.md is a short brief. These are the readings that were chosen.
 10. The things that are marked as in the way are exactly those that she lays out first.
 
 ## Other rules that a player would notice
+- One thing covers another if any of its cells is above any of the other's, in the same column of
+  the pack, whether or not they touch.
+- Gear neither gets wet nor dries inside the pack.
+- Only cloth and paper swell. A stove is the same size in any weather.
 - Each step of wetness (damp from 20%, soaked from 70%) and a hasty fold add one cell to a soft
   thing, or two to the tent and the sleeping bag.
 - Time passes only when she acts, and an action that's refused takes none.
