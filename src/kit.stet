@@ -71,6 +71,11 @@ pub type Kit {
   claim every item in @items {
     item.place is not :packed(_, _) or is_supported(@items, item)
   }
+  // What came out is still out, and is only listed once.
+  claim every was in @came_out { @items[Int(was.kind)].place is not :packed(_, _) }
+  claim every j in 0..@came_out.size {
+    every i in 0..j { @came_out[i].kind != @came_out[j].kind }
+  }
   claim every method {
     every i in 0..@items.size { is_fair_change(old self, (old @items)[i], @items[i]) }
   }
