@@ -48,10 +48,15 @@ Proved of a walk:
 - What's listed as in a thing's way is all that covers it, and all that covers those, and nothing
   else, in an order in which they can come out. Reaching, using or hanging a thing moves only it and
   those, and waiting moves nothing. Unless it's refused or the walk ends meanwhile, reaching or
-  using a thing gets it out, with all that covered it laid out. Which uses are refused is only tested.
+  using a thing gets it out, with all that covered it laid out, and reaching it lays out all that's
+  listed. Which uses are refused, and that the `*` marks show that list, are only tested.
 - A repack packs or hangs all that's laid out, unless the walk ends meanwhile, and moves nothing
   else. It only hangs a thing that won't go in, in any column and however it's turned, when its turn
   comes. Another order might still have fitted it.
+- A repack gets everything back in, unless the walk ends meanwhile, or it finds a thing that's bigger
+  at its turn than when it came out, or that isn't on the list of what has come out since she last
+  packed anything. That the list is complete, and that it only finds those when they're so, are only
+  tested.
 - Only a step moves her, and it goes one square, never into a wall or a tarn. It goes the way
   she chose unless she's lost, and then at worst sideways.
 - What's laid out or torn off stays on the square that she left, and can only be picked up there. A
@@ -62,6 +67,9 @@ Proved of a walk:
 - During a walk, no key moves her more than a square, or takes anything off another square. Only `y`
   walks away from gear that's laid out, and only `q` gives up the walk, each straight after a key
   that raised the question. That the question is then drawn is only tested.
+- Under 80 columns or 24 rows, a key can only ask or withdraw a question, or quit. The walk, the
+  screen that she left and what's picked or held don't change. That the window's true size is used
+  is only tested.
 - Every moor has a way on foot from one station to the other, and the land never changes.
 
 Checked at the start of every walk: that everything fits. It's proved that no walk starts unless all
@@ -69,8 +77,9 @@ the gear is packed, dry and neat, and that this leaves no cell spare. That the s
 such a fit is only tested, and the program would stop if it didn't.
 
 The proofs are about calls that return. They don't rule out a panic or a hang, though digging is
-proved never to find a thing still covered. The cells of all the shapes are counted by the build,
-and the proof of size rests on that count.
+proved never to find a thing still covered. The build counts the cells of all the shapes, and
+checks that each of a thing's shapes lies within its bigger ones. The proofs of size and of
+repacking rest on that.
 
 The rest is only tested:
 - That each key does the action that it should, and that the screen shows the true state.
@@ -81,8 +90,10 @@ The rest is only tested:
   not without opening the pack.
 
 Random play checks the pack and the dropped things again after every key, draws every screen, and
-looks on it for each piece of bad news. It fails unless its walks get as far as an overflow, a tear,
-a return for a dropped thing, a river, a night in the tent and each of the three endings.
+looks on it for each piece of bad news and each `*`. It fails unless its walks get as far as an
+overflow, a tear, a return for a dropped thing, a river, a night in the tent and each of the three
+endings. Other random tests check that what came out goes back in, from their own record of it, and
+mix keys with resizes.
 
 ## The code
 | In src/ | What it has |

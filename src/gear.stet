@@ -104,6 +104,42 @@ pub fn corner(kind: Kind, wetness: Wetness, fold: Fold, turns: Turns) -> Cell {
   corners[Int(kind)][bulk(wetness, fold)][turns]
 }
 
+// A thing that's no bigger than it was fills no part of its picture that it didn't fill then.
+pub proof fn smaller_lies_within(
+  kind: Kind,
+  turns: Turns,
+  wetness: Wetness,
+  fold: Fold,
+  old_wetness: Wetness,
+  old_fold: Fold,
+) {
+  require size(kind, wetness, fold) <= size(kind, old_wetness, old_fold)
+
+  claim lies_within(
+    shape(kind, wetness, fold, turns),
+    corner(kind, wetness, fold, turns),
+    shape(kind, old_wetness, old_fold, turns),
+    corner(kind, old_wetness, old_fold, turns),
+  )
+
+  // The build has checked every pair of shapes.
+  prove has_nested_shapes
+}
+
+pub spec fn lies_within(
+  inner: [Cell],
+  inner_corner: Cell,
+  outer: [Cell],
+  outer_corner: Cell,
+) -> Bool {
+  every a in inner {
+    any b in outer {
+      a.column + inner_corner.column == b.column + outer_corner.column
+        and a.row + inner_corner.row == b.row + outer_corner.row
+    }
+  }
+}
+
 // Every shape, by kind, bulk and turns. The build reads the pictures, so a proof doesn't have to.
 const shapes: List<List<List<List<Cell>>>> = Kind.all.map(kind => {
   List.filled_by(4, bulk => List.filled_by(4, turns => from_picture(kind, bulk, turns)))
@@ -120,6 +156,29 @@ const has_right_sizes: Bool = Kind.all.all(kind => {
     }
   }
 })
+
+const has_nested_shapes: Bool = shapes.size == Kind.all.size and every k in 0..shapes.size {
+  every small in 0..4 {
+    every big in 0..4 {
+      every turns in 0..4 {
+        shapes[k][small][turns].size > shapes[k][big][turns].size
+          or is_nested(
+            shapes[k][small][turns],
+            corners[k][small][turns],
+            shapes[k][big][turns],
+            corners[k][big][turns],
+          )
+      }
+    }
+  }
+}
+
+fn is_nested(inner: [Cell], inner_corner: Cell, outer: [Cell], outer_corner: Cell) -> Bool {
+  inner.all(cell => outer.has(Cell {
+    column: cell.column + inner_corner.column - outer_corner.column,
+    row: cell.row + inner_corner.row - outer_corner.row,
+  }))
+}
 
 fn fills(cells: [Cell], count: Int) -> Bool {
   cells.size == count and every j in 0..cells.size {

@@ -71,10 +71,15 @@ pub type Kit {
   claim every item in @items {
     item.place is not :packed(_, _) or is_supported(@items, item)
   }
-  // What came out is still out, and is only listed once.
-  claim every was in @came_out { @items[Int(was.kind)].place is not :packed(_, _) }
+  // What came out is still out, and the room that it left is still open from the top.
+  claim every was in @came_out {
+    @items[Int(was.kind)].place is not :packed(_, _) and is_vacant(@items, was)
+  }
+  // It's only listed once, and was above what came out after it.
   claim every j in 0..@came_out.size {
-    every i in 0..j { @came_out[i].kind != @came_out[j].kind }
+    every i in 0..j {
+      @came_out[i].kind != @came_out[j].kind and is_under(@came_out[j], @came_out[i])
+    }
   }
   claim every method {
     every i in 0..@items.size { is_fair_change(old self, (old @items)[i], @items[i]) }
@@ -103,6 +108,20 @@ pub spec fn is_above(upper: Item, lower: Item) -> Bool {
 
 pub spec fn has_anything_above(kit: Kit, item: Item) -> Bool {
   any other in kit.items { is_above(other, item) }
+}
+
+// In each column that they share, all of the one is below all of the other.
+pub spec fn is_under(lower: Item, upper: Item) -> Bool {
+  every low in lower.cells() {
+    every high in upper.cells() { low.column != high.column or low.row < high.row }
+  }
+}
+
+// The cells that a thing filled are in the pack, and nothing is in them or above them.
+pub spec fn is_vacant(items: [Item], was: Item) -> Bool {
+  was.place is :packed(_, _)
+    and (every cell in was.cells() { 0 <= cell.column < columns and 0 <= cell.row < rows })
+    and every item in items { is_under(item, was) }
 }
 
 // It's on the bottom of the pack, or directly on another thing.

@@ -1,7 +1,7 @@
 // Plans how to put back everything that's laid out, for a player who doesn't want to place each
 // thing. It knows a few old layouts, how things came out, and one rule of thumb. It has no idea
 // what will be needed next.
-import ./gear { Fold, Kind, Wetness }
+import ./gear { Fold, Kind }
 import ./kit { Aim, Item, Kit, Layer }
 
 // Where to try a thing first: as an old layout held it, or in the room that it has just left.
@@ -22,9 +22,43 @@ pub fn plan(carried: Kit, layouts: [List<Layer>], fold: Fold) -> List<Step> {
 // Undoes her digging, so that the last thing to come out is the first to go back.
 pub fn retracing(carried: Kit) -> List<Step> {
   claim is_whole_plan(carried, result)
+  claim if has_all_come_out(carried) { retraces(carried, result) }
 
-  completed(carried, carried.came_out.reversed()
-    .map(was => Step { kind: was.kind, spot: :vacated(was) }))
+  undone = carried.came_out.reversed().map(was => Step { kind: was.kind, spot: :vacated(was) })
+  spec last = carried.came_out.size - 1
+  prove undone.size == carried.came_out.size and every i in 0..undone.size {
+    undone[i].spot == :vacated(carried.came_out[last - i])
+      and undone[i].kind == carried.came_out[last - i].kind
+  }
+
+  prove every i in 0..carried.came_out.size { undone[last - i].kind == carried.came_out[i].kind }
+  prove retraces(carried, undone)
+  prove if has_all_come_out(carried) { names_all_laid_out(carried, undone) }
+  completed(carried, undone)
+}
+
+pub spec fn has_all_come_out(carried: Kit) -> Bool {
+  every kind: Kind {
+    not carried.is_laid_out(kind) or any was in carried.came_out { was.kind == kind }
+  }
+}
+
+// Each step is for the room that its thing left, and none is for a room that's under an earlier
+// one.
+pub spec fn retraces(carried: Kit, steps: [Step]) -> Bool {
+  (every step in steps {
+    step.spot is :vacated(was) and was.kind == step.kind and carried.came_out.has(was)
+  }) and is_bottom_first(steps)
+}
+
+spec fn is_bottom_first(steps: [Step]) -> Bool {
+  every j in 0..steps.size {
+    every i in 0..j {
+      steps[i].spot is :vacated(lower)
+        and steps[j].spot is :vacated(upper)
+        and kit.is_under(lower, upper)
+    }
+  }
 }
 
 // It has one step for each thing that's laid out, and no others.
@@ -46,9 +80,18 @@ fn following(carried: Kit, layout: [Layer]) -> List<Step> {
   completed(carried, layout.map(layer => Step { kind: layer.kind, spot: :aimed(layer.aim) }))
 }
 
+spec fn names_all_laid_out(carried: Kit, steps: [Step]) -> Bool {
+  every kind: Kind {
+    not carried.is_laid_out(kind) or any step in steps { step.kind == kind }
+  }
+}
+
 // Keeps the steps for what's laid out, and adds any other things, biggest first.
 fn completed(carried: Kit, remembered: [Step]) -> List<Step> {
   claim if has_each_once(remembered) { is_whole_plan(carried, result) }
+  claim if names_all_laid_out(carried, remembered) and retraces(carried, remembered) {
+    retraces(carried, result)
+  }
 
   known = remembered.filter(step => carried.is_laid_out(step.kind))
   others = carried.laid_out().filter(kind => not known.any(step => step.kind == kind))
@@ -63,10 +106,13 @@ fn completed(carried: Kit, remembered: [Step]) -> List<Step> {
 
   prove every kind: Kind { biggest_first.has(kind) == unsorted.has(kind) }
   spec first = known
+  prove if retraces(carried, remembered) { retraces(carried, known) }
+  prove if names_all_laid_out(carried, remembered) { biggest_first.is_empty() }
   steps = known + biggest_first.map(kind => Step { kind, spot: :anywhere })
   prove steps.size == first.size + biggest_first.size
   prove every i in 0..first.size { steps[i].kind == first[i].kind }
   prove every i in first.size..steps.size { steps[i].kind == biggest_first[i - first.size] }
+  prove if biggest_first.is_empty() { steps == first }
   prove every step in steps { carried.is_laid_out(step.kind) }
   steps
 }
@@ -92,23 +138,84 @@ pub fn aim_for(carried: Kit, step: Step, fold: Fold) -> Aim? {
     has_no_room(carried, step.kind, if step.kind.is_soft() { fold } else { Fold.neat })
   }
 
+  // A thing that hasn't grown goes back into the room that it left, or lower.
+  claim if step.spot is :vacated(was)
+      and was.kind == step.kind
+      and kit.is_vacant(carried.items, was)
+      and gear.size(step.kind, carried.item(step.kind).wetness(), fold) <= was.cells().size {
+    result is some(aim) and is_no_higher(carried.settled(step.kind, aim), was)
+  }
+
   own_fold = if step.kind.is_soft() { fold } else { Fold.neat }
   first_try: Aim? = match step.spot {
     :anywhere => none
     :aimed(before) => Aim { ..before, fold: own_fold }
-    :vacated(was) => lined_up(was, carried.item(step.kind).wetness(), own_fold)
+    :vacated(was) => lined_up(carried, was, own_fold)
   }
 
   if first_try is some(aim) and carried.settled(step.kind, aim).is_inside() { return aim }
   snuggest(carried, step.kind, own_fold)
 }
 
+// Each of its cells is in or under one that it filled before.
+pub spec fn is_no_higher(now: Item, was: Item) -> Bool {
+  every cell in now.cells() {
+    any former in was.cells() { cell.column == former.column and cell.row <= former.row }
+  }
+}
+
 // Holds a thing so that each part of it is over the column where that part was.
-fn lined_up(was: Item, wetness: Wetness, fold: Fold) -> Aim? {
-  :packed(aim, _) = was.place else return none
+fn lined_up(carried: Kit, was: Item, fold: Fold) -> Aim? {
+  claim if kit.is_vacant(carried.items, was)
+      and gear.size(was.kind, carried.item(was.kind).wetness(), fold) <= was.cells().size {
+    result is some(aim)
+      and is_no_higher(carried.settled(was.kind, aim), was)
+      and carried.settled(was.kind, aim).is_inside()
+  }
+
+  :packed(aim, row) = was.place else return none
+  wetness = carried.item(was.kind).wetness()
   then = gear.corner(was.kind, was.wetness(), aim.fold, aim.turns)
   now = gear.corner(was.kind, wetness, fold, aim.turns)
-  Aim { column: aim.column + now.column - then.column, turns: aim.turns, fold }
+  lined = Aim { column: aim.column + now.column - then.column, turns: aim.turns, fold }
+  proof if kit.is_vacant(carried.items, was)
+      and gear.size(was.kind, wetness, fold) <= was.cells().size {
+    gear.smaller_lies_within(was.kind, aim.turns, wetness, fold, was.wetness(), aim.fold)
+    settles_within(carried, was, lined, row + now.row - then.row)
+  }
+
+  lined
+}
+
+// If a thing would lie within a vacant room at some height, it comes to rest there or lower.
+proof fn settles_within(carried: Kit, was: Item, aim: Aim, row: Int) {
+  require kit.is_vacant(carried.items, was)
+  require every cell in gear.shape(
+    was.kind,
+    carried.item(was.kind).wetness(),
+    aim.fold,
+    aim.turns,
+  ) {
+    any former in was.cells() {
+      former.column == aim.column + cell.column and former.row == row + cell.row
+    }
+  }
+
+  claim is_no_higher(carried.settled(was.kind, aim), was)
+    and carried.settled(was.kind, aim).is_inside()
+
+  shape = gear.shape(was.kind, carried.item(was.kind).wetness(), aim.fold, aim.turns)
+  rested = carried.settled(was.kind, aim)
+  :packed(_, rest) = rested.place else return
+  prove rested.cells().size == shape.size and every i in 0..shape.size {
+    rested.cells()[i].column == aim.column + shape[i].column
+      and rested.cells()[i].row == rest + shape[i].row
+  }
+
+  prove every former in was.cells() { carried.height_of(former.column) <= former.row }
+  prove rest <= row
+  prove every cell in rested.cells() { cell.row >= 0 }
+  prove is_no_higher(rested, was)
 }
 
 // It would stick out, however it was turned and whichever column it was let go in.

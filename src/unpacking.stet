@@ -33,6 +33,11 @@ pub fn Hike.reach(edit self, kind: Kind) {
     @kit.is_laid_out(kind) and is_dug_out(old @kit, @kit, kind)
   }
 
+  // So is all that's listed as in its way.
+  claim if succeeds and @ending is none {
+    every other in (old @kit).in_the_way(kind) { @kit.is_laid_out(other) }
+  }
+
   // Everything else stays where it was.
   claim if (old @kit).is_laid_out(kind) { nothing_has_moved(old @kit, @kit) }
   claim every other: Kind {
@@ -69,7 +74,9 @@ fn Hike.dig_for_each(edit self, wanted: [Kind]) {
 fn Hike.dig_for(edit self, wanted: Kind) {
   proved require not @kit.is_left_behind(wanted)
   claim if @ending is none {
-    @kit.is_laid_out(wanted) and is_dug_out(old @kit, @kit, wanted)
+    @kit.is_laid_out(wanted)
+      and is_dug_out(old @kit, @kit, wanted)
+      and every kind in (old @kit).in_the_way(wanted) { @kit.is_laid_out(kind) }
   }
 
   claim every kind: Kind {
@@ -130,6 +137,7 @@ pub fn Hike.pack(edit self, kind: Kind, aim: Aim) {
       and not (aim.fold is :neat and kind.is_soft() and (old @body).is_numb())
       and (old @kit).settled(kind, aim).is_inside())
   claim if succeeds { @kit.item(kind).place is :packed(held, _) and held == aim }
+  claim if succeeds { @kit.item(kind) == (old @kit).settled(kind, aim) }
   claim @kit.item(kind).water == (old @kit).item(kind).water
   claim only_moves(old @kit, @kit, kind)
 
@@ -178,6 +186,16 @@ pub fn Hike.repack(edit self, wanted: Fold) {
 
   @refuse_if_over()
   if @kit.laid_out().is_empty() { fail Refusal.nothing_laid_out }
+  outcome = @put_back_best(wanted)
+  if @ending is not none { return }
+  if outcome.overflow.is_empty() { return @note("It all goes back in.") }
+  @warn("It fit this morning! Left dangling: {outcome.overflow.join(", ")}.")
+}
+
+fn Hike.put_back_best(edit self, wanted: Fold) -> Outcome {
+  // What came out since she last packed anything goes back in, unless some of it has grown.
+  claim if succeeds and @ending is none and not result.has_excuse { is_all_packed(old @kit, @kit) }
+
   planned_fold = if @body.is_numb() { Fold.hasty } else { wanted }
   steps = repacking.plan(@kit, [@last_layout, @morning_layout], planned_fold)
   var retraced = copy self
@@ -192,9 +210,13 @@ pub fn Hike.repack(edit self, wanted: Fold) {
     }
   }
 
-  if @ending is not none { return }
-  if outcome.overflow.is_empty() { return @note("It all goes back in.") }
-  @warn("It fit this morning! Left dangling: {outcome.overflow.join(", ")}.")
+  outcome
+}
+
+spec fn is_all_packed(before: Kit, after: Kit) -> Bool {
+  every kind: Kind {
+    not before.is_laid_out(kind) or after.item(kind).place is :packed(_, _)
+  }
 }
 
 fn cells_outside(carried: Kit) -> Int {
@@ -208,6 +230,18 @@ data Outcome { overflow: List<Text> = [], has_excuse: Bool = false }
 // Things may swell while she works, so each is aimed when its turn comes.
 fn Hike.put_back(edit self, steps: [repacking.Step], wanted: Fold) -> Outcome {
   proved require repacking.is_whole_plan(@kit, steps)
+  claim succeeds
+  claim if succeeds and @ending is none and result.overflow.is_empty() {
+    is_all_packed(old @kit, @kit)
+  }
+
+  claim if succeeds and @ending is none and not result.has_excuse {
+    repacking.has_all_come_out(old @kit)
+  }
+
+  claim if succeeds and repacking.retraces(old @kit, steps) and not result.has_excuse {
+    result.overflow.is_empty()
+  }
 
   came_out = @kit.came_out
   var outcome = Outcome {}
@@ -219,6 +253,18 @@ fn Hike.put_back(edit self, steps: [repacking.Step], wanted: Fold) -> Outcome {
       (old @kit).is_laid_out(kind) or has_stayed((old @kit).item(kind), @kit.item(kind))
     }
 
+    invariant not outcome.overflow.is_empty()
+      or every i in 0..done { @kit.item(steps[i].kind).place is :packed(_, _) }
+    invariant outcome.has_excuse or every i in 0..done {
+      any was in came_out { was.kind == steps[i].kind }
+    }
+
+    invariant if repacking.retraces(old @kit, steps) and not outcome.has_excuse {
+      outcome.overflow.is_empty() and every i in done..steps.size {
+        steps[i].spot is :vacated(was) and kit.is_vacant(@kit.items, was)
+      }
+    }
+
     if @ending is not none { break }
     fold = @possible_fold(step.kind, wanted)
     size = gear.size(step.kind, @kit.item(step.kind).wetness(), fold)
@@ -227,7 +273,27 @@ fn Hike.put_back(edit self, steps: [repacking.Step], wanted: Fold) -> Outcome {
     }
 
     if repacking.aim_for(@kit, step, fold) is some(aim) {
+      spec before = @kit
+      spec is_on_course = repacking.retraces(old @kit, steps) and not outcome.has_excuse
+      prove if is_on_course { step.spot is :vacated(was) and size <= was.cells().size }
+      prove if is_on_course {
+        step.spot is :vacated(was) and repacking.is_no_higher(@kit.settled(step.kind, aim), was)
+      }
+
       @pack(step.kind, aim)
+      prove if is_on_course {
+        step.spot is :vacated(was) and repacking.is_no_higher(@kit.item(step.kind), was)
+      }
+
+      prove if is_on_course {
+        every i in done + 1..steps.size {
+          steps[i].spot is :vacated(was) and kit.is_under(@kit.item(step.kind), was)
+        }
+      }
+
+      prove every i in 0..@kit.items.size {
+        i == Int(step.kind) or @kit.items[i].cells() == before.items[i].cells()
+      }
     } else {
       @hang(step.kind)
       outcome.overflow.push(step.kind.title)
