@@ -32,8 +32,6 @@ pub fn retracing(carried: Kit) -> List<Step> {
   }
 
   prove every i in 0..carried.came_out.size { undone[last - i].kind == carried.came_out[i].kind }
-  prove retraces(carried, undone)
-  prove if has_all_come_out(carried) { names_all_laid_out(carried, undone) }
   completed(carried, undone)
 }
 
@@ -43,8 +41,7 @@ pub spec fn has_all_come_out(carried: Kit) -> Bool {
   }
 }
 
-// Each step is for the room that its thing left, and none is for a room that's under an earlier
-// one.
+// Each step is for the room that its thing left, and the lower rooms are filled first.
 pub spec fn retraces(carried: Kit, steps: [Step]) -> Bool {
   (every step in steps {
     step.spot is :vacated(was) and was.kind == step.kind and carried.came_out.has(was)
@@ -212,10 +209,8 @@ proof fn settles_within(carried: Kit, was: Item, aim: Aim, row: Int) {
       and rested.cells()[i].row == rest + shape[i].row
   }
 
-  prove every former in was.cells() { carried.height_of(former.column) <= former.row }
   prove rest <= row
   prove every cell in rested.cells() { cell.row >= 0 }
-  prove is_no_higher(rested, was)
 }
 
 // It would stick out, however it was turned and whichever column it was let go in.

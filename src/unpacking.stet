@@ -192,6 +192,7 @@ pub fn Hike.repack(edit self, wanted: Fold) {
   @warn("It fit this morning! Left dangling: {outcome.overflow.join(", ")}.")
 }
 
+// Follows the usual plan, unless retracing her digging does better.
 fn Hike.put_back_best(edit self, wanted: Fold) -> Outcome {
   // What came out since she last packed anything goes back in, unless some of it has grown.
   claim if succeeds and @ending is none and not result.has_excuse { is_all_packed(old @kit, @kit) }
@@ -259,6 +260,7 @@ fn Hike.put_back(edit self, steps: [repacking.Step], wanted: Fold) -> Outcome {
       any was in came_out { was.kind == steps[i].kind }
     }
 
+    // While she retraces and nothing has grown, the room of each thing that's left stays open.
     invariant if repacking.retraces(old @kit, steps) and not outcome.has_excuse {
       outcome.overflow.is_empty() and every i in done..steps.size {
         steps[i].spot is :vacated(was) and kit.is_vacant(@kit.items, was)
@@ -274,25 +276,17 @@ fn Hike.put_back(edit self, steps: [repacking.Step], wanted: Fold) -> Outcome {
 
     if repacking.aim_for(@kit, step, fold) is some(aim) {
       spec before = @kit
-      spec is_on_course = repacking.retraces(old @kit, steps) and not outcome.has_excuse
-      prove if is_on_course { step.spot is :vacated(was) and size <= was.cells().size }
-      prove if is_on_course {
-        step.spot is :vacated(was) and repacking.is_no_higher(@kit.settled(step.kind, aim), was)
-      }
-
       @pack(step.kind, aim)
-      prove if is_on_course {
-        step.spot is :vacated(was) and repacking.is_no_higher(@kit.item(step.kind), was)
-      }
 
-      prove if is_on_course {
+      // It's under all the rooms that are still to be filled, and nothing else has moved.
+      prove if repacking.retraces(old @kit, steps) and not outcome.has_excuse {
         every i in done + 1..steps.size {
           steps[i].spot is :vacated(was) and kit.is_under(@kit.item(step.kind), was)
         }
       }
 
-      prove every i in 0..@kit.items.size {
-        i == Int(step.kind) or @kit.items[i].cells() == before.items[i].cells()
+      prove every item in @kit.items {
+        item.kind == step.kind or item.place is not :packed(_, _) or item == before.item(item.kind)
       }
     } else {
       @hang(step.kind)
