@@ -57,8 +57,9 @@ None.
 - While she packs by hand, `q` only puts the thing down. It takes two more to quit.
 - In a window that's too small, `q` asks before giving up, even over the help or while she packs by
   hand, and once the walk is over it quits at once. Any other key only withdraws a question.
-- A question outlasts a resize. If `q` has asked, that shows on every screen, and the next `q` quits.
-  The question about leaving gear only shows, and can only be confirmed, in a big enough window.
+- A question outlasts a resize. If `q` has asked, that shows on every screen, and the next `q`
+  quits. The question about leaving gear only shows, and can only be confirmed, in a big enough
+  window.
 - Repacking tries the layout from her last step, then the morning's, then biggest first, and uses
   whichever leaves least outside, counting each thing at its dry size. It leaves alone what's
   already packed or dangling.

@@ -53,10 +53,10 @@ Proved of a walk:
 - A repack packs or hangs all that's laid out, unless the walk ends meanwhile, and moves nothing
   else. It only hangs a thing that won't go in, in any column and however it's turned, when its turn
   comes. Another order might still have fitted it.
-- A repack gets everything back in, unless the walk ends meanwhile, or it finds a thing that's bigger
-  at its turn than when it came out, or that isn't on the list of what has come out since she last
-  packed anything. That the list is complete, and that it only finds those when they're so, are only
-  tested.
+- A repack gets everything back in, unless the walk ends meanwhile, or it finds a thing that's
+  bigger at its turn than when it came out, or that isn't on the list of what has come out since she
+  last packed anything. That the list is complete, and that it only finds those when they're so, are
+  only tested.
 - Only a step moves her, and it goes one square, never into a wall or a tarn. It goes the way
   she chose unless she's lost, and then at worst sideways.
 - What's laid out or torn off stays on the square that she left, and can only be picked up there. A
