@@ -1,7 +1,9 @@
 # Notes
 
 ## Open questions
-None.
+- May a plan hang a thing that has just come out, to make room for one that dangled? It does, if
+  that's better by the order under rule 13. Untying a thing lays it out, so something else is laid
+  out with what came out, and rule 8 is read as not applying.
 
 ## Rules that must always hold
 1. Nothing comes out of my pack while anything covers it.
@@ -16,6 +18,14 @@ None.
    grown and nothing else is laid out with it.
 9. While the window is too small, no key passes time, moves her or moves any gear.
 10. The things that are marked as in the way are exactly those that she lays out first.
+11. What the preview shows is what I get: the same pack, the same things dangling and the same
+    minutes, in any weather.
+12. Wanting things and looking at plans never changes the walk: no time passes, nothing moves, and
+    her later luck is the same.
+13. So long as nothing changes size while she works, no way of doing a plan's job by hand, with that
+    fold, is better. That's judged by the least left dangling (each thing at its dry, neat size),
+    then wanted thing 1 on top, then wanted thing 2 on top, and then the fewest minutes.
+14. A quick plan never leaves more dangling, by that count, than `r` or `x` would with that fold.
 
 ## Other rules that a player would notice
 - One thing covers another if any of its cells is above any of the other's, in the same column of
@@ -54,7 +64,8 @@ None.
 - Things snag as she leaves a wood or a stile. One that's pulled off lies on that square, and is
   only marked on the map once she misses it, an hour later. Wading wets what dangles.
 - Walking away from gear that's laid out has to be confirmed with `y`.
-- While she packs by hand, `q` only puts the thing down. It takes two more to quit.
+- While she packs by hand, `q` only puts the thing down, and in the preview it only goes back. It
+  takes two more to quit.
 - In a window that's too small, `q` asks before giving up, even over the help or while she packs by
   hand, and once the walk is over it quits at once. Any other key only withdraws a question.
 - A question outlasts a resize. If `q` has asked, that shows on every screen, and the next `q`
@@ -68,6 +79,21 @@ None.
   rule 8. In that case she does so even if rain or cold then swells a thing, and more dangles.
 - For rule 8, a thing has grown if it's bigger, when its turn comes to go back, than it was in the
   pack. Wearing it, hanging it or walking on meanwhile makes no difference.
+- Any thing can be wanted, wherever it is, and using it leaves it wanted. If the first stops being
+  wanted, the second becomes 1. A third is refused. A new walk starts with none.
+- The preview always opens quick and neat. Neither plan touches what's worn or lies on another
+  square. A dangling thing takes two minutes to untie, and none if it stays.
+- In a plan, she chooses again after each move, at the sizes that things have by then, and hangs
+  what's left at the end. So she may untie a thing, find that it has swollen, and hang it again.
+- If sizes change so that `r` or `x` would leave less dangling, or so that the plan would break
+  rule 8, she repacks as that key does, whatever is wanted. A full plan does so too, once it has
+  laid everything out. A repack that the walk's end would cut short doesn't count, here or for
+  rule 14.
+- A plan that would move nothing says "Nothing to do.", and Enter then goes back to where I was.
+- A plan isn't shortened to beat the cold or the train. If the walk would end, even in its last
+  minute, the preview says "The walk would end first." and shows no pack. Enter still starts it.
+- After a finished plan, the journal says "It all goes in.", or else names all that dangles as bad
+  news, including what dangled before.
 - All the bad news from an action is shown. If the journal is too small for it, it covers the bottom
   of the map and the pack until the next key. Good news is left out when there's no room for both.
 - "Squares left" is the number of steps to the far station, if nothing were in the way.
