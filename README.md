@@ -22,6 +22,7 @@ works. A walk is one sitting, and nothing is saved.
 | Space | Open or close the gear list |
 | A thing's letter | Pick it, and show what's in its way. Press it again, or Enter, to use it or take it off |
 | `u`, `p`, `h` | In the gear list: lay the thing out, pack it by hand, or hang it outside |
+| `+` | In the gear list: want the thing on top, or stop wanting it. Up to two are shown as 1 and 2 |
 | `r`, `x` | Put back all that's laid out, folded neatly or stuffed in quickly |
 | `d`, `e` | Lay out all the wet gear, or empty the pack |
 | `z` | Wait half an hour, as for things to dry |

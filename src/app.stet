@@ -1,6 +1,6 @@
 // The state of the interface, and what each key does to it.
 import extra/tui { Key }
-import ./gear { Kind }
+import ./gear { Kind, Wanted }
 import ./hike { Hike, Refusal }
 import ./kit { Aim }
 import ./repacking
@@ -26,6 +26,7 @@ pub data App {
   shows_help: Bool = false,
   screen: Screen = :moor,
   selected: Kind = :tent,
+  wanted: Wanted = [],
   // Where the notes that came from the last action begin, in the journal.
   first_new_note: Int = 0,
   // Whether the last key was the one that did that action.
@@ -203,9 +204,16 @@ fn App.act_on_gear(edit self, key: Key) {
     :char('u') => @hike.reach(@selected)
     :char('p') => @take_aim()
     :char('h') => @hike.hang(@selected)
+    :char('+') => @toggle_wanted()
     :char(' ') | :tab | :escape => @screen = :moor
     else => {}
   }
+}
+
+fn App.toggle_wanted(edit self) {
+  others = @wanted.filter(kind => kind != @selected)
+  if others.size == 2 { fail Refusal.too_many_wanted }
+  @wanted = if @wanted.has(@selected) { others } else { others + [@selected] }
 }
 
 fn App.select_next(edit self, step: Int) {

@@ -104,3 +104,23 @@ test "what was stuffed in a moment ago goes back in when it's folded smaller" {
 test "a tent that's stuffed in doesn't fit the room that it left" {
   expect after("tux", 7).hike.kit.kinds_at(:dangling) == [:tent]
 }
+
+test "a thing can be wanted wherever it is, and stays wanted when it's used or moved" {
+  expect after(each("c+", "cc+", "cu+", "ch+", "c+c", "c+cr")).wanted == [:coat]
+  var app = after("cu ")
+  app.press(:right)
+  app.type_in("yc+")
+  expect app.hike.kit.is_left_behind(:coat) and app.wanted == [:coat]
+}
+
+test "+ only works in the gear list" { expect after(each("+", "c +", "cp+")).wanted == [] }
+
+test "a new walk starts with nothing wanted" {
+  expect after("c+" + "z".repeat(120) + each("g", "n")).wanted == []
+}
+
+test "r and x take no notice of what's wanted" {
+  key = each("r", "x")
+  (plain, wanting) = (after("ff{key}").hike, after("f+f{key}").hike)
+  expect wanting.kit.items == plain.kit.items and wanting.time == plain.time
+}

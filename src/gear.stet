@@ -18,6 +18,9 @@ pub table Kind | title: Str     | cells: Int | swell: Int {
 
 pub fn Kind.is_soft(self) -> Bool { @swell > 0 }
 
+// The things that the player would like on top, in the order chosen.
+pub type Wanted = List<Kind> where it.size < 2 or (it.size == 2 and it[0] != it[1])
+
 // Each digit is a cell, which the thing fills once its bulk has reached that digit.
 table picture(kind: Kind) -> Str {
   :tent    => ".33. 2112 0000 0000"

@@ -1,7 +1,7 @@
 // Draws the list of gear, which takes the map's place while the pack is open.
 import extra/tui { Frame }
 import ./app
-import ./gear { Kind }
+import ./gear { Kind, Wanted }
 import ./hike { Hike }
 import ./kit { Aim }
 import ./pack_view
@@ -10,12 +10,13 @@ import ./status_view
 
 const highlight = rgb(0x343a42)
 
-pub fn draw(edit frame: Frame, top: Int, walk: Hike, selected: Kind) {
-  frame.put(16, top, "where      water      cells", ink(paint.faded))
+pub fn draw(edit frame: Frame, top: Int, walk: Hike, selected: Kind, wanted: Wanted) {
+  frame.put(10, top, "+", bold(paint.amber))
+  frame.put(12, top, "want  where    water      cells", ink(paint.faded))
   in_the_way = walk.kit.in_the_way(selected)
   for index, kind in Kind.all {
     row = top + 1 + index
-    draw_row(edit frame, row, walk, kind, kind == selected)
+    draw_row(edit frame, row, walk, kind, kind == selected, wanted)
     if in_the_way.has(kind) { frame.put(0, row, "*", ink(paint.chalk)) }
   }
 
@@ -53,14 +54,25 @@ pub fn draw_aiming(edit frame: Frame, top: Int, walk: Hike, kind: Kind, aim: Aim
   }
 }
 
-fn draw_row(edit frame: Frame, row: Int, walk: Hike, kind: Kind, is_selected: Bool) {
+fn draw_row(
+  edit frame: Frame,
+  row: Int,
+  walk: Hike,
+  kind: Kind,
+  is_selected: Bool,
+  wanted: Wanted,
+) {
   item = walk.kit.item(kind)
   ground = if is_selected { highlight } else { paint.paper }
   frame.put(0, row, (if is_selected { "▸" } else { " " }).pad_end(44), ink(paint.chalk, ground))
   frame.put(1, row, "{app.letter_of(kind)}", bold(paint.amber, ground))
   frame.put(3, row, kind.title, ink(pack_view.color_of(kind), ground))
+  if wanted.find(kind) is some(index) {
+    frame.put(16, row, "{index + 1}", bold(paint.amber, ground))
+  }
+
   place_color = if item.place is :packed(_, _) { paint.faded } else { paint.chalk }
-  frame.put(16, row, whereabouts(walk, kind), ink(place_color, ground))
+  frame.put(18, row, whereabouts(walk, kind), ink(place_color, ground))
   if walk.kit.is_left_behind(kind) { return }
 
   if kind.is_soft() {

@@ -37,6 +37,7 @@ pub table Refusal  | message: Str {
   not_hurt         | "She isn't hurt."
   towel_no_drier   | "The towel is no drier than she is."
   socks_no_drier   | "The spare socks are no drier than her feet."
+  too_many_wanted  | "Only two things can be wanted."
 }
 
 pub type Hike {

@@ -570,7 +570,7 @@ test "if the walk ends while she pitches the tent or reads the map, she doesn't 
 
 fn Hike.gear_list(self, selected: Kind) -> Text {
   var frame = Frame.new((80, 24))
-  gear_view.draw(edit frame, 0, self, selected)
+  gear_view.draw(edit frame, 0, self, selected, [])
   frame.text()
 }
 

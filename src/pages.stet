@@ -37,9 +37,8 @@ const key_notes: List<(Text, Text)> = [
   ("space", "open or close the gear list"),
   ("letter", "pick that thing; again to use it"),
   ("*", "  marks what's in the way of it"),
-  ("u", "  lay it out"),
-  ("p", "  pack it by hand"),
-  ("h", "  hang it outside the pack"),
+  ("u p h", "  lay it out, pack by hand, hang it"),
+  ("+", "  want it on top (two at most)"),
   ("r", "repack all that's out, neatly"),
   ("x", "stuff it all in: quick but bulky"),
   ("d", "lay out all wet gear to dry"),

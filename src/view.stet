@@ -70,7 +70,7 @@ fn draw(edit frame: Frame, app: App) {
       status_view.draw_steps(edit frame, main_top, app.hike)
       frame.put_frame(0, main_top + 1, moor_view.draw(app.hike, pack_left - 1))
     }
-    :gear => gear_view.draw(edit frame, main_top, app.hike, app.selected)
+    :gear => gear_view.draw(edit frame, main_top, app.hike, app.selected, app.wanted)
     :aiming(aim) => gear_view.draw_aiming(edit frame, main_top, app.hike, app.selected, aim)
   }
 

@@ -237,3 +237,23 @@ test "the gear list marks what's in the way of the thing that's picked" {
 test "the help explains the mark" {
   expect screen_after("?").lines().any(line => line.contains("*") and line.contains("in the way"))
 }
+
+// The start of each row of the gear list that has a number beside its name.
+fn numbered_on(screen: Str) -> List<Text> {
+  starts = screen.lines()[3..15].map(row => row.char_list()[3..17].map(each => "{each}").join(""))
+  starts.filter(start => not start.ends_with(" ")).map(start => start.words().list().join(" "))
+}
+
+test "two things can be wanted, and the second moves up if the first goes" {
+  var window = Window.new()
+  screen = window.type_at(roomy, "c+f+m+")
+  expect numbered_on(screen) == ["raincoat 1", "food 2"]
+  expect screen.contains("Only two things can be wanted.")
+  later = window.type_at(roomy, "c+")
+  expect numbered_on(later) == ["food 1"] and later.contains("08:00")
+  expect numbered_on(window.type_at(roomy, "b+")) == ["sleeping bag 2", "food 1"]
+}
+
+test "the help explains wanting" {
+  expect screen_after("?").lines().any(line => line.contains("+") and line.contains("want it"))
+}
