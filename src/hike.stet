@@ -1,7 +1,8 @@
 // One walk across the moor, and what the passing minutes do to it. It knows nothing of the screen.
 import random { Rng }
+import ./best_fit
 import ./body { Activity, Body, Conditions, Shelter }
-import ./gear { Fold, Kind, Wetness }
+import ./gear { Fold, Kind, Wanted, Wetness }
 import ./kit { Aim, Item, Kit, Layer, has_each_once }
 import ./moor { Moor, Terrain }
 import ./morning
@@ -9,7 +10,7 @@ import ./repacking
 import ./square { Direction, Square }
 import ./weather { Sky, Weather }
 
-part snags, unpacking, using, walking
+part planning, snags, unpacking, using, walking
 
 pub type Ending = caught_train | missed_train | rescued
 

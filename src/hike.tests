@@ -646,3 +646,55 @@ test "retracing puts a thing that has shrunk back within its old cells, however 
     room.any(was => was.column == cell.column and was.row >= cell.row)
   })
 }
+
+test "a plan takes in what dangles, at two minutes to untie it, and leaves what won't go" {
+  var hike = hike_on(:wood, :cloud, [(:tent, 0), (:lamp, 0)])
+  for kind in [Kind.lamp, Kind.tent] { hike.hang(kind) }
+  start = hike.time
+  hike.follow(Plan {})
+  expect hike.kit.kinds_at(:dangling) == [] and hike.time - start == (2 + 10) + (2 + 1)
+  expect hike.journal.last() == Note { text: "It all goes in.", is_bad: false }
+
+  var stuffed = hike_over([], :clear, 7)
+  stuffed.hang(:tent)
+  stuffed.follow(Plan { fold: :hasty })
+  expect stuffed.elapsed() == 3 and stuffed.kit.kinds_at(:dangling) == [:tent]
+  expect stuffed.journal.last()
+    == Note { text: "It fit this morning! Left dangling: tent.", is_bad: true }
+}
+
+test "a plan strikes the tent, and leaves what's worn or on another square" {
+  var hike = hike_on(:path, :clear, [(:tent, 0), (:coat, 0), (:stove, 4)])
+  hike.use(:coat)
+  hike.use(:tent)
+  hike.follow(Plan { scope: each(Scope.all), wanted: [:coat, :food] })
+  expect not hike.is_tent_up and hike.kit.item(:tent).place is :packed(_, _)
+  expect hike.is_wearing(:coat) and hike.kit.is_left_behind(:food)
+}
+
+test "numb fingers fold hastily in a plan, from the start or from partway through" {
+  (warmth, neat_things) = each((30 * body.percent - 1, 0), (30 * body.percent, 1))
+  var hike = hike_on(:path, :cloud, [(:tent, 0), (:bag, 0)])
+  hike.lay_out_everything()
+  hike.body.warmth = warmth
+  hike.follow(Plan {})
+  expect hike.kit.layout().size == 2
+  expect hike.kit.layout().count(layer => layer.aim.fold is :neat) == neat_things
+}
+
+test "a thing that swells as she unties it is hung again" {
+  var hike = hike_over([], :rain, 7)
+  hike.hang(:tent)
+  hike.spend(2, :busy)
+  hike.follow(Plan {})
+  expect hike.kit.kinds_at(:dangling) == [:tent] and hike.elapsed() == 5 + 2 + 1
+}
+
+test "a plan stops where the walk ends, and writes nothing about how it went" {
+  var hike = hike_over([], :clear)
+  hike.time = weather.last_train - each(0, 10, 30, 69)
+  hike.follow(Plan { scope: :full })
+  expect hike.ending == :missed_train and hike.time == weather.last_train + 1
+  expect not hike.journal.any(note => note.text.contains("goes in") or note.text.contains("dangl"))
+  expect hike.follow(Plan {}) fails :over
+}

@@ -228,6 +228,12 @@ fn cells_outside(carried: Kit) -> Int {
 // hadn't come out since she last packed anything.
 data Outcome { overflow: List<Text> = [], has_excuse: Bool = false }
 
+// Whether a thing is among those that came out, and would go back no bigger than it was then.
+fn Hike.is_as_small_as_in(self, came_out: [Item], kind: Kind, wanted: Fold) -> Bool {
+  size = gear.size(kind, @kit.item(kind).wetness(), @possible_fold(kind, wanted))
+  came_out.any(was => was.kind == kind and size <= was.cells().size)
+}
+
 // Things may swell while she works, so each is aimed when its turn comes.
 fn Hike.put_back(edit self, steps: [repacking.Step], wanted: Fold) -> Outcome {
   proved require repacking.is_whole_plan(@kit, steps)
@@ -269,10 +275,7 @@ fn Hike.put_back(edit self, steps: [repacking.Step], wanted: Fold) -> Outcome {
 
     if @ending is not none { break }
     fold = @possible_fold(step.kind, wanted)
-    size = gear.size(step.kind, @kit.item(step.kind).wetness(), fold)
-    if not came_out.any(was => was.kind == step.kind and size <= was.cells().size) {
-      outcome.has_excuse = true
-    }
+    if not @is_as_small_as_in(came_out, step.kind, wanted) { outcome.has_excuse = true }
 
     if repacking.aim_for(@kit, step, fold) is some(aim) {
       spec before = @kit

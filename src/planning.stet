@@ -1,0 +1,76 @@
+// Packing to a plan, which takes in as much as it can and leaves the wanted things on top.
+part of hike
+
+// A full plan lays out all that's packed first, and a quick one leaves it where it is.
+pub type Scope = quick | full
+
+pub data Plan { scope: Scope = :quick, fold: Fold = :neat, wanted: Wanted = [] }
+
+// Packs or hangs all that's laid out, and may take in what dangles.
+pub fn Hike.follow(edit self, plan: Plan) {
+  @refuse_if_over()
+  if plan.scope is :full {
+    packed = @kit.items.filter(item => item.place is :packed(_, _))
+    @dig_for_each(packed.map(item => item.kind))
+  }
+
+  @pack_or_repack(plan.fold, plan.wanted)
+  if @ending is not none { return }
+  dangling = @kit.kinds_at(:dangling).map(kind => kind.title)
+  if dangling.is_empty() { return @note("It all goes in.") }
+  @warn("It fit this morning! Left dangling: {dangling.join(", ")}.")
+}
+
+// If things swell or shrink while she works, a plain repack may turn out better, so both are tried.
+fn Hike.pack_or_repack(edit self, fold: Fold, wanted: Wanted) {
+  var repacked = copy self
+  _ = repacked.put_back_best(fold)
+  outcome = @pack_best_fit(fold, wanted)
+
+  // What came out has to go back in, unless some of it has grown.
+  is_unfair = not outcome.overflow.is_empty() and not outcome.has_excuse
+  if repacked.ending is none
+      and (is_unfair or cells_dangling(repacked.kit) < cells_dangling(@kit)) {
+    self = repacked
+  }
+}
+
+// Each thing counts at its dry, neat size.
+fn cells_dangling(carried: Kit) -> Int {
+  carried.items.sum(item => if item.place is :dangling { item.kind.cells } else { 0 })
+}
+
+// Sizes may change with any minute, so she only ever makes the first move of a layout. If they
+// don't, the rest of that layout still fits, and so the next one is as good.
+fn Hike.pack_best_fit(edit self, fold: Fold, wanted: Wanted) -> Outcome {
+  came_out = @kit.came_out
+  var outcome = Outcome {}
+  while @ending is none {
+    layers = best_fit.layout(@kit, @loose_things(fold), wanted)
+    next = layers.first() else break
+    if @kit.item(next.kind).place is :dangling {
+      @reach(next.kind)
+    } else {
+      if not @is_as_small_as_in(came_out, next.kind, fold) { outcome.has_excuse = true }
+      @pack(next.kind, next.aim) catch _ { panic("a layout only has moves that she can make") }
+    }
+  }
+
+  for kind in @kit.laid_out() {
+    if @ending is not none { break }
+    if not @is_as_small_as_in(came_out, kind, fold) { outcome.has_excuse = true }
+    @hang(kind)
+    outcome.overflow.push(kind.title)
+  }
+
+  outcome
+}
+
+// Packing a thing that's laid out saves hanging it, and one that dangles has to be untied.
+fn Hike.loose_things(self, wanted: Fold) -> List<best_fit.Loose> {
+  (@kit.laid_out() + @kit.kinds_at(:dangling)).map(kind => {
+    fold = @possible_fold(kind, wanted)
+    handling = if @kit.is_laid_out(kind) { -minutes_to_hang } else { minutes_to_lay_out }
+    best_fit.Loose { kind, fold, extra_minutes: minutes_to_pack(kind, fold) + handling }
+  })
+}
