@@ -78,7 +78,8 @@
   and each goes where it was. She does so if it leaves less outside, or if the other way breaks
   rule 8. In that case she does so even if rain or cold then swells a thing, and more dangles.
 - For rule 8, a thing has grown if it's bigger, when its turn comes to go back, than it was in the
-  pack. Wearing it, hanging it or walking on meanwhile makes no difference.
+  pack. Wearing it, hanging it or walking on meanwhile makes no difference. In a plan, it has also
+  grown if it's bigger when she starts to pack, since she chooses the layout by those sizes.
 - Any thing can be wanted, wherever it is, and using it leaves it wanted. If the first stops being
   wanted, the second becomes 1. A third is refused. A new walk starts with none.
 - The preview always opens quick and neat. Neither plan touches what's worn or lies on another

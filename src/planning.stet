@@ -44,7 +44,10 @@ fn cells_dangling(carried: Kit) -> Int {
 // don't, the rest of that layout still fits, and so the next one is as good.
 fn Hike.pack_best_fit(edit self, fold: Fold, wanted: Wanted) -> Outcome {
   came_out = @kit.came_out
-  var outcome = Outcome {}
+
+  // A thing that's too big now sways the layout, even if it has dried by its turn.
+  has_grown = @kit.laid_out().any(kind => not @is_as_small_as_in(came_out, kind, fold))
+  var outcome = Outcome { has_excuse: has_grown }
   while @ending is none {
     layers = best_fit.layout(@kit, @loose_things(fold), wanted)
     next = layers.first() else break

@@ -2,7 +2,7 @@
 // it has grown. It keeps its own record of what came out, and knows nothing of layouts.
 import random { Rng }
 import ./gear { Fold, Kind }
-import ./hike { Hike }
+import ./hike { Hike, Plan }
 import ./kit { Aim, Item }
 import ./square { Direction }
 
@@ -98,4 +98,39 @@ test "what came out since she last packed anything goes back in, unless some of 
 
   // Each comes up in at least five walks.
   expect Trial.all.filter(trial => trials.count(each => each == trial) < 5) == []
+}
+
+// Tries a quick plan on a copy of the walk, and returns whether it had to get everything back in.
+// Nothing may dangle, or she might lay that out with the rest.
+fn Packer.expect_plan_to_refit(self, plan: Plan) -> Bool {
+  out = @walk.kit.laid_out()
+  if out.is_empty() or not out.all(kind => @came_out.has(kind)) { return false }
+  if not @walk.kit.kinds_at(:dangling).is_empty() { return false }
+  var after = copy @walk
+  after.follow(plan)
+  has_grown = out.any(kind => {
+    now = gear.size(kind, @walk.kit.item(kind).wetness(), @walk.possible_fold(kind, plan.fold))
+    max(now, size_going_back(@walk, after, kind, plan.fold)) > @came_out[kind].cells().size
+  })
+
+  if has_grown or after.ending is not none { return false }
+  expect out.filter(kind => not is_packed(after.kit.item(kind))) == []
+  true
+}
+
+test "a plan gets what came out back in too, whatever is wanted, unless some of it has grown" {
+  set_time_limit(120s)
+  var trials = 0
+  for seed in 0..60 {
+    var packer = Packer { walk: Hike.new(u32(seed)), rng: random.new(seed) }
+    while packer.walk.ending is none {
+      plan = Plan { fold: Fold.all[packer.rng.below(2)], wanted: [Kind.all[seed % 12]] }
+      if packer.expect_plan_to_refit(plan) { trials += 1 }
+      before = copy packer.walk
+      packer.act() catch _ {}
+      packer.keep_track(before)
+    }
+  }
+
+  expect trials >= 50
 }
