@@ -24,6 +24,7 @@ works. A walk is one sitting, and nothing is saved.
 | `u`, `p`, `h` | In the gear list: lay the thing out, pack it by hand, or hang it outside |
 | `+` | In the gear list: want the thing on top, or stop wanting it. Up to two are shown as 1 and 2 |
 | `r`, `x` | Put back all that's laid out, folded neatly or stuffed in quickly |
+| `v` | Preview a plan for packing |
 | `d`, `e` | Lay out all the wet gear, or empty the pack |
 | `z` | Wait half an hour, as for things to dry |
 | `?`, `q` | Help, and quit (twice) |
@@ -34,6 +35,18 @@ picked. In colour, the rest of the pack is shaded too.
 While you pack by hand, Left and Right move the thing, Up turns it, `f` changes its fold and Down
 lets it go. So `c` `c` `r` digs out the raincoat, puts it on and repacks, and `t` `t` `b` `b`
 pitches the tent and sleeps.
+
+The preview shows the pack as it would be, what would dangle, the minutes that it would take and
+where each wanted thing would be. Looking costs nothing. Enter carries the plan out, and Escape,
+Space, `v` or `q` goes back. `f` switches between neat and hasty folds, and `e` between two plans:
+- The quick plan moves nothing that's packed. It packs or hangs all that's laid out, and may take in
+  what dangles.
+- The full plan first lays out all that's packed, and then does the same.
+
+A plan leaves as little dangling as it can, then puts wanted thing 1 on top, then wanted thing 2,
+and then takes the fewest minutes. If things swell or shrink as she works, she adapts, and the
+preview already shows how that turns out. So `f` `+` `f` `v` Enter eats, and leaves the food on top
+if it can be.
 
 ## What's proved, and what's tested
 Proved of the pack, for every operation that moves or wets a thing:

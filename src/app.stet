@@ -1,7 +1,7 @@
 // The state of the interface, and what each key does to it.
 import extra/tui { Key }
 import ./gear { Kind, Wanted }
-import ./hike { Hike, Refusal }
+import ./hike { Hike, Plan, Refusal }
 import ./kit { Aim }
 import ./repacking
 import ./square { Direction }
@@ -20,6 +20,19 @@ pub fn Notice.message(self) -> Str {
   }
 }
 
+// A plan, and the walk as it would be once she had followed it.
+pub data Preview { plan: Plan, after: Hike }
+
+// It's played out on a copy, so the real walk's time, gear and luck are untouched.
+fn Preview.new(walk: Hike, plan: Plan) -> Preview {
+  var after = copy walk
+  after.follow(plan)
+  Preview { plan, after }
+}
+
+// Whether the plan would move nothing. Every move takes time.
+pub fn Preview.is_idle(self, walk: Hike) -> Bool { @after.time == walk.time }
+
 pub data App {
   seed: u32,
   hike: Hike,
@@ -27,6 +40,8 @@ pub data App {
   screen: Screen = :moor,
   selected: Kind = :tent,
   wanted: Wanted = [],
+  // This shows over the map or the gear list.
+  preview: Preview? = none,
   // Where the notes that came from the last action begin, in the journal.
   first_new_note: Int = 0,
   // Whether the last key was the one that did that action.
@@ -146,6 +161,7 @@ fn App.act_on(edit self, key: Key, shown: Notice?) {
   claim @notice == old @notice or is_raised_by(@notice, key)
   claim if fails or @notice != old @notice { identical(@hike, old @hike) }
 
+  if @preview is some(preview) { return @act_on_preview(key, preview) }
   if @screen is :aiming(aim) { return @act_on_aim(key, aim) }
   if Kind.all.first_where(kind => key == :char(letter_of(kind))) is some(kind) {
     return @choose(kind)
@@ -154,6 +170,7 @@ fn App.act_on(edit self, key: Key, shown: Notice?) {
   match key {
     :char('r') => @repack(:neat)
     :char('x') => @repack(:hasty)
+    :char('v') => @preview = Preview(@hike, Plan { wanted: @wanted })
     :char('e') => @hike.lay_out_everything()
     :char('d') => @hike.lay_out_wet_things()
     :char('z') => @hike.wait()
@@ -177,6 +194,20 @@ fn App.use_selected(edit self) {
 fn App.repack(edit self, fold: gear.Fold) {
   @hike.repack(fold)
   @screen = :moor
+}
+
+fn App.act_on_preview(edit self, key: Key, preview: Preview) {
+  plan = preview.plan
+  match key {
+    :char('e') => @preview = Preview(@hike, Plan { ..plan, scope: plan.scope.other() })
+    :char('f') => @preview = Preview(@hike, Plan { ..plan, fold: plan.fold.other() })
+    :enter if not preview.is_idle(@hike) => {
+      @hike.follow(plan)
+      (@screen, @preview) = (:moor, none)
+    }
+    :enter | :escape | :char(' ') | :char('v') | :char('q') => @preview = none
+    else => {}
+  }
 }
 
 fn App.act_on_moor(edit self, key: Key, shown: Notice?) {
@@ -238,10 +269,7 @@ fn App.act_on_aim(edit self, key: Key, aim: Aim) {
     :left => @hold(Aim { ..aim, column: aim.column - 1 })
     :right => @hold(Aim { ..aim, column: aim.column + 1 })
     :up => @hold(Aim { ..aim, turns: (aim.turns + 1) % 4 })
-    :char('f') => {
-      other = if aim.fold is :neat { gear.Fold.hasty } else { gear.Fold.neat }
-      @hold(Aim { ..aim, fold: @hike.possible_fold(@selected, other) })
-    }
+    :char('f') => @hold(Aim { ..aim, fold: @hike.possible_fold(@selected, aim.fold.other()) })
     :down | :enter => {
       @hike.pack(@selected, aim)
       @select_laid_out()

@@ -58,6 +58,10 @@ pub fn after_wetting(water: Water, change: Int) -> Water { (water + change).clam
 
 pub type Fold = neat | hasty
 
+pub fn Fold.other(self) -> Fold {
+  if self is :neat { :hasty } else { :neat }
+}
+
 // Each step of wetness adds one to a thing's bulk, and so does a hasty fold.
 type Bulk = Int where 0 <= it <= 3
 

@@ -87,7 +87,7 @@ fn draw_row(
   if swelling > 0 { frame.put(41, row, "+{swelling}", bold(paint.alarm, ground)) }
 }
 
-fn whereabouts(walk: Hike, kind: Kind) -> Text {
+pub fn whereabouts(walk: Hike, kind: Kind) -> Text {
   match walk.kit.item(kind).place {
     :packed(_, _) if walk.kit.is_covered(kind) => "under {walk.kit.in_the_way(kind).size}"
     :packed(_, _) => "on top"

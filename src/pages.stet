@@ -11,7 +11,6 @@ import ./status_view
 const story = """
   Cross the moor eastward, and catch the last train at 18:00 on day 3. If her
   warmth runs out, the walk is over. Bring everything home if you can.
-
   To reach a thing, she lays out all that's above it, in whatever is falling.
   Damp or hastily folded gear comes back bigger. What won't go in dangles,
   where it slows her, snags and can be pulled off. Sun and bothies dry it.
@@ -37,7 +36,7 @@ const key_notes: List<(Text, Text)> = [
   ("space", "open or close the gear list"),
   ("letter", "pick that thing; again to use it"),
   ("*", "  marks what's in the way of it"),
-  ("u p h", "  lay it out, pack by hand, hang it"),
+  ("u p h", "  lay out, pack by hand, or hang"),
   ("+", "  want it on top (two at most)"),
   ("r", "repack all that's out, neatly"),
   ("x", "stuff it all in: quick but bulky"),
@@ -45,6 +44,8 @@ const key_notes: List<(Text, Text)> = [
   ("e", "empty the pack"),
   ("z", "wait half an hour"),
   ("q", "quit"),
+  ("v", "preview a plan to pack all that she can, with what's wanted on top"),
+  ("e f", "  switch it: quick or full, neat or hasty. Enter does it, Esc goes back"),
 ]
 
 pub fn draw_help(edit frame: Frame, seed: u32) {
@@ -52,14 +53,14 @@ pub fn draw_help(edit frame: Frame, seed: u32) {
   frame.put(23, 0, "moor {seed}", ink(paint.faded))
   for row, line in story.lines() { frame.put(2, 2 + row, line, ink(paint.chalk)) }
   for row, (key, action) in key_notes {
-    frame.put(2, 9 + row, key, bold(paint.amber))
-    frame.put(9, 9 + row, action, ink(paint.faded))
+    frame.put(2, 8 + row, key, bold(paint.amber))
+    frame.put(9, 8 + row, action, ink(paint.faded))
   }
 
   for row, (terrain, note) in ground_notes {
-    moor_view.draw_sample(edit frame, 45, 9 + row, terrain)
-    frame.put(48, 9 + row, terrain.title, ink(paint.chalk))
-    frame.put(60, 9 + row, note, ink(paint.faded))
+    moor_view.draw_sample(edit frame, 45, 8 + row, terrain)
+    frame.put(48, 8 + row, terrain.title, ink(paint.chalk))
+    frame.put(60, 8 + row, note, ink(paint.faded))
   }
 
   status_view.draw_keys(edit frame, frame.rows - 1, [
@@ -90,6 +91,6 @@ pub fn draw_ending(edit frame: Frame, top: Int, walk: Hike, ending: Ending, seed
   draw_paragraph(edit frame, top + 10, Run { text, style: ink(paint.faded) })
 }
 
-fn draw_paragraph(edit frame: Frame, top: Int, run: Run) {
+pub fn draw_paragraph(edit frame: Frame, top: Int, run: Run) {
   for row, line in tui.wrap([run], 41) { frame.put_row(1, top + row, line) }
 }

@@ -4,6 +4,10 @@ part of hike
 // A full plan lays out all that's packed first, and a quick one leaves it where it is.
 pub type Scope = quick | full
 
+pub fn Scope.other(self) -> Scope {
+  if self is :quick { :full } else { :quick }
+}
+
 pub data Plan { scope: Scope = :quick, fold: Fold = :neat, wanted: Wanted = [] }
 
 // Packs or hangs all that's laid out, and may take in what dangles.

@@ -7,6 +7,7 @@ import ./moor_view
 import ./pack_view
 import ./pages
 import ./paint { bold, ink }
+import ./preview_view
 import ./status_view
 
 const min_columns = 80
@@ -66,6 +67,7 @@ fn draw(edit frame: Frame, app: App) {
   match app.screen {
     _ if app.hike.ending is some(ending) =>
       pages.draw_ending(edit frame, main_top, app.hike, ending, app.seed)
+    _ if app.preview is some(preview) => preview_view.draw(edit frame, main_top, app.hike, preview)
     :moor => {
       status_view.draw_steps(edit frame, main_top, app.hike)
       frame.put_frame(0, main_top + 1, moor_view.draw(app.hike, pack_left - 1))
@@ -74,7 +76,7 @@ fn draw(edit frame: Frame, app: App) {
     :aiming(aim) => gear_view.draw_aiming(edit frame, main_top, app.hike, app.selected, aim)
   }
 
-  frame.put_frame(pack_left, main_top, pack_picture(app))
+  if pack_picture(app) is some(picture) { frame.put_frame(pack_left, main_top, picture) }
   draw_walker_and_journal(edit frame, app)
   if app.notice is some(notice) {
     frame.put(1, frame.rows - 2, notice.message(), bold(paint.alarm))
@@ -112,10 +114,16 @@ fn draw_walker_and_journal(edit frame: Frame, app: App) {
   status_view.draw_journal(edit frame, top, bottom - top, app.hike.journal, app.first_new_note)
 }
 
-fn pack_picture(app: App) -> Frame {
+// There's none for a plan that she wouldn't finish.
+fn pack_picture(app: App) -> Frame? {
   carried = app.hike.kit
   match app.screen {
     _ if app.hike.ending is not none => pack_view.draw(carried, [])
+    _ if app.preview is some(preview) => if preview.after.ending is none {
+      pack_view.draw(preview.after.kit, [])
+    } else {
+      none
+    }
     :aiming(aim) => pack_view.draw_settling(carried, carried.settled(app.selected, aim))
     :gear if carried.item(app.selected).place is :packed(_, _) =>
       pack_view.draw(carried, carried.in_the_way(app.selected) + [app.selected])
@@ -130,10 +138,18 @@ fn keys_for(app: App) -> List<(Str, Str)> {
       ("n", "next moor"),
       ("q", "quit"),
     ]
+    _ if app.preview is some(preview) => [
+      ("↵", if preview.is_idle(app.hike) { "close" } else { "do it" }),
+      ("e", if preview.plan.scope is :quick { "full plan" } else { "quick plan" }),
+      ("f", if preview.plan.fold is :neat { "hasty folds" } else { "neat folds" }),
+      ("esc", "back"),
+      ("?", "help"),
+    ]
     :moor => [
       ("←↑↓→", "walk"),
       ("space", "gear"),
       ("r", "repack"),
+      ("v", "plan"),
       ("d", "dry gear"),
       ("z", "wait"),
       ("?", "help"),
@@ -142,6 +158,7 @@ fn keys_for(app: App) -> List<(Str, Str)> {
     :gear => [
       ("r", "repack"),
       ("x", "stuff in"),
+      ("v", "plan"),
       ("e", "empty"),
       ("d", "dry gear"),
       ("z", "wait"),

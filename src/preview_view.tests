@@ -1,0 +1,144 @@
+// The ticket's cases and edges, typed into the whole game.
+import extra/term_ui as ui
+import ./app { App }
+import ./gear { Kind }
+import ./view
+import ./weather
+
+const enter = "\r"
+const escape = "\x1b"
+
+type Window { game: App, session: ui.Session }
+
+fn on_moor(seed: u32) -> Window {
+  Window { game: App.new(seed), session: ui.Session.new((80, 24)) }
+}
+
+// Types these keys, and returns the text on the screen.
+fn Window.type_in(edit self, keys: Str) -> Text {
+  @session.send_keys(keys, uses_alt: false)
+  edit game = @game
+  @session.render((edit provider) => with ui.View = edit provider { view.show(edit game) }).text()
+}
+
+fn Window.clock(self) -> Text { weather.clock(@game.hike.time).last_bytes(5) }
+
+fn Window.where_is(self, kind: Kind) -> Text { gear_view.whereabouts(@game.hike, kind) }
+
+fn Window.dangling(self) -> List<Kind> { @game.hike.kit.kinds_at(:dangling) }
+
+fn Window.last_note(self) -> hike.Note { @game.hike.journal.last() else panic("it has a note") }
+
+test "a plan leaves the food on top after a meal, where r buries it" {
+  var window = on_moor(1), repacked = on_moor(1)
+  screen = window.type_in("f+fv")
+  expect ["08:24", "take 23 minutes", "Nothing would dangle.", "1 food           on top"].all(
+    text => screen.contains(text)
+  )
+  _ = window.type_in(enter)
+  expect window.clock() == "08:47" and window.where_is(:food) == "on top"
+  expect window.game.wanted == [:food] and window.last_note().text == "It all goes in."
+  expect window.game.screen == :moor and window.game.preview is none
+  _ = repacked.type_in("f+fr")
+  expect repacked.where_is(:food) == "under 6"
+}
+
+test "if only one wanted thing can be on top, it's the first" {
+  (keys, first, second) = each(("j+k+", Kind.jumper, Kind.socks), ("k+j+", Kind.socks, Kind.jumper))
+  var window = on_moor(1)
+  _ = window.type_in("{keys}ccv{enter}")
+  expect window.clock() == "08:19" and window.dangling() == []
+  expect window.where_is(first) == "on top" and window.where_is(second).starts_with("under")
+}
+
+test "a full plan brings up what a quick one can't" {
+  var window = on_moor(7)
+  before = window.type_in("c+f+")
+  expect window.type_in("v").contains("Nothing to do.")
+  expect window.type_in("e").contains("take 70 minutes")
+  expect window.type_in(escape) == before and window.game.screen == :gear
+  _ = window.type_in("ve{enter}")
+  expect window.clock() == "09:10" and window.game.hike.kit.layout().size == 12
+  expect window.where_is(:coat) == "on top" and window.where_is(:food) == "on top"
+}
+
+test "a hasty plan names what dangles, beforehand and afterward" {
+  var window = on_moor(7)
+  expect window.type_in("c+vef").contains("Would dangle: towel, spare socks, map.")
+  expect window.type_in(enter).contains("Left dangling: towel, spare socks, map.")
+  expect window.clock() == "08:36" and window.dangling() == [:towel, :socks, :map]
+  expect window.where_is(:coat) == "on top" and window.last_note().is_bad
+}
+
+test "a quick plan takes in what dangles, if it fits with that fold" {
+  var window = on_moor(7)
+  expect window.type_in("tuxvf").contains("Nothing to do.") and window.clock() == "08:03"
+  expect window.type_in("f").contains("take 12 minutes")
+  _ = window.type_in(enter)
+  expect window.clock() == "08:15" and window.dangling() == []
+}
+
+test "a full plan makes room for what dangles, and leaves on what she's wearing" {
+  var window = on_moor(193)
+  expect window.type_in("ccxv").contains("Nothing to do.") and window.clock() == "08:30"
+  expect window.dangling() == [:socks, :map, :lamp]
+  _ = window.type_in("e{enter}")
+  expect window.clock() == "09:33" and window.dangling() == [] and window.where_is(:coat) == "worn"
+}
+
+// The part of the screen that has the pack and its straps.
+fn pack_on(screen: Str) -> List<Text> {
+  screen.lines()[2..18].map(row => row.pad_end(80).char_list()[45..].map(each => "{each}").join(""))
+}
+
+test "the preview already shows what the rain will do" {
+  var window = on_moor(7)
+  screen = window.type_in("z".repeat(8) + "ve")
+  expect window.clock() == "12:00" and window.game.hike.sky().is_falling()
+  expect screen.contains("Would dangle:")
+  _ = window.type_in(enter)
+
+  // Another key gives back any rows that the bad news has borrowed.
+  expect pack_on(window.type_in("y")) == pack_on(screen) and window.dangling() != []
+  expect screen.contains("take {window.game.hike.time - 12 * weather.hour} minutes")
+}
+
+test "a plan that the walk wouldn't outlast shows no outcome, and can still be started" {
+  var window = on_moor(7)
+  screen = window.type_in("f+" + "z".repeat(18) + "ve")
+  expect screen.contains("The walk would end first.")
+  expect not ["minutes", "dangle", "1 food", "┗━"].any(text => screen.contains(text))
+  expect window.type_in(enter).contains("mountain rescue") and window.clock() == "17:08"
+}
+
+test "Escape, Space, v and q go back, and so does Enter if there's nothing to do" {
+  var window = on_moor(7)
+  before = window.type_in(each("", "c"))
+  _ = window.type_in("v" + each("", "e", "ef"))
+  expect window.type_in(each(escape, " ", "v", "q")) == before
+  expect window.type_in("v").contains("Quick plan") and window.type_in("").contains("are neat.")
+  expect window.type_in(enter) == before
+}
+
+test "other keys do nothing in the preview, and v does nothing while she packs by hand" {
+  var window = on_moor(7)
+  screen = window.type_in("cuv")
+  expect window.type_in("tbjcokmswlarxdzuph+yng\t\x1b[A\x1b[B\x1b[C\x1b[D") == screen
+  aiming = window.type_in("vp")
+  expect window.type_in("v") == aiming
+}
+
+test "the help and a small window both leave the preview as it was" {
+  var window = on_moor(7)
+  screen = window.type_in("vef")
+  expect window.type_in("?").contains("preview a plan") and window.type_in(enter) == screen
+  window.session.resize((40, 10))
+  expect window.type_in("e{enter}q").contains("Press q again")
+  window.session.resize((80, 24))
+  expect window.type_in("").contains("Press q again") and window.type_in("z") == screen
+}
+
+test "the preview says when she's too numb for neat folds" {
+  var window = on_moor(7)
+  expect window.type_in("z".repeat(18) + "v").contains("neat, but hasty while she's numb.")
+}
