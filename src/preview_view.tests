@@ -1,7 +1,9 @@
-// The ticket's cases and edges, typed into the whole game.
+// Types into the whole game: first chosen cases and edges, and then random walks.
+import random
 import extra/term_ui as ui
 import ./app { App }
 import ./gear { Kind }
+import ./routes
 import ./view
 import ./weather
 
@@ -86,10 +88,12 @@ test "a full plan makes room for what dangles, and leaves on what she's wearing"
   expect window.clock() == "09:33" and window.dangling() == [] and window.where_is(:coat) == "worn"
 }
 
-// The part of the screen that has the pack and its straps.
-fn pack_on(screen: Str) -> List<Text> {
-  screen.lines()[2..18].map(row => row.pad_end(80).char_list()[45..].map(each => "{each}").join(""))
+fn columns_of(row: Str, from: Int, to: Int) -> Text {
+  row.pad_end(80).char_list()[from..to].map(each => "{each}").join("")
 }
+
+// The part of the screen that has the pack and its straps.
+fn pack_on(screen: Str) -> List<Text> { screen.lines()[2..18].map(row => columns_of(row, 45, 80)) }
 
 test "the preview already shows what the rain will do" {
   var window = on_moor(7)
@@ -141,4 +145,69 @@ test "the help and a small window both leave the preview as it was" {
 test "the preview says when she's too numb for neat folds" {
   var window = on_moor(7)
   expect window.type_in("z".repeat(18) + "v").contains("neat, but hasty while she's numb.")
+}
+
+// Presses keys without drawing, and returns to the map.
+fn App.play(edit self, letters: Str) {
+  for letter in letters.chars { @press(:char(letter)) }
+  if @screen is :gear { @press(:escape) }
+}
+
+// Enter has to bring about all that the screen says.
+fn Window.expect_plan_as_shown(edit self, screen: Str) {
+  start = @game.hike.time
+  _ = @type_in(enter)
+  walk = @game.hike
+  expect screen.contains("The walk would end first.") == (walk.ending is not none)
+  if walk.ending is not none { return }
+  minutes = (walk.time - start).with_noun("minute", "minutes")
+  expect screen.contains(if walk.time == start { "Nothing to do." } else { "take {minutes}." })
+  expect pack_on(@type_in("y")) == pack_on(screen) and walk.kit.laid_out() == []
+
+  panel =
+    screen.lines()[2..18].map(row => columns_of(row, 0, 45)).join(" ").words().list().join(" ")
+  titles = @dangling().map(kind => kind.title).join(", ")
+  expect panel.ends_with(if titles == "" { "Nothing would dangle." } else { "dangle: {titles}." })
+  for index, kind in @game.wanted {
+    expect panel.contains("{index + 1} {kind.title} {@where_is(kind)} ")
+  }
+}
+
+// The twin does the same things, but never wants anything and only looks at plans that it follows.
+test "on whole walks, the preview is what she gets, and looking changes nothing, even her luck" {
+  set_time_limit(120s)
+  var previews = List<Text>()
+  for seed in 0..12 {
+    var window = on_moor(u32(seed)), twin = hike.Hike.new(u32(seed)), rng = random.new(seed)
+    to_go = routes.distances(twin, twin.moor.finish)
+    while twin.ending is none {
+      (used, wanted) = (Kind.all[rng.below(12)], Kind.all[rng.below(12)])
+      window.game.play("{app.letter_of(wanted)}+")
+      window.game.play("vef" + ["v", "q", " "][rng.below(3)])
+      window.game.play("{app.letter_of(used)}".repeat(2))
+      twin.use(used) catch _ {}
+      if twin.ending is not none { break }
+
+      screen = window.type_in("v" + ["", "", "f", "e", "ef"][rng.below(5)])
+      preview = window.game.preview else panic("v opens it")
+      previews.push(screen)
+      if not screen.contains("Nothing to do.") { twin.follow(preview.plan) }
+      window.expect_plan_as_shown(screen)
+      for _ in 0..4 {
+        if twin.ending is not none { break }
+        direction = routes.best_step(twin, to_go)
+        twin.walk(direction)
+        window.game.hike.walk(direction)
+      }
+
+      walk = window.game.hike
+      expect walk.time == twin.time and walk.kit.items == twin.kit.items
+      expect walk.journal == twin.journal and walk.body == twin.body
+    }
+  }
+
+  // Each kind of preview has come up.
+  for text in ["Would dangle", "Nothing would", "Nothing to do", "would end", "numb.", "under"] {
+    expect previews.any(screen => screen.contains(text))
+  }
 }

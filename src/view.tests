@@ -166,7 +166,7 @@ test "once the walk is over, one q quits in a small window, and g and n do nothi
 // Ctrl-A and Shift-Right are among them.
 fn any_keys() -> List<Text> {
   var keys: List<Text> = [right, right, left, down, "\x1b[A", "\r", "\t", "\x01", "\x1b[1;2C"]
-  for letter in "tbcslupphfrxdezyygn ?qqq".chars { keys.push("{letter}") }
+  for letter in "tbcslupphfrxdezyygn ?qqq+vv".chars { keys.push("{letter}") }
   keys
 }
 
@@ -188,6 +188,7 @@ test "whatever is pressed, nothing happens unseen, and q quits just when the scr
       expect now.hike.time == before.hike.time and now.hike.kit.here == before.hike.kit.here
       expect now.hike.kit.items == before.hike.kit.items and now.seed == before.seed
       expect now.screen == before.screen and now.selected == before.selected
+      expect now.wanted == before.wanted and now.preview?.plan == before.preview?.plan
       expect now.shows_help == before.shows_help and now.has_just_acted == before.has_just_acted
       expect now.notice is not some(:confirm_leaving(_))
       if is_over { expect now.has_quit == (key == "q") }

@@ -45,6 +45,16 @@ fn main() {
   resize(terminal, edit screen, 80, 24)
   wait_for(terminal, edit screen, "71 squares left")
 
+  // A plan for all twelve things, with the two biggest wanted, has to show within a second.
+  terminal.add("t+b+v".bytes)
+  wait_for(terminal, edit screen, "Nothing to do.")
+  asked = Clock.monotonic()
+  terminal.add("e".bytes)
+  wait_for(terminal, edit screen, "It would take 70 minutes.")
+  if Clock.monotonic() - asked > 1s { panic("the preview took over a second") }
+  terminal.add("\r".bytes)
+  wait_for(terminal, edit screen, "It all goes in.")
+
   // Empty the pack and stuff it all back, and then wait out the rest of the walk.
   terminal.add("ex".bytes)
   wait_for(terminal, edit screen, "It fit this morning!")
