@@ -23,11 +23,8 @@ pub fn Notice.message(self) -> Str {
 // A plan, and the walk as it would be once she had followed it.
 pub data Preview { plan: Plan, after: Hike }
 
-// It's played out on a copy, so the real walk's time, gear and luck are untouched.
 fn Preview.new(walk: Hike, plan: Plan) -> Preview {
-  var after = copy walk
-  after.follow(plan)
-  Preview { plan, after }
+  Preview { plan, after: walk.after_following(plan) }
 }
 
 // Whether the plan would move nothing. Every move takes time.
@@ -50,7 +47,11 @@ pub data App {
   has_quit: Bool = false,
 }
 
-pub fn App.new(seed: u32) -> App { App { seed, hike: Hike.new(seed) } }
+pub fn App.new(seed: u32) -> App {
+  claim result.wanted.is_empty() and result.has_true_preview()
+
+  App { seed, hike: Hike.new(seed) }
+}
 
 pub table letter_of(kind: Kind) -> Char {
   :tent    => 't'
@@ -89,6 +90,21 @@ pub fn App.press(edit self, key: Key) {
   // A question never outlasts the key that raised it.
   claim is_raised_by(@notice, key)
 
+  // Wanting things and looking at plans never changes the walk.
+  claim if key is :char('+' | 'v') or (old @preview is not none and key is not :enter) {
+    if old @hike.ending is none { identical(@hike, old @hike) }
+  }
+
+  // An open preview is always of the walk as it is now, and Enter brings about just that.
+  claim if (old self).has_true_preview() { @has_true_preview() }
+  claim if (old self).has_true_preview() and old @preview is some(preview) and key is :enter {
+    if old @hike.ending is none and not old @shows_help and not preview.is_idle(old @hike) {
+      identical(@hike, preview.after)
+    } else {
+      identical(@hike, old @hike)
+    }
+  }
+
   shown = @notice.take()
   @has_just_acted = false
 
@@ -124,6 +140,10 @@ pub fn App.press_unseen(edit self, key: Key) {
 
 pub fn App.withdraw_question(edit self) {
   if @notice is some(:confirm_quitting | :confirm_leaving(_)) { @notice = none }
+}
+
+spec fn App.has_true_preview(self) -> Bool {
+  @preview is not some(preview) or identical(preview.after, @hike.after_following(preview.plan))
 }
 
 // What one key may do to a walk that isn't over.

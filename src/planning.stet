@@ -12,6 +12,25 @@ pub data Plan { scope: Scope = :quick, fold: Fold = :neat, wanted: Wanted = [] }
 
 // Packs or hangs all that's laid out, and may take in what dangles.
 pub fn Hike.follow(edit self, plan: Plan) {
+  claim fails == (old @ending is not none)
+
+  // What's worn or lies on another square stays there. So does what's packed, in a quick plan.
+  claim every kind: Kind {
+    was = (old @kit).item(kind)
+    if was.place is :worn
+        or (old @kit).is_left_behind(kind)
+        or (was.place is :packed(_, _) and plan.scope is :quick) {
+      has_stayed(was, @kit.item(kind))
+    } else if @ending is none {
+      @kit.item(kind).place is :packed(_, _) | :dangling
+    }
+  }
+
+  // A quick plan never leaves more dangling than a repack that she'd finish.
+  claim if succeeds and plan.scope is :quick {
+    is_no_worse_than((old self).after_repacking(plan.fold), @kit)
+  }
+
   @refuse_if_over()
   if plan.scope is :full {
     packed = @kit.items.filter(item => item.place is :packed(_, _))
@@ -25,10 +44,45 @@ pub fn Hike.follow(edit self, plan: Plan) {
   @warn("It fit this morning! Left dangling: {dangling.join(", ")}.")
 }
 
+// This plays a plan out on a copy, so the real walk's time, gear and luck are untouched.
+pub fn Hike.after_following(self, plan: Plan) -> Hike {
+  var after = copy self
+  after.follow(plan) catch _ {}  // A walk that's over stays as it is.
+  after
+}
+
+// Only what was laid out or dangling has moved.
+spec fn only_moves_loose_things(before: Kit, after: Kit) -> Bool {
+  every kind: Kind {
+    before.is_laid_out(kind)
+      or before.item(kind).place is :dangling
+      or has_stayed(before.item(kind), after.item(kind))
+  }
+}
+
+spec fn still_has_loose_things(before: Kit, after: Kit) -> Bool {
+  every kind: Kind {
+    if before.is_laid_out(kind) or before.item(kind).place is :dangling {
+      after.is_laid_out(kind) or after.item(kind).place is :packed(_, _) | :dangling
+    }
+  }
+}
+
+spec fn has_stowed_loose_things(before: Kit, after: Kit) -> Bool {
+  every kind: Kind {
+    if before.is_laid_out(kind) or before.item(kind).place is :dangling {
+      after.item(kind).place is :packed(_, _) | :dangling
+    }
+  }
+}
+
 // If things swell or shrink while she works, a plain repack may turn out better, so both are tried.
 fn Hike.pack_or_repack(edit self, fold: Fold, wanted: Wanted) {
-  var repacked = copy self
-  _ = repacked.put_back_best(fold)
+  claim succeeds and only_moves_loose_things(old @kit, @kit)
+  claim if @ending is none { has_stowed_loose_things(old @kit, @kit) }
+  claim is_no_worse_than((old self).after_repacking(fold), @kit)
+
+  repacked = @after_repacking(fold)
   outcome = @pack_best_fit(fold, wanted)
 
   // What came out has to go back in, unless some of it has grown.
@@ -39,6 +93,17 @@ fn Hike.pack_or_repack(edit self, fold: Fold, wanted: Wanted) {
   }
 }
 
+// The walk as a repack would leave it, apart from the journal's line about how that went.
+fn Hike.after_repacking(self, fold: Fold) -> Hike {
+  var after = copy self
+  _ = after.put_back_best(fold) catch _ { panic("putting back is never refused") }
+  after
+}
+
+spec fn is_no_worse_than(repacked: Hike, after: Kit) -> Bool {
+  repacked.ending is not none or cells_dangling(after) <= cells_dangling(repacked.kit)
+}
+
 // Each thing counts at its dry, neat size.
 fn cells_dangling(carried: Kit) -> Int {
   carried.items.sum(item => if item.place is :dangling { item.kind.cells } else { 0 })
@@ -47,12 +112,17 @@ fn cells_dangling(carried: Kit) -> Int {
 // Sizes may change with any minute, so she only ever makes the first move of a layout. If they
 // don't, the rest of that layout still fits, and so the next one is as good.
 fn Hike.pack_best_fit(edit self, fold: Fold, wanted: Wanted) -> Outcome {
+  claim succeeds and only_moves_loose_things(old @kit, @kit)
+  claim if @ending is none { has_stowed_loose_things(old @kit, @kit) }
+
   came_out = @kit.came_out
 
   // A thing that's too big now sways the layout, even if it has dried by its turn.
   has_grown = @kit.laid_out().any(kind => not @is_as_small_as_in(came_out, kind, fold))
   var outcome = Outcome { has_excuse: has_grown }
   while @ending is none {
+    invariant only_moves_loose_things(old @kit, @kit) and still_has_loose_things(old @kit, @kit)
+
     layers = best_fit.layout(@kit, @loose_things(fold), wanted)
     next = layers.first() else break
     if @kit.item(next.kind).place is :dangling {
@@ -63,7 +133,13 @@ fn Hike.pack_best_fit(edit self, fold: Fold, wanted: Wanted) -> Outcome {
     }
   }
 
-  for kind in @kit.laid_out() {
+  left_over = @kit.laid_out()
+  for done, kind in left_over {
+    invariant only_moves_loose_things(old @kit, @kit)
+    invariant @ending is not none or still_has_loose_things(old @kit, @kit)
+    invariant @ending is not none
+      or every other: Kind { @kit.is_laid_out(other) == left_over[done..].has(other) }
+
     if @ending is not none { break }
     if not @is_as_small_as_in(came_out, kind, fold) { outcome.has_excuse = true }
     @hang(kind)

@@ -68,6 +68,13 @@ pub fn Hike.lay_out_wet_things(edit self) {
 fn Hike.dig_for_each(edit self, wanted: [Kind]) {
   proved require every kind in wanted { not @kit.is_left_behind(kind) }
 
+  // Apart from the things themselves, only what was packed can have been in their way.
+  claim every kind: Kind {
+    has_stayed((old @kit).item(kind), @kit.item(kind))
+      or (@kit.is_laid_out(kind)
+        and (wanted.has(kind) or (old @kit).item(kind).place is :packed(_, _)))
+  }
+
   for kind in wanted { @dig_for(kind) }
 }
 
@@ -179,6 +186,12 @@ pub fn Hike.repack(edit self, wanted: Fold) {
     }
   }
 
+  // It's the repack that a plan is measured against.
+  claim if succeeds {
+    repacked = (old self).after_repacking(wanted)
+    identical(@kit, repacked.kit) and @ending == repacked.ending
+  }
+
   // She only hangs a thing if there's no room for it when its turn comes.
   claim before Hike.hang(walk, kind) {
     repacking.has_no_room(walk.kit, kind, walk.possible_fold(kind, wanted))
@@ -196,6 +209,13 @@ pub fn Hike.repack(edit self, wanted: Fold) {
 fn Hike.put_back_best(edit self, wanted: Fold) -> Outcome {
   // What came out since she last packed anything goes back in, unless some of it has grown.
   claim if succeeds and @ending is none and not result.has_excuse { is_all_packed(old @kit, @kit) }
+  claim every kind: Kind {
+    if not (old @kit).is_laid_out(kind) {
+      has_stayed((old @kit).item(kind), @kit.item(kind))
+    } else if @ending is none {
+      @kit.item(kind).place is :packed(_, _) | :dangling
+    }
+  }
 
   planned_fold = if @body.is_numb() { Fold.hasty } else { wanted }
   steps = repacking.plan(@kit, [@last_layout, @morning_layout], planned_fold)
