@@ -2,7 +2,7 @@
 
 ## Open questions
 - May a plan hang a thing that has just come out, to make room for one that dangled? It does, if
-  that's better by the order under rule 13. Untying a thing lays it out, so something else is laid
+  that's better by the order in rule 13. Untying a thing lays it out, so something else is laid
   out with what came out, and rule 8 is read as not applying.
 
 ## Rules that must always hold

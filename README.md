@@ -71,6 +71,14 @@ Proved of a walk:
   bigger at its turn than when it came out, or that isn't on the list of what has come out since she
   last packed anything. That the list is complete, and that it only finds those when they're so, are
   only tested.
+- A plan leaves alone what's worn or lies on another square, and a quick one what's packed. Unless
+  the walk ends meanwhile, all the rest ends up packed or dangling. A quick plan never leaves more
+  dangling than a repack with that fold, if she'd finish the repack. That this is counted at dry,
+  neat sizes is only tested.
+- An open preview always holds the walk as its plan would leave it, and Enter makes the walk exactly
+  that, or changes nothing if the plan takes no time. During a walk, `+`, `v` and every other key in
+  the preview leave the walk as it was, including her luck. That the screen draws what the preview
+  holds is only tested.
 - Only a step moves her, and it goes one square, never into a wall or a tarn. It goes the way
   she chose unless she's lost, and then at worst sideways.
 - What's laid out or torn off stays on the square that she left, and can only be picked up there. A
@@ -98,6 +106,9 @@ repacking rest on that.
 The rest is only tested:
 - That each key does the action that it should, and that the screen shows the true state.
 - That each shape is in one piece, and which layout a repack chooses.
+- That no way of packing by hand beats a plan, which is checked against a slow model that lets each
+  thing fall in every order. That a plan gets what came out back in, and shows within a second.
+- That the search only proposes moves that she can make. The program would stop if it didn't.
 - How the weather wets and dries things, her warmth and energy, what each thing does, how long it
   all takes, when she's lost, how often things snag, when the walk ends, and the score.
 - That the way across can be walked in time. Scripted walkers check that the game can be won, and
@@ -106,16 +117,16 @@ The rest is only tested:
 Random play checks the pack and the dropped things again after every key, draws every screen, and
 looks on it for each piece of bad news and each `*`. It fails unless its walks get as far as an
 overflow, a tear, a return for a dropped thing, a river, a night in the tent and each of the three
-endings. Other random tests check that what came out goes back in, from their own record of it, and
-mix keys with resizes.
+endings. Other random tests check that what came out goes back in, from their own record of it, mix
+keys with resizes, and compare each preview on the screen with what Enter then does.
 
 ## The code
 | In src/ | What it has |
 |-|-|
 | gear, kit | Shapes, and where each thing is, with the claims about the pack |
-| morning, repacking | Finding a perfect fit, and planning a repack |
+| morning, repacking, best_fit | Finding a perfect fit, planning a repack, and finding a plan's layout |
 | square, moor, weather, body | The land, the sky and the walker |
-| hike, with walking, unpacking, using and snags | One walk, and each action in it, with the claims about a walk |
+| hike, with walking, unpacking, planning, using and snags | One walk, and each action in it, with the claims about a walk |
 | score | What a finished walk is worth |
 | app | What each key does |
 | view, the `_view` files, pages, paint | The screen |
