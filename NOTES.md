@@ -4,6 +4,9 @@
 - May a plan hang a thing that has just come out, to make room for one that dangled? It does, if
   that's better by the order in rule 13. Untying a thing lays it out, so something else is laid
   out with what came out, and rule 8 is read as not applying.
+- What if the best layout would swell a thing partway, while `r` or `x` is done before anything
+  swells and leaves less dangling? She repacks, as rule 14 asks. Nothing then changes size, yet a
+  wanted thing may be buried. Rule 13 is read as not applying, since its layout did change a size.
 
 ## Rules that must always hold
 1. Nothing comes out of my pack while anything covers it.
