@@ -1,12 +1,7 @@
 # Notes
 
 ## Open questions
-- May a plan hang a thing that has just come out, to make room for one that dangled? It does, if
-  that's better by the order in rule 13. Untying a thing lays it out, so something else is laid
-  out with what came out, and rule 8 is read as not applying.
-- What if the best layout would swell a thing partway, while `r` or `x` is done before anything
-  swells and leaves less dangling? She repacks, as rule 14 asks. Nothing then changes size, yet a
-  wanted thing may be buried. Rule 13 is read as not applying, since its layout did change a size.
+None.
 
 ## Rules that must always hold
 1. Nothing comes out of my pack while anything covers it.
@@ -89,10 +84,14 @@
   square. A dangling thing takes two minutes to untie, and none if it stays.
 - In a plan, she chooses again after each move, at the sizes that things have by then, and hangs
   what's left at the end. So she may untie a thing, find that it has swollen, and hang it again.
+- A plan may hang a thing that has just come out, to take in a bigger one that dangled. Untying that
+  one lays it out, so rule 8 doesn't apply.
 - If sizes change so that `r` or `x` would leave less dangling, or so that the plan would break
   rule 8, she repacks as that key does, whatever is wanted. A full plan does so too, once it has
   laid everything out. A repack that the walk's end would cut short doesn't count, here or for
   rule 14.
+- She repacks even if it's only the plan's own layout that would swell a thing, and `r` or `x` is
+  done before anything swells. Rule 13 doesn't apply then, so a wanted thing may be buried.
 - A plan that would move nothing says "Nothing to do.", and Enter then goes back to where I was.
 - A plan isn't shortened to beat the cold or the train. If the walk would end, even in its last
   minute, the preview says "The walk would end first." and shows no pack. Enter still starts it.
