@@ -1,7 +1,10 @@
 # Notes
 
 ## Open questions
-None.
+- Does a way across that she has to wait for still count for rule 7? It's read as counting, since
+  the ticket offers sitting it out. On about one moor in 13, such as moor 31, tarns cut off a
+  bridge, so she has to wade, and in a spate she can only wait. Nothing makes the rivers fall in
+  time for the train. The land and the weather are left as they were, because of rule 16.
 
 ## Rules that must always hold
 1. Nothing comes out of my pack while anything covers it.
@@ -24,6 +27,8 @@ None.
     fold, is better. That's judged by the least left dangling (each thing at its dry, neat size),
     then wanted thing 1 on top, then wanted thing 2 on top, and then the fewest minutes.
 14. A quick plan never leaves more dangling, by that count, than `r` or `x` would with that fold.
+15. The map and the step times always tell me truly whether she can wade in.
+16. Until the first hard rain, a walk goes just as it did before the rivers could rise.
 
 ## Other rules that a player would notice
 - One thing covers another if any of its cells is above any of the other's, in the same column of
@@ -59,9 +64,16 @@ None.
 - In mist or unlit dark, she may stray sideways from heather, bog or high ground, unless she has
   read the map in the last three hours. A damp map shows half as far, and a soaked one can't be
   read.
+- The rivers are in spate while it rains hard, and for two hours after. A step into one is then
+  refused, from a bank or a bridge, going by the time at which the step begins. Once she's in a
+  river, she can wade on or climb out. When she's lost, she doesn't stray into one in spate.
+- The journal says "The rivers rise.", as bad news, and "The rivers fall.", wherever she is. Every
+  river on the map shows its present state, even out of her sight. The `!!` of a dropped thing
+  covers a river square as it does any other.
 - Things snag as she leaves a wood or a stile. One that's pulled off lies on that square, and is
   only marked on the map once she misses it, an hour later. Wading wets what dangles.
-- Walking away from gear that's laid out has to be confirmed with `y`.
+- Walking away from gear that's laid out has to be confirmed with `y`. That's asked first, even if
+  a wall or a spate then refuses the step.
 - While she packs by hand, `q` only puts the thing down, and in the preview it only goes back. It
   takes two more to quit.
 - In a window that's too small, `q` asks before giving up, even over the help or while she packs by
