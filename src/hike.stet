@@ -129,6 +129,8 @@ pub fn Hike.sky(self) -> Sky { @weather.at(@time) }
 
 pub fn Hike.is_dark(self) -> Bool { weather.is_dark(@time) }
 
+pub fn Hike.has_spate(self) -> Bool { @weather.has_spate_at(@time) }
+
 pub fn Hike.is_wearing(self, kind: Kind) -> Bool { @kit.item(kind).place is :worn }
 
 pub fn Hike.has_light(self) -> Bool { not @is_dark() or (@is_wearing(:lamp) and @battery > 0) }
@@ -251,6 +253,10 @@ fn Hike.note_changes(edit self, before: Conditions, was: Body) {
   proved require @ending is none
 
   if @sky() != before.sky { @note(onset(@sky())) }
+  if @has_spate() != @weather.has_spate_at(@time - 1) {
+    if @has_spate() { @warn("The rivers rise.") } else { @note("The rivers fall.") }
+  }
+
   if @is_dark() != before.is_dark {
     @note(if @is_dark() { "Night falls." } else { "Day breaks." })
   }

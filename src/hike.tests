@@ -698,3 +698,28 @@ test "a plan stops where the walk ends, and writes nothing about how it went" {
   expect not hike.journal.any(note => note.text.contains("goes in") or note.text.contains("dangl"))
   expect hike.follow(Plan {}) fails :over
 }
+
+fn Hike.river_news(self) -> List<Note> { @journal.filter(note => note.text.contains("The rivers")) }
+
+test "the rivers rise once and fall once, if it rains again just as they'd have fallen" {
+  var hike = Hike.new(269), news = List<(Text, Note)>()
+  hike.moor.set(hike.moor.start, :bothy)
+  while hike.time < 21 * weather.hour {
+    known = hike.river_news().size
+    hike.spend(1, :resting)
+    for note in hike.river_news()[known..] { news.push((weather.clock(hike.time), note)) }
+  }
+
+  expect news == [
+    ("Day 1 10:00", Note { text: "The rivers rise.", is_bad: true }),
+    ("Day 1 20:00", Note { text: "The rivers fall.", is_bad: false }),
+  ]
+}
+
+test "the journal tells of a spate that came and went while she slept" {
+  var hike = hike_on(:bothy, :cloud, [(:bag, 0)])
+  hike.weather = Hike.new(7).weather
+  hike.time = weather.dusk
+  hike.use(:bag)
+  expect hike.river_news().map(note => note.text) == ["The rivers rise.", "The rivers fall."]
+}

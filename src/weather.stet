@@ -66,6 +66,11 @@ pub fn constant(sky: Sky) -> Weather {
 
 pub fn Weather.at(self, time: Int) -> Sky { @actual[time / hour] }
 
+// The rivers are in spate while it rains hard, and for two hours after it stops.
+pub fn Weather.has_spate_at(self, time: Int) -> Bool {
+  [0, hour, 2 * hour].any(ago => @at(time - ago) is :rain)
+}
+
 // She can see this hour's weather and the next hour's coming. The rest is a guess.
 pub fn Weather.forecast(self, time: Int, hours_ahead: Int) -> Sky {
   require 0 <= hours_ahead <= forecast_hours

@@ -26,3 +26,20 @@ test "the forecast is sometimes wrong" {
   times = List.filled_by(50, index => setting_out + index * hour)
   expect times.any(time => weather.forecast(time, 3) != weather.at(time + 3 * hour))
 }
+
+test "rain from 12:00 to 16:00 keeps the rivers up until 18:00, and no other sky raises them" {
+  var weather = constant(each(Sky.clear, Sky.cloud, Sky.mist, Sky.drizzle))
+  for at in 12..16 { weather.actual[at] = :rain }
+  for time in setting_out..=last_train {
+    expect weather.has_spate_at(time) == (12 * 60 <= time < 18 * 60)
+  }
+}
+
+test "the rivers are up until two hours have passed with no hard rain" (seed: u32) {
+  weather = weather_for(seed)
+  var falls_at = 0
+  for time in setting_out..=last_train {
+    if weather.at(time) == :rain { falls_at = time + 1 + 120 }
+    expect weather.has_spate_at(time) == (time < falls_at)
+  }
+}
