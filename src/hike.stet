@@ -21,6 +21,7 @@ pub data Note { text: Text, is_bad: Bool }
 pub table Refusal  | message: Str {
   over             | "The walk is over."
   no_way           | "There's no way through there."
+  in_spate         | "The river is in spate."
   left_behind      | "She'd have to go back for that."
   not_laid_out     | "That has to be laid out first."
   nothing_laid_out | "Nothing is laid out."

@@ -3,7 +3,7 @@ import random
 import extra/term_ui as ui
 import ./app { App }
 import ./gear { Kind }
-import ./routes
+import ./routes { Routes }
 import ./view
 import ./weather
 
@@ -179,7 +179,7 @@ test "on whole walks, the preview is what she gets, and looking changes nothing,
   var previews = List<Text>()
   for seed in 0..12 {
     var window = on_moor(u32(seed)), twin = hike.Hike.new(u32(seed)), rng = random.new(seed)
-    to_go = routes.distances(twin, twin.moor.finish)
+    var ways = Routes {}
     while twin.ending is none {
       (used, wanted) = (Kind.all[rng.below(12)], Kind.all[rng.below(12)])
       window.game.play("{app.letter_of(wanted)}+")
@@ -195,9 +195,13 @@ test "on whole walks, the preview is what she gets, and looking changes nothing,
       window.expect_plan_as_shown(screen)
       for _ in 0..4 {
         if twin.ending is not none { break }
-        direction = routes.best_step(twin, to_go)
-        twin.walk(direction)
-        window.game.hike.walk(direction)
+        if ways.best_step(twin, twin.moor.finish) is some(direction) {
+          twin.walk(direction)
+          window.game.hike.walk(direction)
+        } else {
+          twin.wait()
+          window.game.hike.wait()
+        }
       }
 
       walk = window.game.hike

@@ -8,7 +8,7 @@ import ./body
 import ./gear { Cell, Kind }
 import ./hike { Hike }
 import ./kit { Item }
-import ./routes
+import ./routes { Routes }
 import ./square { Direction, Square }
 import ./view
 import ./weather
@@ -77,8 +77,7 @@ type Player {
   // What has been pulled off, and not yet picked up.
   torn_off: Set<Kind> = Set(),
   events: Set<Event> = Set(),
-  // The distances to each square that she has headed for.
-  ways: Map<Square, Map<Square, Int>> = Map(),
+  ways: Routes = Routes {},
 }
 
 fn Player.new(seed: Int) -> Player {
@@ -190,7 +189,6 @@ table arrow(direction: Direction) -> Key {
 
 // She usually repacks first, and sometimes walks away from her gear.
 fn Player.head_for(edit self, goal: Square, steps: Int) {
-  to_go = @ways.get_or_insert_by(goal, () => routes.distances(@game.hike, goal))
   if not @game.hike.kit.laid_out().is_empty() and @rng.chance(0.9) {
     @show_moor()
     @press(:char(if @rng.chance(0.7) { 'r' } else { 'x' }))
@@ -199,7 +197,8 @@ fn Player.head_for(edit self, goal: Square, steps: Int) {
   @show_moor()
   for _ in 0..steps {
     if @game.hike.kit.here == goal { return }
-    @press(arrow(routes.best_step(@game.hike, to_go)))
+    step = @ways.best_step(@game.hike, goal) else return @press(:char('z'))
+    @press(arrow(step))
     if @game.notice is not none { @press(:char('y')) }
   }
 }

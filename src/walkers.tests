@@ -4,7 +4,7 @@ import ./app { App }
 import ./body { percent }
 import ./gear { Kind }
 import ./hike { Ending, Hike }
-import ./routes
+import ./routes { Routes }
 import ./view
 import ./weather
 
@@ -43,11 +43,11 @@ fn look_after(edit walk: Hike, camps: Bool) {
 type Habit = never_unpacks | never_sleeps | sensible
 
 fn play(seed: Int, habit: Habit) -> Hike {
-  var walk = Hike.new(u32(seed))
-  to_go = routes.distances(walk, walk.moor.finish)
+  var walk = Hike.new(u32(seed)), ways = Routes {}
   while walk.ending is none {
     if habit is not :never_unpacks { look_after(edit walk, habit is :sensible) }
-    if walk.ending is none { walk.walk(routes.best_step(walk, to_go)) }
+    if walk.ending is not none { break }
+    if ways.best_step(walk, walk.moor.finish) is some(step) { walk.walk(step) } else { walk.wait() }
   }
 
   walk

@@ -1,9 +1,16 @@
 // Stepping from one square to the next.
 part of hike
 
-// The minutes that a step onto this square would take now. It's none if there's no way onto it.
+// Why a step onto this square would be refused now. A spate only stops her getting into a river.
+fn Hike.obstacle_at(self, square: Square) -> Refusal? {
+  if not @moor.is_walkable(square) { return :no_way }
+  is_wading_in = @moor.at(square) is :river and @moor.at(@kit.here) is not :river
+  if is_wading_in and @has_spate() { :in_spate } else { none }
+}
+
+// The minutes that a step onto this square would take now. It's none if it would be refused.
 pub fn Hike.minutes_to(self, square: Square) -> Int? {
-  if not moor.is_on_moor(square) { return none }
+  if @obstacle_at(square) is not none { return none }
   terrain = @moor.at(square)
   var usual = try terrain.minutes
   if @is_wearing(:wellies) {
@@ -18,7 +25,8 @@ pub fn Hike.minutes_to(self, square: Square) -> Int? {
 
 pub fn Hike.walk(edit self, direction: Direction) {
   spec from = old @kit.here
-  claim fails == (old @ending is not none or not @moor.is_walkable(from.toward(direction)))
+  claim fails
+    == (old @ending is not none or (old self).obstacle_at(from.toward(direction)) is not none)
 
   // She moves one square, onto ground that she can walk on. Unless she's lost, it's the way she
   // meant to go, and it's never backward.
@@ -34,10 +42,10 @@ pub fn Hike.walk(edit self, direction: Direction) {
   claim only_snags_have_fallen(old self, @kit)
 
   @refuse_if_over()
-  if not @moor.is_walkable(@kit.here.toward(direction)) { fail Refusal.no_way }
+  if @obstacle_at(@kit.here.toward(direction)) is some(refusal) { fail refusal }
   heading = @after_straying(direction)
   target = @kit.here.toward(heading)
-  minutes = @minutes_to(target) else panic("she only strays onto walkable ground")
+  minutes = @minutes_to(target) else panic("she only strays where she could step")
   @is_tent_up = false
   for kind in @kit.laid_out() { @warn("She leaves the {kind.title} behind.") }
   @last_layout = @kit.layout()
@@ -64,7 +72,7 @@ fn Hike.after_straying(edit self, intended: Direction) -> Direction {
   if not @is_lost() or not @rng.chance(stray_chance) { return intended }
   sideways = Direction.all.filter(other => {
     other.dx * intended.dx + other.dy * intended.dy == 0
-      and @moor.is_walkable(@kit.here.toward(other))
+      and @obstacle_at(@kit.here.toward(other)) is none
   })
 
   strayed = @rng.choice(sideways) else return intended

@@ -1,0 +1,123 @@
+// Types into the whole game, to try the rivers in hard rain. On moor 7 that's from 12:00 to 16:00.
+import extra/term_ui as ui
+import ./app { App }
+import ./moor { Terrain }
+import ./view
+import ./weather
+
+const up = "\x1b[A"
+const down = "\x1b[B"
+const right = "\x1b[C"
+const left = "\x1b[D"
+
+// On moor 7, this ends on the path beside the first bridge, with the river to her south.
+const to_the_bank = right.repeat(8)
+
+type Window { game: App, session: ui.Session }
+
+fn on_moor(seed: u32, keys: Str) -> Window {
+  var window = Window { game: App.new(seed), session: ui.Session.new((80, 24)) }
+  _ = window.type_in(keys)
+  window
+}
+
+// Types these keys, and returns the text on the screen.
+fn Window.type_in(edit self, keys: Str = "") -> Text {
+  @session.send_keys(keys, uses_alt: false)
+  edit game = @game
+  @session.render((edit provider) => with ui.View = edit provider { view.show(edit game) }).text()
+}
+
+fn Window.clock(self) -> Text { weather.clock(@game.hike.time).last_bytes(5) }
+
+fn Window.ground(self) -> Terrain { @game.hike.moor.at(@game.hike.kit.here) }
+
+fn Window.step_times(edit self) -> Text { @type_in().lines()[2].first_bytes(50) }
+
+fn Window.expect_step(edit self, key: Str, ground: Terrain, clock: Str) {
+  _ = @type_in(key)
+  expect @ground() == ground and @clock() == clock
+}
+
+fn Window.expect_refused(edit self, key: Str) {
+  before = copy @game.hike
+  expect @type_in(key).contains("The river is in spate.")
+  expect @game.hike.time == before.time and @game.hike.kit.here == before.kit.here
+}
+
+test "before the rain, she wades in" {
+  var window = on_moor(7, to_the_bank)
+  expect window.step_times().contains("↓ 26m")
+  window.expect_step(down, :river, "10:42")
+}
+
+test "in hard rain she can't wade in, from the bank or from the bridge" {
+  var window = on_moor(7, to_the_bank + "zzzz")
+  expect window.clock() == "12:16" and window.type_in().contains("The rivers rise.")
+  expect not window.step_times().contains("↓") and window.step_times().contains("→ 14m")
+  window.expect_refused(down)
+  window.expect_step(right, :bridge, "12:30")
+  for key in [up, down] { window.expect_refused(key) }
+}
+
+test "wellies make no difference to a spate" {
+  var window = on_moor(7, "wwr{to_the_bank}zz")
+  expect window.clock() == "12:09" and window.game.hike.is_wearing(:wellies)
+  window.expect_refused(down)
+}
+
+test "a step that begins before the rain goes ahead, and she can wade on and climb out" {
+  var window = on_moor(7, to_the_bank + "zzz")
+  expect window.clock() == "11:46"
+  window.expect_step(down, :river, "12:12")
+  expect window.step_times().contains("→ 26m")
+  window.expect_step(right, :river, "12:38")
+  window.expect_step(right, :bog, "13:12")
+  window.expect_refused(left)
+}
+
+test "the rivers fall two hours after the rain stops" {
+  var window = on_moor(7, "ccjjr{to_the_bank}" + "z".repeat(14))
+  expect window.clock() == "17:59"
+  window.expect_refused(down)
+  expect window.type_in("z").contains("The rivers fall.")
+  window.expect_step(down, :river, "18:55")
+}
+
+test "when she's lost, she doesn't stray into a river in spate" {
+  var window = on_moor(7, "ccjjr{to_the_bank}{up}" + "z".repeat(10))
+  walk = copy window.game.hike
+  expect window.clock() == "16:21" and walk.is_lost()
+  expect walk.moor.at(walk.kit.here.toward(:east)) == :river
+  window.expect_step(up, :heather, "16:43")
+  expect not window.game.hike.body.has_wet_feet()
+}
+
+test "drizzle doesn't raise the rivers" {
+  var window = on_moor(89, right.repeat(7))
+  expect window.clock() == "10:10" and window.game.hike.sky() == :drizzle
+  expect not window.game.hike.journal.any(note => note.text == "The rivers rise.")
+  window.expect_step(right, :river, "10:36")
+}
+
+// Moor 269 has hard rain from 10:00 to 12:00, and from 14:00 to 18:00.
+test "the rivers stay up if it rains hard again within two hours" {
+  var window = on_moor(269, "ccjjr" + right.repeat(7))
+  expect window.clock() == "11:01"
+  for _ in 0..18 {
+    window.expect_refused(right)
+    _ = window.type_in("z")
+  }
+
+  news = window.game.hike.journal.map(note => note.text).filter(text => text.contains("rivers"))
+  expect window.clock() == "20:01" and news == ["The rivers rise.", "The rivers fall."]
+  _ = window.type_in(right)
+  expect window.ground() == :river
+}
+
+test "a y doesn't take her into a spate, and her gear is still with her" {
+  var window = on_moor(7, to_the_bank + "zzzztu ")
+  expect window.type_in(down).contains("still laid out!")
+  window.expect_refused("y")
+  expect window.game.hike.kit.is_laid_out(:tent)
+}
