@@ -15,6 +15,13 @@ next.
 It needs a UTF-8 terminal of at least 80 by 24. In a smaller window the game waits, and only `q`
 works. A walk is one sitting, and nothing is saved.
 
+## Rivers
+The rivers are in spate while it rains hard (the forecast's "rain", not "drizzle"), and for two
+hours after it stops. The journal says when they rise and fall, and the map shows them as `§§` in
+place of `~~`. She can't step into one then, even in wellies, and won't stray into one. So hurry
+across before the rain, go round by the bridge, or sit it out. What counts is the time when the step
+begins, and once she's in a river she can wade on or climb out.
+
 ## Keys
 | Key | What it does |
 |-|-|

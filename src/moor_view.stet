@@ -25,14 +25,23 @@ table look(terrain: Terrain) -> Look {
   :tarn    => Look { glyphs: ["≈≈", "≈≈", "≈≈"], color: 0x4f86b8, ground: 0x16304f }
 }
 
+const spate = Look { glyphs: ["§§", "§§", "§§"], color: 0xffffff, ground: 0x8a5424 }
+
 const night = rgb(0x0a1030)
 const mist = rgb(0x9aa2aa)
 const unknown = rgb(0x0e0f11)
 
 // Draws one square of a kind of ground, for the map's key.
 pub fn draw_sample(edit frame: Frame, column: Int, row: Int, terrain: Terrain) {
-  sample = look(terrain)
-  frame.put(column, row, sample.glyphs[0], ink(rgb(sample.color), rgb(sample.ground)))
+  look(terrain).draw_sample(edit frame, column, row)
+}
+
+pub fn draw_spate_sample(edit frame: Frame, column: Int, row: Int) {
+  spate.draw_sample(edit frame, column, row)
+}
+
+fn Look.draw_sample(self, edit frame: Frame, column: Int, row: Int) {
+  frame.put(column, row, @glyphs[0], ink(rgb(@color), rgb(@ground)))
 }
 
 // She's drawn left of the middle, since most of what matters is ahead of her.
@@ -52,7 +61,7 @@ pub fn draw(walk: Hike, columns: Int) -> Frame {
 fn draw_square(edit frame: Frame, column: Int, walk: Hike, square: Square) {
   is_known = walk.seen.has(square) or square == walk.moor.finish
   terrain = walk.moor.at(square)
-  drawn = look(terrain)
+  drawn = if terrain is :river and walk.has_spate() { spate } else { look(terrain) }
   ground = if is_known { in_light(rgb(drawn.ground), walk, square) } else { unknown }
   glyph = if is_known { drawn.glyphs[scatter(square, 0) % 3] } else { "  " }
   frame.put(column, square.y, glyph, ink(in_light(rgb(drawn.color), walk, square), ground))

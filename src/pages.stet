@@ -16,6 +16,8 @@ const story = """
   where it slows her, snags and can be pulled off. Sun and bothies dry it.
   """
 
+const spate_note = "Rivers are in spate in hard rain, and for two hours after. No wading in!"
+
 const ground_notes: List<(Terrain, Text)> = [
   (:path, "quick"),
   (:heather, "slower"),
@@ -25,7 +27,7 @@ const ground_notes: List<(Terrain, Text)> = [
   (:stile, "snags badly"),
   (:gate, "doesn't snag"),
   (:river, "wets, splashes"),
-  (:bridge, "stays dry"),
+  (:bridge, "dry, even in spate"),
   (:bothy, "a roof and a fire"),
   (:wall, "no way"),
   (:tarn, "no way"),
@@ -51,7 +53,9 @@ const key_notes: List<(Text, Text)> = [
 pub fn draw_help(edit frame: Frame, seed: u32) {
   frame.put(2, 0, "IT FIT THIS MORNING", bold(paint.amber))
   frame.put(23, 0, "moor {seed}", ink(paint.faded))
-  for row, line in story.lines() { frame.put(2, 2 + row, line, ink(paint.chalk)) }
+  for row, line in story.lines() { frame.put(2, 1 + row, line, ink(paint.chalk)) }
+  moor_view.draw_spate_sample(edit frame, 2, 6)
+  frame.put(5, 6, spate_note, ink(paint.chalk))
   for row, (key, action) in key_notes {
     frame.put(2, 8 + row, key, bold(paint.amber))
     frame.put(9, 8 + row, action, ink(paint.faded))

@@ -121,3 +121,22 @@ test "a y doesn't take her into a spate, and her gear is still with her" {
   window.expect_refused("y")
   expect window.game.hike.kit.is_laid_out(:tent)
 }
+
+test "a river looks different while it's in spate, even without colour" {
+  var window = on_moor(7, "ccjjr" + to_the_bank)
+  calm = window.type_in()
+  risen = window.type_in("z".repeat(14))
+  fallen = window.type_in("z")
+  expect risen.contains("§§") and not risen.contains("~")
+  for screen in [calm, fallen] { expect screen.contains("~") and not screen.contains("§") }
+}
+
+test "the help explains a spate, and it all fits 80 by 24" {
+  var window = on_moor(7, "?")
+  help = window.type_in()
+  expect help.contains(
+    "§§ Rivers are in spate in hard rain, and for two hours after. No wading in!"
+  )
+  expect help.contains("bridge      dry, even in spate")
+  expect help.contains("IT FIT THIS MORNING  moor 7") and help.contains("Sun and bothies dry it.")
+}
