@@ -1,6 +1,7 @@
 import extra/tui { Frame }
 import ./gear_view
 import ./moor_view
+import ./routes { Routes }
 import ./score
 import ./status_view
 
@@ -722,4 +723,52 @@ test "the journal tells of a spate that came and went while she slept" {
   hike.time = weather.dusk
   hike.use(:bag)
   expect hike.river_news().map(note => note.text) == ["The rivers rise.", "The rivers fall."]
+}
+
+test "lost between two rivers, she only strays into them while they're down" {
+  sky = each(Sky.drizzle, Sky.rain)
+  var wades = 0
+  for seed in 0..20 {
+    var hike = hike_on(:heather, sky, [], u32(seed))
+    hike.time = weather.dusk
+    for side in [Direction.north, Direction.south] {
+      hike.moor.set(hike.kit.here.toward(side), :river)
+    }
+
+    hike.walk(:east)
+    if hike.moor.at(hike.kit.here) is :river { wades += 1 }
+  }
+
+  expect (wades == 0) == (sky == :rain)
+}
+
+test "a step into a spate is refused when she's lost too, and doesn't change her luck" {
+  var hike = hike_on(:heather, :rain, [], u32(each(0..10)))
+  hike.time = weather.dusk
+  hike.moor.set(hike.kit.here.toward(:east), :river)
+  var twin = copy hike
+  expect hike.is_lost()
+  expect hike.walk(:east) fails :in_spate
+  expect hike.rng.below(1_000_000) == twin.rng.below(1_000_000)
+}
+
+// She never tires or chills, so only the land and the rivers can hold her up.
+test "there's a way across in time, even where tarns cut off a bridge and she has to wait" {
+  var held_up = Set<Int>()
+  for seed in 0..100 {
+    var hike = Hike.new(u32(seed)), ways = Routes {}
+    while hike.ending is none {
+      hike.body = Body {}
+      if ways.best_step(hike, hike.moor.finish) is some(step) {
+        hike.walk(step)
+      } else {
+        held_up.add(seed)
+        hike.wait()
+      }
+    }
+
+    expect hike.ending == :caught_train
+  }
+
+  expect held_up.size >= 2
 }

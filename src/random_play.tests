@@ -65,6 +65,8 @@ type Event =
   | return_for_gear
   | return_for_torn_gear
   | splash
+  | stopped_by_spate
+  | wading_in_spate
   | night_in_tent
   | caught_train
   | missed_train
@@ -96,6 +98,7 @@ fn Player.press(edit self, key: Key) {
   @game.press(key)
   expect_sound_pack(@game.hike)
   expect_fair_move(before, @game.hike)
+  expect_spate_kept(before, @game.hike)
 
   // A key that's refused costs nothing.
   if @game.notice is not none {
@@ -109,6 +112,63 @@ fn Player.press(edit self, key: Key) {
   frame = @session.render((edit provider) => with ui.View = edit provider { view.show(edit game) })
   expect_bad_news_shown(before, @game.hike, frame.text())
   if @game.screen is :gear and not @game.shows_help { expect_way_marked(@game, frame.text()) }
+  if @is_walking() and @game.screen is :moor and not @game.shows_help {
+    @expect_rivers_shown_truly(frame.text())
+  }
+}
+
+// Whether it has rained hard at any minute from two hours ago until now.
+fn has_rained_lately(walk: Hike) -> Bool {
+  List.filled_by(121, ago => walk.weather.at(walk.time - ago)).has(:rain)
+}
+
+fn is_wading(walk: Hike) -> Bool { walk.moor.at(walk.kit.here) is :river }
+
+// She never gets into a river that was up, and the journal has told of each rise and fall once.
+fn expect_spate_kept(before: Hike, after: Hike) {
+  if is_wading(after) and not is_wading(before) { expect not has_rained_lately(before) }
+  news = after.journal.filter(note => note.text.starts_with("The rivers"))
+  for index, note in news {
+    expect note.text == ["The rivers rise.", "The rivers fall."][index % 2]
+  }
+
+  expect (news.size % 2 == 1) == has_rained_lately(after)
+}
+
+table sign(direction: Direction) -> Str {
+  :north => "↑"
+  :east  => "→"
+  :south => "↓"
+  :west  => "←"
+}
+
+// Tries each step into a river on a copy, and compares that with the step times and the map.
+fn Player.expect_rivers_shown_truly(edit self, screen: Str) {
+  walk = @game.hike
+  for direction in Direction.all {
+    next = walk.kit.here.toward(direction)
+    if not walk.moor.is_walkable(next) or walk.moor.at(next) is not :river { continue }
+    var tried = copy walk
+    tried.walk(direction) catch _ {}
+    (can_step, is_up) = (tried.time > walk.time, has_rained_lately(walk))
+    expect can_step == (is_wading(walk) or not is_up)
+    if is_up {
+      @events.add(if can_step { :wading_in_spate } else { :stopped_by_spate })
+    }
+
+    rows = screen.lines()
+    if not walk.is_lost() { expect rows[2].contains(sign(direction)) == can_step }
+
+    // A dropped thing may hide the square, and bad news may hide the foot of the map.
+    map_end = rows.find_where(row => row.starts_with(" warmth")) else panic("it's always shown")
+    if max(next.y, walk.kit.here.y) + 3 >= map_end { continue }
+    her = rows[walk.kit.here.y + 3].char_list().find('@') else panic("she's on the map")
+    column = her + 2 * direction.dx
+    drawn = rows[next.y + 3].char_list()[column..column + 2]
+    if not drawn.has('!') {
+      expect drawn.has('§') == is_up and drawn.has('~') == (not is_up)
+    }
+  }
 }
 
 // The rows that have a star are those of the things that she lays out if she does reach for it.
