@@ -88,6 +88,11 @@ Proved of a walk:
   holds is only tested.
 - Only a step moves her, and it goes one square, never into a wall or a tarn. It goes the way
   she chose unless she's lost, and then at worst sideways.
+- The rivers are in spate just when it's raining hard, or was at most two hours ago. During a walk, a
+  step is refused just when it's off the moor, into a wall or a tarn, or into a spate from outside a
+  river, and those are just the steps that are given no time. Lost or not, she never gets into a
+  river that was in spate as her step began. That the map, the row of step times and the journal
+  show this truly is only tested.
 - What's laid out or torn off stays on the square that she left, and can only be picked up there. A
   step only ever shakes off what dangles, and only as she leaves a wood or a stile.
 - An action that's refused changes nothing at all, and every action is refused once the walk is
@@ -99,7 +104,8 @@ Proved of a walk:
 - Under 80 columns or 24 rows, a key can only ask or withdraw a question, or quit. The walk, the
   screen that she left and what's picked or held don't change. That the window's true size is used
   is only tested.
-- Every moor has a way on foot from one station to the other, and the land never changes.
+- Every moor has a way on foot from one station to the other, and the land never changes. The way
+  may ford a river, and that the rivers fall in time for it is only tested, on 100 moors.
 
 Checked at the start of every walk: that everything fits. It's proved that no walk starts unless all
 the gear is packed, dry and neat, and that this leaves no cell spare. That the search always finds
@@ -122,10 +128,12 @@ The rest is only tested:
   not without opening the pack.
 
 Random play checks the pack and the dropped things again after every key, draws every screen, and
-looks on it for each piece of bad news and each `*`. It fails unless its walks get as far as an
-overflow, a tear, a return for a dropped thing, a river, a night in the tent and each of the three
-endings. Other random tests check that what came out goes back in, from their own record of it, mix
-keys with resizes, and compare each preview on the screen with what Enter then does.
+looks on it for each piece of bad news and each `*`. Beside a river, it compares the map and the
+step times with what a step would do. It fails unless its walks get as far as an overflow, a tear, a
+return for a dropped thing, a river, a spate from the bank and from the water, a night in the tent
+and each of the three endings. Other random tests check that what came out goes back in, from their
+own record of it, mix keys with resizes, and compare each preview on the screen with what Enter then
+does.
 
 ## The code
 | In src/ | What it has |

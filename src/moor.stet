@@ -40,6 +40,10 @@ pub fn Moor.is_walkable(self, square: Square) -> Bool {
   is_on_moor(square) and @at(square).minutes is not none
 }
 
+pub spec fn Moor.is_river(self, square: Square) -> Bool {
+  is_on_moor(square) and @at(square) is :river
+}
+
 pub fn Moor.set(edit self, square: Square, terrain: Terrain) {
   require is_on_moor(square)
   claim @at(square) == terrain

@@ -8,8 +8,14 @@ fn Hike.obstacle_at(self, square: Square) -> Refusal? {
   if is_wading_in and @has_spate() { :in_spate } else { none }
 }
 
+spec fn Hike.would_enter_spate(self, square: Square) -> Bool {
+  @moor.is_river(square) and not @moor.is_river(@kit.here) and @weather.has_spate_at(@time)
+}
+
 // The minutes that a step onto this square would take now. It's none if it would be refused.
 pub fn Hike.minutes_to(self, square: Square) -> Int? {
+  claim (result is none) == (not @moor.is_walkable(square) or @would_enter_spate(square))
+
   if @obstacle_at(square) is not none { return none }
   terrain = @moor.at(square)
   var usual = try terrain.minutes
@@ -25,8 +31,13 @@ pub fn Hike.minutes_to(self, square: Square) -> Int? {
 
 pub fn Hike.walk(edit self, direction: Direction) {
   spec from = old @kit.here
+  spec meets_spate = (old self).would_enter_spate(from.toward(direction))
   claim fails
-    == (old @ending is not none or (old self).obstacle_at(from.toward(direction)) is not none)
+    == (old @ending is not none or not @moor.is_walkable(from.toward(direction)) or meets_spate)
+  claim if old @ending is none and meets_spate { fails :in_spate }
+
+  // Lost or not, she never ends up in a river that was in spate, unless she was in one already.
+  claim not (old self).would_enter_spate(@kit.here)
 
   // She moves one square, onto ground that she can walk on. Unless she's lost, it's the way she
   // meant to go, and it's never backward.
@@ -67,6 +78,7 @@ const stray_chance = 0.35
 fn Hike.after_straying(edit self, intended: Direction) -> Direction {
   proved require @ending is none
   claim result == intended or ((old self).is_lost() and @moor.is_walkable(@kit.here.toward(result)))
+  claim result == intended or not @would_enter_spate(@kit.here.toward(result))
   claim result == intended or result.dx * intended.dx + result.dy * intended.dy == 0
 
   if not @is_lost() or not @rng.chance(stray_chance) { return intended }

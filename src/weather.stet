@@ -68,6 +68,10 @@ pub fn Weather.at(self, time: Int) -> Sky { @actual[time / hour] }
 
 // The rivers are in spate while it rains hard, and for two hours after it stops.
 pub fn Weather.has_spate_at(self, time: Int) -> Bool {
+  claim if time >= setting_out {
+    result == any minute in time - 120..=time { @at(minute) is :rain }
+  }
+
   [0, hour, 2 * hour].any(ago => @at(time - ago) is :rain)
 }
 
