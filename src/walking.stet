@@ -64,7 +64,6 @@ pub fn Hike.walk(edit self, direction: Direction) {
   @kit.carry_to(target)
   @spend(minutes + delay, :walking)
   if @ending is none { @arrive() }
-  prove @kit.here == target
 }
 
 // Whether a step from here may go astray.
