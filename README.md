@@ -88,11 +88,11 @@ Proved of a walk:
   holds is only tested.
 - Only a step moves her, and it goes one square, never into a wall or a tarn. It goes the way
   she chose unless she's lost, and then at worst sideways.
-- The rivers are in spate just when it's raining hard, or was at most two hours ago. During a walk, a
-  step is refused just when it's off the moor, into a wall or a tarn, or into a spate from outside a
-  river, and those are just the steps that are given no time. Lost or not, she never gets into a
-  river that was in spate as her step began. That the map, the row of step times and the journal
-  show this truly is only tested.
+- The rivers are in spate just when it's raining hard, or was at most two hours ago. During a walk,
+  a step is refused just when it's off the moor, into a wall or a tarn, or into a spate from outside
+  a river, and every other step has a step time. Lost or not, she never gets into a river that was
+  in spate as her step began. That the map, the row of step times and the journal show this truly is
+  only tested.
 - What's laid out or torn off stays on the square that she left, and can only be picked up there. A
   step only ever shakes off what dangles, and only as she leaves a wood or a stile.
 - An action that's refused changes nothing at all, and every action is refused once the walk is
