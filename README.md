@@ -65,47 +65,49 @@ Proved of the pack, for every operation that moves or wets a thing:
   never changes.
 - There's always exactly one of each thing.
 
-Proved of a walk:
+Proved of a walk, though its end may cut a job short:
 - What's listed as in a thing's way is all that covers it, and all that covers those, and nothing
   else, in an order in which they can come out. Reaching, using or hanging a thing moves only it and
-  those, and waiting moves nothing. Unless it's refused or the walk ends meanwhile, reaching or
-  using a thing gets it out, with all that covered it laid out, and reaching it lays out all that's
-  listed. Which uses are refused, and that the `*` marks show that list, are only tested.
-- A repack packs or hangs all that's laid out, unless the walk ends meanwhile, and moves nothing
-  else. It only hangs a thing that won't go in, in any column and however it's turned, when its turn
-  comes. Another order might still have fitted it.
-- A repack gets everything back in, unless the walk ends meanwhile, or it finds a thing that's
-  bigger at its turn than when it came out, or that isn't on the list of what has come out since she
-  last packed anything. That the list is complete, and that it only finds those when they're so, are
-  only tested.
-- A plan leaves alone what's worn or lies on another square, and a quick one what's packed. Unless
-  the walk ends meanwhile, all the rest ends up packed or dangling. A quick plan never leaves more
-  dangling than a repack with that fold, if she'd finish the repack. That this is counted at dry,
-  neat sizes is only tested.
+  those, and waiting moves nothing. Unless it's refused, reaching or using a thing gets it out, with
+  all that covered it laid out, and reaching it lays out all that's listed. Which uses are refused
+  is only tested.
+- A repack packs or hangs all that's laid out, and moves nothing else. It only hangs a thing that
+  won't go in, in any column and however it's turned, when its turn comes. Another order might still
+  have fitted it.
+- A repack gets everything back in, unless it finds that a thing has grown, or wasn't among those
+  that came out since she last packed anything. That it's right when it finds so is only tested.
+- A plan leaves alone what's worn or lies on another square, and a quick one what's packed. All the
+  rest ends up packed or dangling. A quick plan never leaves more dangling than a repack with that
+  fold, if she'd finish the repack. That "more" is counted in cells, at dry, neat sizes, is only
+  tested.
 - An open preview always holds the walk as its plan would leave it, and Enter makes the walk exactly
   that, or changes nothing if the plan takes no time. During a walk, `+`, `v` and every other key in
-  the preview leave the walk as it was, including her luck. That the screen draws what the preview
-  holds is only tested.
+  the preview leave the walk as it was, including her luck.
 - Only a step moves her, and it goes one square, never into a wall or a tarn. It goes the way
   she chose unless she's lost, and then at worst sideways.
 - The rivers are in spate just when it's raining hard, or was at most two hours ago. During a walk,
   a step is refused just when it's off the moor, into a wall or a tarn, or into a spate from outside
-  a river, and every other step has a step time. Lost or not, she never gets into a river that was
-  in spate as her step began. That the map, the row of step times and the journal show this truly is
-  only tested.
+  a river. Every other step has a step time, though none is shown while she's lost. Lost or not, she
+  never gets from a bank or a bridge into a river that was in spate as her step began.
 - What's laid out or torn off stays on the square that she left, and can only be picked up there. A
   step only ever shakes off what dangles, and only as she leaves a wood or a stile.
 - An action that's refused changes nothing at all, and every action is refused once the walk is
   over. The two functions that write in the journal are never called after that, even by an action
   that it cut short.
 - During a walk, no key moves her more than a square, or takes anything off another square. Only `y`
-  walks away from gear that's laid out, and only `q` gives up the walk, each straight after a key
-  that raised the question. That the question is then drawn is only tested.
+  walks away from gear that's laid out, and only `q` gives up the walk, each in answer to its
+  question. Ctrl-C is outside these proofs: it ends the program at once, without asking.
 - Under 80 columns or 24 rows, a key can only ask or withdraw a question, or quit. The walk, the
   screen that she left and what's picked or held don't change. That the window's true size is used
   is only tested.
 - Every moor has a way on foot from one station to the other, and the land never changes. The way
-  may ford a river, and that the rivers fall in time for it is only tested, on 100 moors.
+  may ford a river. That the rivers fall in time for it is only tested, on 100 moors, with a walker
+  who never tires or gets cold.
+
+Nothing that's drawn is proved. That the map, the step times, the journal, the `*` marks, the
+preview and the questions show all this truly is only tested. The journal leaves out good news when
+it's short of room, so after a night's sleep it may say that the rivers rose, and not that they
+fell.
 
 Checked at the start of every walk: that everything fits. It's proved that no walk starts unless all
 the gear is packed, dry and neat, and that this leaves no cell spare. That the search always finds
@@ -117,10 +119,11 @@ checks that each of a thing's shapes lies within its bigger ones. The proofs of 
 repacking rest on that.
 
 The rest is only tested:
-- That each key does the action that it should, and that the screen shows the true state.
+- That each key does the action that it should, once.
 - That each shape is in one piece, and which layout a repack chooses.
-- That no way of packing by hand beats a plan, which is checked against a slow model that lets each
-  thing fall in every order. That a plan gets what came out back in, and shows within a second.
+- That no way of packing by hand beats a plan, so long as nothing changes size while she works.
+  That's checked against a slow model that lets each thing fall in every order.
+- That a plan gets what came out back in, unless some of it has grown, and shows within a second.
 - That the search only proposes moves that she can make. The program would stop if it didn't.
 - How the weather wets and dries things, her warmth and energy, what each thing does, how long it
   all takes, when she's lost, how often things snag, when the walk ends, and the score.
