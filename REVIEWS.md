@@ -39,3 +39,42 @@ is Enter, and a space is Space.
 4. **A spate can leave her no way on.** On moor 31, after `ccjjr>>_>_>_>>>>>^>>^^>>>>`, it's 16:09,
    and bridges alone can't take her across, so she has to wait until 20:00. This is the open
    question at the top of NOTES.md.
+
+## 2027-01-09, a second look (33ee69f)
+One bug found. The four gaps above are still open, and there are no new ones.
+
+### Bugs
+1. **On a terminal with 16 colours, part of the gear list and much of the map can't be seen.** Their
+   characters are drawn in the same colour as their background. It happens with `TERM` set to
+   `xterm`, `linux`, `screen`, `tmux` or `putty`, and no `COLORTERM`. Start with
+   `env -u COLORTERM TERM=xterm tmp/main 7`, and close the help.
+   - Press `b`. The picked row should read `▸b sleeping bag   under 5  dry      0%  6`. All that can
+     be seen is `▸b sleeping bag`, since the rest is grey on the same grey (SGR 90 on 100). So
+     picking a dry, packed thing hides its place, its water and its size.
+   - In place of that, type `ccjjr`, Right eight times and `z` twenty times. It's 20:59, and she's on
+     the bank with the river to her south. The map should show the river as `~`. Every `~` is blue
+     on the same blue, and the heather that she remembers is that blank blue too, so the river can't
+     be told from dry land. Only the `↓ 39m` in the step times says that she can go that way.
+   - Even in daylight, after Right eight times, the path's `··` and most `♣` are invisible, as are
+     both in the help's key. In random walks, so were some walls, tarns and high ground.
+
+   All of this should be readable. README.md asks only for a UTF-8 terminal of 80 by 24, and says
+   that the map shows rivers as `~~`. Rule 15 has the map always tell whether she can wade in. The
+   same keys show everything with `NO_COLOR=1` or `TERM=xterm-256color`.
+
+### What was tried
+- Colour: eight values of `TERM`, and 6,400 screens each from the built program at 16 and at 256
+  colours, looking for characters that match their background. At 256 there were none. At 16, the
+  pack, the journal, `@`, `!!` and `§§` always showed.
+- Rule 16, against the code from before spates (ca8d66a): 5,000 random walks, up to the first hard
+  rain. She waded in 752 and strayed in 882. The time, place, gear, body and journal agreed after
+  every key.
+- Rule 13, against a separate search of every way to pack by hand: 26,831 plans from random walks in
+  real weather, 8,154 of them with over eight loose things. It beat twelve, all outside the rule. In
+  one, a size changed and changed back. In eleven, the plan's own layout would have swollen a thing,
+  so she repacked, as the owner has agreed.
+- The slowest cases: 52,488 searches for a layout, covering every mix of wetness with both folds and
+  two things wanted, took at most 38 ms each. 1.2 million moors from the whole range of numbers each
+  started within 24 ms.
+- The built program: Ctrl-Z and `fg` while packing by hand, pasted text, four signals, closing the
+  terminal, `g` after an ending, and `n` after the last moor. All behaved.
