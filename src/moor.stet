@@ -1,6 +1,6 @@
 // The moor, which is generated from a seed. The walk goes from its west edge to its east.
 import random { Rng }
-import ./square { Square }
+import ./square { Direction, Square }
 
 pub const width = 72
 pub const height = 15
@@ -58,8 +58,23 @@ spec fn blocks_nothing(before: Moor, after: Moor) -> Bool {
   }
 }
 
+// Whether she may step onto this square at any hour, whatever the rivers are doing.
+pub spec fn Moor.is_always_open(self, square: Square) -> Bool {
+  @is_walkable(square) and not @is_river(square)
+}
+
+// She can walk from one station to the other without wading or waiting.
 pub spec fn Moor.has_way_across(self) -> Bool {
-  any rows: List<Int> { @is_way_across(rows) }
+  any way: List<Square> {
+    is_way(way, @start, @finish) and every square in way { @is_always_open(square) }
+  }
+}
+
+// Each square is one step from the one before.
+spec fn is_way(way: [Square], from: Square, to: Square) -> Bool {
+  way.size > 0 and way[0] == from and way[way.size - 1] == to and every i in 1..way.size {
+    any direction in Direction.all { way[i] == way[i - 1].toward(direction) }
+  }
 }
 
 // She can come into each column by the row that she left the last one in, and walk straight north

@@ -1,3 +1,4 @@
+import crc
 import ./square { Direction }
 
 fn moor_for(seed: Int) -> Moor {
@@ -28,6 +29,11 @@ test "the far station and all four bothies can be reached" (seed: u32) {
   expect found.count(square => moor.at(square) == :bothy) == 4
 }
 
+test "the far station can be reached without wading" (seed: u32) {
+  moor = moor_for(seed)
+  expect reachable(moor, [:river]).has(moor.finish)
+}
+
 test "tarns don't cut off the bridges of these moors" {
   moor = moor_for(each(31, 57, 58, 72, 76, 218))
   expect reachable(moor, [:river]).has(moor.finish)
@@ -45,4 +51,27 @@ test "a seed always gives the same moor, and another seed gives another" {
 
 test "a moor has every kind of ground" {
   expect Set.of(moor_for(each(0..10)).squares).has_all(Set.of(Terrain.all))
+}
+
+fn checksum(squares: [Terrain]) -> u32 { crc.crc32(0, squares.map(terrain => u8(Int(terrain)))) }
+
+// All that doesn't depend on whether a square is tarn or bog. The next random number stands for the
+// weather, the morning's pack and her luck, which are drawn after the land.
+fn checksum_apart_from_tarns(seeds: Int) -> u32 {
+  var sum: u32 = 0
+  for seed in 0..seeds {
+    var rng = random.new(seed)
+    land = generate(edit rng).squares
+      .map(terrain => if terrain is :tarn { Terrain.bog } else { terrain })
+    sum = crc.crc32(sum, "{checksum(land)} {rng.below(1 << 32)}")
+  }
+
+  sum
+}
+
+// The checksums are from before any way was cleared. Players note down the numbers of moors.
+test "moors that needed no clearing keep their land, and the rest only lose tarns to bog" {
+  sums = [1, 5, 7, 7959].map(seed => checksum(moor_for(seed).squares))
+  expect sums == [441314040, 3999181104, 895077498, 3700367156]
+  expect checksum_apart_from_tarns(3000) == 3748457600
 }

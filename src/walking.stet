@@ -36,6 +36,9 @@ pub fn Hike.walk(edit self, direction: Direction) {
     == (old @ending is not none or not @moor.is_walkable(from.toward(direction)) or meets_spate)
   claim if old @ending is none and meets_spate { fails :in_spate }
 
+  // So she never has to wait on the way across.
+  claim if old @ending is none and @moor.is_always_open(from.toward(direction)) { succeeds }
+
   // Lost or not, she never ends up in a river that was in spate, unless she was in one already.
   claim not (old self).would_enter_spate(@kit.here)
 
