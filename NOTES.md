@@ -1,10 +1,7 @@
 # Notes
 
 ## Open questions
-- Does a way across that she has to wait for still count for rule 7? It's read as counting, since
-  the ticket offers sitting it out. On about one moor in 13, such as moor 31, tarns cut off a
-  bridge, so she has to wade, and in a spate she can only wait. Nothing makes the rivers fall in
-  time for the train. The land and the weather are left as they were, because of rule 16.
+None.
 
 ## Rules that must always hold
 1. Nothing comes out of my pack while anything covers it.
@@ -14,7 +11,7 @@
 4. Whatever I drop stays on the square where it fell, until I'm back there to pick it up.
 5. None of my gear ever vanishes or doubles.
 6. It did fit this morning: I set out with everything packed, and not a cell to spare.
-7. There's always a way across the moor.
+7. At any hour, there's a way from station to station without wading or waiting.
 8. What came out of my pack since I last packed anything goes back in, so long as none of it has
    grown and nothing else is laid out with it.
 9. While the window is too small, no key passes time, moves her or moves any gear.
@@ -28,7 +25,8 @@
     then wanted thing 1 on top, then wanted thing 2 on top, and then the fewest minutes.
 14. A quick plan never leaves more dangling, by that count, than `r` or `x` would with that fold.
 15. The map and the step times always tell me truly whether she can wade in.
-16. Until the first hard rain, a walk goes just as it did before the rivers could rise.
+16. Until the first hard rain, a walk goes just as it did before the rivers could rise, except
+    where tarn has become bog for rule 7.
 
 ## Other rules that a player would notice
 - One thing covers another if any of its cells is above any of the other's, in the same column of
@@ -64,6 +62,8 @@
 - In mist or unlit dark, she may stray sideways from heather, bog or high ground, unless she has
   read the map in the last three hours. A damp map shows half as far, and a soaked one can't be
   read.
+- Where tarns would cut off every way that keeps out of the rivers, as few tarn squares as possible
+  are bog instead. She can still wade to a spot that she can't leave until the rivers fall.
 - The rivers are in spate while it rains hard, and for two hours after. A step into one is then
   refused, from a bank or a bridge, going by the time at which the step begins. Once she's in a
   river, she can wade on or climb out. When she's lost, she doesn't stray into one in spate.

@@ -20,7 +20,8 @@ The rivers are in spate while it rains hard (the forecast's "rain", not "drizzle
 hours after it stops. The journal says when they rise and fall, and the map shows them as `§§` in
 place of `~~`. She can't step into one then, even in wellies, and won't stray into one. So hurry
 across before the rain, go round by the bridge, or sit it out. What counts is the time when the step
-begins, and once she's in a river she can wade on or climb out.
+begins, and once she's in a river she can wade on or climb out. Every moor has a way across by the
+bridges, though if she wades off it, a spate may still leave her waiting.
 
 ## Keys
 | Key | What it does |
@@ -100,9 +101,9 @@ Proved of a walk, though its end may cut a job short:
 - Under 80 columns or 24 rows, a key can only ask or withdraw a question, or quit. The walk, the
   screen that she left and what's picked or held don't change. That the window's true size is used
   is only tested.
-- Every moor has a way on foot from one station to the other, and the land never changes. The way
-  may ford a river. That the rivers fall in time for it is only tested, on 100 moors, with a walker
-  who never tires or gets cold.
+- Every moor has a way from one station to the other that never enters a river. No step along it is
+  refused at any hour, and the land never changes. Clearing that way only turns tarn to bog, and
+  changes nothing on a moor that already has one.
 
 Nothing that's drawn is proved. That the map, the step times, the journal, the `*` marks, the
 preview and the questions show all this truly is only tested. The journal leaves out good news when
@@ -127,8 +128,10 @@ The rest is only tested:
 - That the search only proposes moves that she can make. The program would stop if it didn't.
 - How the weather wets and dries things, her warmth and energy, what each thing does, how long it
   all takes, when she's lost, how often things snag, when the walk ends, and the score.
-- That the way across can be walked in time. Scripted walkers check that the game can be won, and
-  not without opening the pack.
+- That the way across can be walked in time, even if the rivers never fall. That's tried on 100
+  moors, with a walker who never tires or gets cold. Other scripted walkers check that the game can
+  be won, and not without opening the pack.
+- That a moor's number still gives the land, weather and pack that it did, apart from cleared tarns.
 
 Random play checks the pack and the dropped things again after every key, draws every screen, and
 looks on it for each piece of bad news and each `*`. Beside a river, it compares the map and the
@@ -143,7 +146,7 @@ does.
 |-|-|
 | gear, kit | Shapes, and where each thing is, with the claims about the pack |
 | morning, repacking, best_fit | Finding a perfect fit, planning a repack, and finding a plan's layout |
-| square, moor, weather, body | The land, the sky and the walker |
+| square, moor with way_across, weather, body | The land and the way over it, the sky and the walker |
 | hike, with walking, unpacking, planning, using and snags | One walk, and each action in it, with the claims about a walk |
 | score | What a finished walk is worth |
 | app | What each key does |

@@ -753,22 +753,14 @@ test "a step into a spate is refused when she's lost too, and doesn't change her
 }
 
 // She never tires or chills, so only the land and the rivers can hold her up.
-test "there's a way across in time, even where tarns cut off a bridge and she has to wait" {
-  var held_up = Set<Int>()
-  for seed in 0..100 {
-    var hike = Hike.new(u32(seed)), ways = Routes {}
-    while hike.ending is none {
-      hike.body = Body {}
-      if ways.best_step(hike, hike.moor.finish) is some(step) {
-        hike.walk(step)
-      } else {
-        held_up.add(seed)
-        hike.wait()
-      }
-    }
-
-    expect hike.ending == :caught_train
+test "there's a way across in time with no waiting, even if the rivers never fall" {
+  var hike = Hike.new(u32(each(0..100)))
+  if each(false, true) { hike.weather = weather.constant(:rain) }
+  var ways = Routes {}
+  while hike.ending is none {
+    hike.body = Body {}
+    hike.walk(ways.best_step(hike, hike.moor.finish) else panic("she has to wait"))
   }
 
-  expect held_up.size >= 2
+  expect hike.ending == :caught_train
 }

@@ -2,6 +2,8 @@
 import random { Rng }
 import ./square { Direction, Square }
 
+part way_across
+
 pub const width = 72
 pub const height = 15
 
@@ -47,64 +49,30 @@ pub spec fn Moor.is_river(self, square: Square) -> Bool {
 pub fn Moor.set(edit self, square: Square, terrain: Terrain) {
   require is_on_moor(square)
   claim @at(square) == terrain
-  claim if terrain.minutes is not none { blocks_nothing(old self, self) }
+  claim every other: Square {
+    if is_on_moor(other) and other != square { @at(other) == (old self).at(other) }
+  }
 
   @squares[square.y * width + square.x] = terrain
-}
-
-spec fn blocks_nothing(before: Moor, after: Moor) -> Bool {
-  every square: Square {
-    if before.is_walkable(square) { after.is_walkable(square) }
-  }
-}
-
-// Whether she may step onto this square at any hour, whatever the rivers are doing.
-pub spec fn Moor.is_always_open(self, square: Square) -> Bool {
-  @is_walkable(square) and not @is_river(square)
-}
-
-// She can walk from one station to the other without wading or waiting.
-pub spec fn Moor.has_way_across(self) -> Bool {
-  any way: List<Square> {
-    is_way(way, @start, @finish) and every square in way { @is_always_open(square) }
-  }
-}
-
-// Each square is one step from the one before.
-spec fn is_way(way: [Square], from: Square, to: Square) -> Bool {
-  way.size > 0 and way[0] == from and way[way.size - 1] == to and every i in 1..way.size {
-    any direction in Direction.all { way[i] == way[i - 1].toward(direction) }
-  }
-}
-
-// She can come into each column by the row that she left the last one in, and walk straight north
-// or south to the row that `rows` gives it. That takes her from one station to the other.
-spec fn Moor.is_way_across(self, rows: [Int]) -> Bool {
-  rows.size == width
-    and @start == Square { x: 0, y: rows[0] }
-    and @finish == Square { x: width - 1, y: rows[width - 1] }
-    and @is_open_along(rows)
-}
-
-spec fn Moor.is_open_along(self, rows: [Int]) -> Bool {
-  every square: Square {
-    if is_on_trail(square, rows) { @is_walkable(square) }
-  }
-}
-
-spec fn is_on_trail(square: Square, rows: [Int]) -> Bool {
-  if not 0 <= square.x < rows.size { return false }
-  (from, to) = (rows[max(square.x - 1, 0)], rows[square.x])
-  min(from, to) <= square.y <= max(from, to)
 }
 
 // A wall or a river crosses the whole moor once in each leg of the walk, at the leg's east end.
 const leg = 8
 const legs = width / leg
 
-// The trail and the ways to the bothies are cut last, so nothing can block them.
 pub fn generate(edit rng: Rng) -> Moor {
   claim result.has_way_across()
+  claim result.at(result.start) is :station and result.at(result.finish) is :station
+
+  var moor = rough_moor(edit rng)
+  moor.clear_way_across()
+  moor
+}
+
+// The trail and the ways to the bothies are cut last, so nothing can block them. But the trail
+// fords the rivers, and tarns may cut off a bridge.
+fn rough_moor(edit rng: Rng) -> Moor {
+  claim result.can_clear_way_to(result.finish)
   claim result.at(result.start) is :station and result.at(result.finish) is :station
 
   trail = trail_rows(edit rng)
@@ -116,9 +84,13 @@ pub fn generate(edit rng: Rng) -> Moor {
 
   var are_rivers = List.filled_by(legs - 1, index => index < 3)
   rng.shuffle(edit are_rivers)
+  spec var crossings = List<Int>()
   for index, is_river in are_rivers {
+    invariant crossings.size == index and moor.has_crossings(crossings)
+
     x = (index + 1) * leg
     crossing = row_away_from(trail[x], edit rng)
+    spec crossings = crossings + [crossing]
     if is_river {
       moor.add_river(x, crossing, edit rng)
     } else {
@@ -128,8 +100,7 @@ pub fn generate(edit rng: Rng) -> Moor {
 
   moor.add_trail(trail, edit rng)
   for index in 1..legs - 1 by 2 {
-    // A bothy and the way to it block nothing.
-    invariant moor.is_way_across(trail)
+    invariant moor.has_crossings(crossings)
 
     x = index * leg + leg / 2
     moor.add_bothy(Square { x, y: row_away_from(trail[x], edit rng) }, trail[x])
@@ -138,8 +109,7 @@ pub fn generate(edit rng: Rng) -> Moor {
   moor.set(moor.start, :station)
   moor.set(moor.finish, :station)
 
-  // The way across is the trail.
-  prove moor.is_way_across(trail)
+  proof crossings_lead_to(moor, crossings, moor.finish)
   moor
 }
 
@@ -159,11 +129,15 @@ fn trail_rows(edit rng: Rng) -> List<Int> {
 
 // A row that's a real detour from this one.
 fn row_away_from(y: Int, edit rng: Rng) -> Int {
+  claim 0 <= result < height
+
   rows = List.filled_by(height, row => Int(row)).filter(row => 2 <= (row - y).abs() <= 4)
   rng.choice(rows) else panic("the moor is higher than a detour")
 }
 
 fn open_country(edit rng: Rng) -> List<Terrain> {
+  claim every terrain in result { terrain is not :wall | :river }
+
   altitudes = noise(edit rng, 5)
   trees = noise(edit rng, 4)
   List.filled_by(width * height, index => vegetation(altitudes[index], trees[index]))
@@ -192,6 +166,8 @@ fn noise(edit rng: Rng, spacing: Int) -> List<Int> {
 }
 
 fn Moor.add_wall(edit self, x: Int, gate_row: Int, edit rng: Rng) {
+  claim leaves_crossing(old self, self, x, gate_row)
+
   for y in 0..height { @set(Square { x, y }, :wall) }
   @set(Square { x, y: rng.below(3) }, :stile)
   @set(Square { x, y: height - 1 - rng.below(3) }, :stile)
@@ -199,6 +175,8 @@ fn Moor.add_wall(edit self, x: Int, gate_row: Int, edit rng: Rng) {
 }
 
 fn Moor.add_river(edit self, middle: Int, bridge_row: Int, edit rng: Rng) {
+  claim leaves_crossing(old self, self, middle, bridge_row)
+
   var x = middle
   for y in 0..height {
     @set(Square { x, y }, :river)
@@ -219,17 +197,13 @@ fn Moor.add_crossing(edit self, square: Square, crossing: Terrain) {
 
 // The trail peters out here and there, which leaves the walker to find it again.
 fn Moor.add_trail(edit self, rows: [Int], edit rng: Rng) {
-  claim @is_open_along(rows)
+  claim blocks_nothing(old self, self)
 
   var is_faint = false
   for x, y in rows {
     if x > 4 and rng.chance(if is_faint { 0.3 } else { 0.2 }) { is_faint = not is_faint }
     from = rows[max(x - 1, 0)]
-    for row in min(from, y)..max(from, y) + 1 {
-      invariant every done in min(from, y)..row { @is_walkable(Square { x, y: done }) }
-
-      @clear_way(Square { x, y: row }, is_faint)
-    }
+    for row in min(from, y)..max(from, y) + 1 { @clear_way(Square { x, y: row }, is_faint) }
   }
 }
 
@@ -244,7 +218,7 @@ fn Moor.add_bothy(edit self, bothy: Square, trail_row: Int) {
 }
 
 fn Moor.clear_way(edit self, square: Square, is_faint: Bool) {
-  claim @is_walkable(square) and blocks_nothing(old self, self)
+  claim blocks_nothing(old self, self)
 
   match @at(square) {
     :wall => @set(square, :stile)

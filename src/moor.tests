@@ -39,6 +39,10 @@ test "tarns don't cut off the bridges of these moors" {
   expect reachable(moor, [:river]).has(moor.finish)
 }
 
+test "one square of moor 31's 43 tarns is enough to clear" {
+  expect moor_for(31).squares.count(terrain => terrain == :tarn) == 42
+}
+
 test "there's no way round the walls or the rivers" (seed: u32) {
   moor = moor_for(seed)
   expect not reachable(moor, [:stile, :gate]).has(moor.finish)
