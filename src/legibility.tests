@@ -3,6 +3,8 @@ import arrays
 import colors { ColorSupport }
 import extra/tui { Color, Frame, Style }
 
+pub const palettes: [ColorSupport; 3] = [:ansi16, :ansi256, :true_color]
+
 // These are xterm's, in the order of their numbers.
 const sixteen = [
   0x000000, 0xcd0000, 0x00cd00, 0xcdcd00, 0x0000ee, 0xcd00cd, 0x00cdcd, 0xe5e5e5,

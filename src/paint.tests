@@ -1,16 +1,20 @@
 // Looks at the game on terminals that have more or fewer colours.
 import colors { ColorSupport }
 import extra/term_ui as ui
+import extra/tui { Frame }
 import ./app { App }
 import ./legibility { readable_text }
 import ./view
 
-// What can be read on moor 7 after these keys.
-fn seen_after(keys: Str, palette: ColorSupport) -> Text {
-  var game = App.new(7), session = ui.Session.new((80, 24))
+// The screen on moor 7 after these keys.
+fn frame_after(keys: Str, size: (Int, Int) = (80, 24)) -> Frame {
+  var game = App.new(7), session = ui.Session.new(size)
   session.send_keys(keys)
-  frame = session.render((edit provider) => with ui.View = edit provider { view.show(edit game) })
-  readable_text(frame, palette)
+  session.render((edit provider) => with ui.View = edit provider { view.show(edit game) })
+}
+
+fn seen_after(keys: Str, palette: ColorSupport) -> Text {
+  readable_text(frame_after(keys), palette)
 }
 
 test "with 16 colours, all of the row that's picked can be read" {
@@ -29,4 +33,13 @@ test "with 16 colours, the river and the land that she remembers have their mark
   expect rows[0].contains("20:59") and rows[her_row + 1].char_list()[her..her + 2].has('~')
   land = rows[3..18].flat_map(row => row.char_list().first_items(44).map(mark => mark))
   expect [',', '♣', '^', '≈'].all(mark => land.has(mark))
+}
+
+// Random play looks at the map in all weathers, but doesn't open a preview or shrink the window.
+test "every character can be read on each kind of screen, with any number of colours" {
+  palette = each(legibility.palettes)
+  size = each((80, 24), (40, 10))
+  keys = each("", "?", "q", "b+", "lp\x1b[D", "tuxc+vef", "z".repeat(18) + "ve", "z".repeat(120))
+  frame = frame_after(keys, size)
+  expect readable_text(frame, palette) == frame.text()
 }

@@ -1,5 +1,6 @@
 // Presses keys at random, and checks the rules in NOTES.md after each. The checks look only at the
 // cells and squares that things are in, and use none of the pack's own rules.
+import colors { ColorSupport }
 import random { Rng }
 import extra/term_ui as ui
 import extra/tui { Key }
@@ -8,6 +9,7 @@ import ./body
 import ./gear { Cell, Kind }
 import ./hike { Hike }
 import ./kit { Item }
+import ./legibility
 import ./routes { Routes }
 import ./square { Direction, Square }
 import ./view
@@ -76,6 +78,7 @@ type Player {
   game: App,
   rng: Rng,
   session: ui.Session,
+  palette: ColorSupport,
   // What has been pulled off, and not yet picked up.
   torn_off: Set<Kind> = Set(),
   events: Set<Event> = Set(),
@@ -87,6 +90,7 @@ fn Player.new(seed: Int) -> Player {
     game: App.new(u32(seed)),
     rng: random.new(seed),
     session: ui.Session.new((80 + seed, 24)),
+    palette: legibility.palettes[seed / 3 % 3],
   }
 }
 
@@ -110,6 +114,7 @@ fn Player.press(edit self, key: Key) {
   @note_events(before)
   edit game = @game
   frame = @session.render((edit provider) => with ui.View = edit provider { view.show(edit game) })
+  expect legibility.readable_text(frame, @palette) == frame.text()
   expect_bad_news_shown(before, @game.hike, frame.text())
   if @game.screen is :gear and not @game.shows_help { expect_way_marked(@game, frame.text()) }
   if @is_walking() and @game.screen is :moor and not @game.shows_help {
