@@ -27,6 +27,7 @@ None.
 15. The map and the step times always tell me truly whether she can wade in.
 16. Until the first hard rain, a walk goes just as it did before the rivers could rise, except
     where tarn has become bog for rule 7.
+17. No character is hidden by the colour of its background.
 
 ## Other rules that a player would notice
 - One thing covers another if any of its cells is above any of the other's, in the same column of
@@ -111,4 +112,7 @@ None.
   news, including what dangled before.
 - All the bad news from an action is shown. If the journal is too small for it, it covers the bottom
   of the map and the pack until the next key. Good news is left out when there's no room for both.
+- A character can be read if it has a contrast of 3 to 1 with its background, and one that hasn't is
+  lightened or darkened until it has. With 16 colours that's judged by xterm's shades, whether or
+  not the terminal brightens bold text or has bright backgrounds.
 - "Squares left" is the number of steps to the far station, if nothing were in the way.

@@ -13,7 +13,8 @@ next.
     tmp/main 7      # moor 7, with the same weather and pack each time
 
 It needs a UTF-8 terminal of at least 80 by 24. In a smaller window the game waits, and only `q`
-works. A walk is one sitting, and nothing is saved.
+works. It suits its shades to 16 colours, 256 or full colour, and uses none if `NO_COLOR` is set. A
+walk is one sitting, and nothing is saved.
 
 ## Rivers
 The rivers are in spate while it rains hard (the forecast's "rain", not "drizzle"), and for two
@@ -121,6 +122,8 @@ repacking rest on that.
 
 The rest is only tested:
 - That each key does the action that it should, once.
+- That every character can be read against its background, with 16 colours, 256 or full colour. A
+  terminal's theme may change the 16, and only xterm's are tried.
 - That each shape is in one piece, and which layout a repack chooses.
 - That no way of packing by hand beats a plan, so long as nothing changes size while she works.
   That's checked against a slow model that lets each thing fall in every order.
@@ -150,4 +153,4 @@ does.
 | hike, with walking, unpacking, planning, using and snags | One walk, and each action in it, with the claims about a walk |
 | score | What a finished walk is worth |
 | app | What each key does |
-| view, the `_view` files, pages, paint | The screen |
+| view, the `_view` files, pages, paint, contrast | The screen |

@@ -2,6 +2,8 @@
 import sockets { FakeSignals }
 import system { FakeEnv, FakeLog, FakeStdin, FakeStdout }
 import unix { FakeTerminal }
+import extra/tui
+import ./legibility
 
 with Env = FakeEnv.new(),
   Log = FakeLog.new(),
@@ -17,6 +19,18 @@ test "q twice quits, and the terminal is put back" {
   Stdin.after(2s, "qq")
   expect main() == 0 and Terminal.mode is :normal
   expect Stdout.out.contains("Day 1 08:00")
+}
+
+test "the screen suits the colours that the terminal has" {
+  run_as_written()
+  Env.vars["TERM"] = "xterm"
+  Stdin.after(1s, " b")
+  Stdin.after(2s, "\x03")
+  _ = main()
+  var screen = tui.Pane.new(80, 24, 0)
+  _ = screen.push(Stdout.out.cut_bytes("\x1b[?1049l").0)
+  frame = screen.frame(0)
+  expect frame.text().contains("▸b") and legibility.readable_text(frame, :ansi16) == frame.text()
 }
 
 test "Ctrl-C isn't a success" {

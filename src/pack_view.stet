@@ -37,8 +37,13 @@ pub fn draw(carried: Kit, lit: [Kind]) -> Frame {
   var frame = Frame.new((width, height))
   draw_bag(edit frame)
   for item in carried.items {
-    is_lit = lit.is_empty() or lit.has(item.kind)
-    draw_item(edit frame, item, color_of(item.kind).blend(lining, if is_lit { 0 } else { 62 }))
+    color = color_of(item.kind)
+    if lit.is_empty() or lit.has(item.kind) {
+      draw_item(edit frame, item, color)
+    } else {
+      // Dark marks couldn't be read in the shadow.
+      draw_item(edit frame, item, color.blend(lining, 62), marks: color.blend(lining, 20))
+    }
   }
 
   for index, kind in carried.kinds_at(:dangling) {
@@ -94,10 +99,10 @@ fn corner(cell: Cell) -> (Int, Int) {
 }
 
 // Outlines and textures are characters, so that shapes can be told apart without colour.
-fn draw_item(edit frame: Frame, item: Item, color: Rgb) {
+fn draw_item(edit frame: Frame, item: Item, color: Rgb, marks: Rgb = lining) {
   :packed(aim, _) = item.place else return
   cells = item.cells()
-  style = ink(lining, color)
+  style = ink(marks, color)
   creases = if aim.fold is :hasty { " / " } else { "   " }
   drips = match item.wetness() {
     :dry => "   "

@@ -19,7 +19,7 @@ pub fn Rgb.blend(self, other: Rgb, share: Percent) -> Rgb {
 
 fn mix(from: Int, to: Int, share: Percent) -> u8 { u8((from * (100 - share) + to * share) / 100) }
 
-fn Rgb.color(self) -> Color { :rgb(@red, @green, @blue) }
+pub fn Rgb.color(self) -> Color { :rgb(@red, @green, @blue) }
 
 pub const paper = rgb(0x15171a)
 pub const chalk = rgb(0xe4dfd0)

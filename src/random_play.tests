@@ -113,7 +113,10 @@ fn Player.press(edit self, key: Key) {
 
   @note_events(before)
   edit game = @game
-  frame = @session.render((edit provider) => with ui.View = edit provider { view.show(edit game) })
+  frame = @session.render((edit provider) => with ui.View = edit provider {
+    view.show(edit game, @palette)
+  })
+
   expect legibility.readable_text(frame, @palette) == frame.text()
   expect_bad_news_shown(before, @game.hike, frame.text())
   if @game.screen is :gear and not @game.shows_help { expect_way_marked(@game, frame.text()) }

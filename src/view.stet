@@ -1,7 +1,9 @@
 // Passes the keys to the app, and draws it.
+import colors { ColorSupport }
 import extra/term_ui as ui
 import extra/tui { Event, Frame }
 import ./app { App }
+import ./contrast
 import ./gear_view
 import ./moor_view
 import ./pack_view
@@ -17,7 +19,7 @@ const main_top = 2
 const journal_top = main_top + pack_view.height + 1
 
 // This runs again after every key, so the state only changes inside the handler.
-pub fn show(edit app: App) {
+pub fn show(edit app: App, palette: ColorSupport = :true_color) {
   ui.with_size((columns, rows) => {
     ui.intercept_keys(event => {
       is_taken = handle(edit app, event, columns, rows)
@@ -25,7 +27,10 @@ pub fn show(edit app: App) {
       is_taken
     })
 
-    ui.canvas((edit frame) => draw(edit frame, app))
+    ui.canvas((edit frame) => {
+      draw(edit frame, app)
+      contrast.make_readable(edit frame, palette)
+    })
   })
 }
 

@@ -1,20 +1,18 @@
 // Looks at the game on terminals that have more or fewer colours.
-import colors { ColorSupport }
 import extra/term_ui as ui
-import extra/tui { Frame }
 import ./app { App }
 import ./legibility { readable_text }
 import ./view
 
 // The screen on moor 7 after these keys.
-fn frame_after(keys: Str, size: (Int, Int) = (80, 24)) -> Frame {
+fn frame_after(keys: Str, palette: ColorSupport, size: (Int, Int) = (80, 24)) -> Frame {
   var game = App.new(7), session = ui.Session.new(size)
   session.send_keys(keys)
-  session.render((edit provider) => with ui.View = edit provider { view.show(edit game) })
+  session.render((edit provider) => with ui.View = edit provider { view.show(edit game, palette) })
 }
 
 fn seen_after(keys: Str, palette: ColorSupport) -> Text {
-  readable_text(frame_after(keys), palette)
+  readable_text(frame_after(keys, palette), palette)
 }
 
 test "with 16 colours, all of the row that's picked can be read" {
@@ -40,6 +38,34 @@ test "every character can be read on each kind of screen, with any number of col
   palette = each(legibility.palettes)
   size = each((80, 24), (40, 10))
   keys = each("", "?", "q", "b+", "lp\x1b[D", "tuxc+vef", "z".repeat(18) + "ve", "z".repeat(120))
-  frame = frame_after(keys, size)
+  frame = frame_after(keys, palette, size)
   expect readable_text(frame, palette) == frame.text()
+}
+
+fn mark_in(style: Style, palette: ColorSupport) -> Frame {
+  var frame = Frame.new((1, 1))
+  frame.put(0, 0, "x", style)
+  make_readable(edit frame, palette)
+  frame
+}
+
+test "any colour can be read on any other, which is left as it is" (ink: Rgb, ground: Rgb) {
+  palette = each(legibility.palettes)
+  frame = mark_in(Style { ..paint.ink(ink, ground), bold: each(false, true) }, palette)
+  expect readable_text(frame, palette) == frame.text()
+  expect frame.runs()[0][0].style.background == ground.color()
+}
+
+// Between them, these become each of the 16.
+test "a mark that's the same colour as its background can be read" {
+  levels: [u8; 5] = [0, 60, 135, 200, 255]
+  color = Rgb { red: each(levels), green: each(levels), blue: each(levels) }
+  palette = each(legibility.palettes)
+  expect readable_text(mark_in(paint.bold(color, color), palette), palette).contains("x")
+}
+
+test "what can be read already is left as it is, and so is everything without colour" {
+  (clear, hidden) = (paint.bold(paint.amber), paint.bold(paint.paper))
+  expect mark_in(clear, each(legibility.palettes)).runs()[0][0].style == clear
+  expect mark_in(hidden, :no_color).runs()[0][0].style == hidden
 }
