@@ -115,6 +115,20 @@ test "the rivers stay up if it rains hard again within two hours" {
   expect window.ground() == :river
 }
 
+// She waits until the evening, and then sleeps in the tent until dawn.
+const a_night_out = "ccjjr" + "z".repeat(20) + "ttbb"
+
+test "after a night's sleep, the journal ends on what the rivers last did, with all the bad news" {
+  (seed, ending) = each((1, "fall."), (5, "fall."), (3, "rise."))
+  var window = on_moor(u32(seed), a_night_out)
+  screen = window.type_in().words().list().join(" ")
+  expect window.clock() == "06:00"
+  expect screen.split_text("The rivers ").last() is some(last) and last.starts_with(ending)
+  for note in window.game.hike.journal[window.game.first_new_note..] {
+    if note.is_bad { expect screen.contains(note.text) }
+  }
+}
+
 test "a y doesn't take her into a spate, and her gear is still with her" {
   var window = on_moor(7, to_the_bank + "zzzztu ")
   expect window.type_in(down).contains("still laid out!")
