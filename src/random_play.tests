@@ -119,6 +119,7 @@ fn Player.press(edit self, key: Key) {
 
   expect legibility.readable_text(frame, @palette) == frame.text()
   expect_bad_news_shown(before, @game.hike, frame.text())
+  expect_true_river_news(before, @game.hike, frame.text())
   if @game.screen is :gear and not @game.shows_help { expect_way_marked(@game, frame.text()) }
   if @is_walking() and @game.screen is :moor and not @game.shows_help {
     @expect_rivers_shown_truly(frame.text())
@@ -196,6 +197,18 @@ fn expect_way_marked(game: App, screen: Str) {
 fn expect_bad_news_shown(before: Hike, after: Hike, screen: Str) {
   for note in after.journal[before.journal.size..].filter(note => note.is_bad) {
     expect screen.words().list().join(" ").contains(note.text)
+  }
+}
+
+// The last that's shown about the rivers is true, and something is if they've just risen or fallen.
+fn expect_true_river_news(before: Hike, after: Hike, screen: Str) {
+  shown = screen.words().list().join(" ").split_text("The rivers ")
+  if shown.size > 1 {
+    expect shown[shown.size - 1].starts_with(
+      if has_rained_lately(after) { "rise." } else { "fall." }
+    )
+  } else {
+    expect not after.journal[before.journal.size..].any(note => note.text.starts_with("The rivers"))
   }
 }
 
@@ -307,6 +320,12 @@ fn Player.run_an_errand(edit self, goes_back: Bool) {
 test "the rules hold whatever is pressed, and every screen can be drawn" {
   var player = Player.new(each(0..40))
   while player.is_walking() { player.press_at_random() }
+}
+
+// A night has more news than the journal has room for. The next key takes back any borrowed rows.
+test "the rules hold when she wakes from a night in the tent" {
+  var player = Player.new(each(0..40))
+  for letter in "ccjjr{"z".repeat(20)}ttbb r".chars { player.press(:char(letter)) }
 }
 
 test "the rules hold on walks that get as far as tears, rivers, nights out and the train" {
