@@ -28,6 +28,7 @@ None.
 16. Until the first hard rain, a walk goes just as it did before the rivers could rise, except
     where tarn has become bog for rule 7.
 17. No character is hidden by the colour of its background.
+18. During a walk, the last that the journal shows about the rivers is always true.
 
 ## Other rules that a player would notice
 - One thing covers another if any of its cells is above any of the other's, in the same column of
@@ -110,8 +111,9 @@ None.
   minute, the preview says "The walk would end first." and shows no pack. Enter still starts it.
 - After a finished plan, the journal says "It all goes in.", or else names all that dangles as bad
   news, including what dangled before.
-- All the bad news from an action is shown. If the journal is too small for it, it covers the bottom
-  of the map and the pack until the next key. Good news is left out when there's no room for both.
+- All the bad news from an action is shown, and so is each "The rivers fall.", in order. If the
+  journal is too small for them, they cover the bottom of the map and the pack until the next key.
+  Other good news is left out when there's no room for it too.
 - A character can be read if it has a contrast of 3 to 1 with its background, and one that hasn't is
   lightened or darkened until it has. With 16 colours that's judged by xterm's shades, whether or
   not the terminal brightens bold text or has bright backgrounds.

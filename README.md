@@ -17,12 +17,12 @@ works. It suits its shades to 16 colours, 256 or full colour, and uses none if `
 walk is one sitting, and nothing is saved.
 
 ## Rivers
-The rivers are in spate while it rains hard (the forecast's "rain", not "drizzle"), and for two
-hours after it stops. The journal says when they rise and fall, and the map shows them as `§§` in
-place of `~~`. She can't step into one then, even in wellies, and won't stray into one. So hurry
-across before the rain, go round by the bridge, or sit it out. What counts is the time when the step
-begins, and once she's in a river she can wade on or climb out. Every moor has a way across by the
-bridges, though if she wades off it, a spate may still leave her waiting.
+The rivers are in spate while it rains hard (the forecast's "rain", not "drizzle"), and
+for two hours after it stops. The journal always says when they rise and fall, and the map shows
+them as `§§` in place of `~~`. She can't step into one then, even in wellies, and won't stray into
+one. So hurry across before the rain, go round by the bridge, or sit it out. What counts is the time
+when the step begins, and once she's in a river she can wade on or climb out. Every moor has a way
+across by the bridges, though if she wades off it, a spate may still leave her waiting.
 
 ## Keys
 | Key | What it does |
@@ -107,9 +107,7 @@ Proved of a walk, though its end may cut a job short:
   changes nothing on a moor that already has one.
 
 Nothing that's drawn is proved. That the map, the step times, the journal, the `*` marks, the
-preview and the questions show all this truly is only tested. The journal leaves out good news when
-it's short of room, so after a night's sleep it may say that the rivers rose, and not that they
-fell.
+preview and the questions show all this truly is only tested.
 
 Checked at the start of every walk: that everything fits. It's proved that no walk starts unless all
 the gear is packed, dry and neat, and that this leaves no cell spare. That the search always finds
@@ -137,12 +135,12 @@ The rest is only tested:
 - That a moor's number still gives the land, weather and pack that it did, apart from cleared tarns.
 
 Random play checks the pack and the dropped things again after every key, draws every screen, and
-looks on it for each piece of bad news and each `*`. Beside a river, it compares the map and the
-step times with what a step would do. It fails unless its walks get as far as an overflow, a tear, a
-return for a dropped thing, a river, a spate from the bank and from the water, a night in the tent
-and each of the three endings. Other random tests check that what came out goes back in, from their
-own record of it, mix keys with resizes, and compare each preview on the screen with what Enter then
-does.
+looks on it for each piece of bad news, the latest on the rivers and each `*`. Beside a river, it
+compares the map and the step times with what a step would do. It fails unless its walks get as far
+as an overflow, a tear, a return for a dropped thing, a river, a spate from the bank and from the
+water, a night in the tent and each of the three endings. Other random tests check that what came
+out goes back in, from their own record of it, mix keys with resizes, and compare each preview on
+the screen with what Enter then does.
 
 ## The code
 | In src/ | What it has |

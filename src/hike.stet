@@ -14,8 +14,11 @@ part planning, snags, unpacking, using, walking
 
 pub type Ending = caught_train | missed_train | rescued
 
-// A line in the journal.
-pub data Note { text: Text, is_bad: Bool }
+// A line in the journal. An all-clear is good news without which a warning would mislead.
+pub data Note { text: Text, is_bad: Bool, is_all_clear: Bool = false }
+
+// Other notes may be left out for lack of room.
+pub fn Note.is_vital(self) -> Bool { @is_bad or @is_all_clear }
 
 // An action that's refused takes no time and changes nothing.
 pub table Refusal  | message: Str {
@@ -138,10 +141,10 @@ pub fn Hike.has_light(self) -> Bool { not @is_dark() or (@is_wearing(:lamp) and 
 
 // Nothing more happens to her once the walk is over, even partway through an action. So whatever
 // writes in the journal has to prove that it's still going on.
-fn Hike.note(edit self, text: Str) {
+fn Hike.note(edit self, text: Str, is_all_clear: Bool = false) {
   proved require @ending is none
 
-  @journal.push(Note { text, is_bad: false })
+  @journal.push(Note { text, is_bad: false, is_all_clear })
 }
 
 fn Hike.warn(edit self, text: Str) {
@@ -255,7 +258,11 @@ fn Hike.note_changes(edit self, before: Conditions, was: Body) {
 
   if @sky() != before.sky { @note(onset(@sky())) }
   if @has_spate() != @weather.has_spate_at(@time - 1) {
-    if @has_spate() { @warn("The rivers rise.") } else { @note("The rivers fall.") }
+    if @has_spate() {
+      @warn("The rivers rise.")
+    } else {
+      @note("The rivers fall.", is_all_clear: true)
+    }
   }
 
   if @is_dark() != before.is_dark {

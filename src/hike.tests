@@ -713,7 +713,7 @@ test "the rivers rise once and fall once, if it rains again just as they'd have 
 
   expect news == [
     ("Day 1 10:00", Note { text: "The rivers rise.", is_bad: true }),
-    ("Day 1 20:00", Note { text: "The rivers fall.", is_bad: false }),
+    ("Day 1 20:00", Note { text: "The rivers fall.", is_bad: false, is_all_clear: true }),
   ]
 }
 

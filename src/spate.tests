@@ -1,7 +1,10 @@
 // Types into the whole game, to try the rivers in hard rain. On moor 7 that's from 12:00 to 16:00.
 import extra/term_ui as ui
+import extra/tui
 import ./app { App }
 import ./moor { Terrain }
+import ./paint
+import ./status_view
 import ./view
 import ./weather
 
@@ -127,6 +130,14 @@ test "after a night's sleep, the journal ends on what the rivers last did, with 
   for note in window.game.hike.journal[window.game.first_new_note..] {
     if note.is_bad { expect screen.contains(note.text) }
   }
+}
+
+test "the fall still looks like good news" {
+  var frame = tui.Frame.new((80, 5))
+  game = on_moor(1, a_night_out).game
+  status_view.draw_journal(edit frame, 0, 5, game.hike.journal, game.first_new_note)
+  fall = frame.runs().flat_map(row => row).last_where(run => run.text.contains("fall."))
+  expect fall?.style == paint.ink(paint.chalk) and not frame.text().contains("Day breaks.")
 }
 
 test "a y doesn't take her into a spate, and her gear is still with her" {

@@ -75,7 +75,7 @@ fn meter(title: Str, level: Level, color: Rgb) -> List<Run> {
   ]
 }
 
-// Notes from `first_new` on are bright, and share rows. If they still don't fit, only bad news is
+// Notes from `first_new` on are bright, and share rows. If they still don't fit, only vital news is
 // shown.
 pub fn draw_journal(edit frame: Frame, top: Int, rows: Int, journal: [Note], first_new: Int) {
   earlier = journal[..first_new].last_items(rows)
@@ -86,13 +86,15 @@ pub fn draw_journal(edit frame: Frame, top: Int, rows: Int, journal: [Note], fir
 
   news = journal[first_new..]
   all_news = paragraph(news, frame.columns)
-  bad_news = bad_news_in(news, frame.columns)
-  lines.extend(if all_news.size > rows and not bad_news.is_empty() { bad_news } else { all_news })
+  vital_news = vital_news_in(news, frame.columns)
+  lines.extend(
+    if all_news.size > rows and not vital_news.is_empty() { vital_news } else { all_news }
+  )
   for index, line in lines.last_items(rows) { frame.put_row(1, top + index, line) }
 }
 
-pub fn bad_news_in(notes: [Note], columns: Int) -> List<List<Run>> {
-  paragraph(notes.filter(note => note.is_bad), columns)
+pub fn vital_news_in(notes: [Note], columns: Int) -> List<List<Run>> {
+  paragraph(notes.filter(note => note.is_vital()), columns)
 }
 
 // Wraps the notes for a screen this wide, with a margin on each side.

@@ -104,14 +104,14 @@ fn clear_from(edit frame: Frame, top: Int) {
   }
 }
 
-// If the bad news needs more rows than the journal has, it takes them from above until the next
+// If the vital news needs more rows than the journal has, it takes them from above until the next
 // key.
 fn draw_walker_and_journal(edit frame: Frame, app: App) {
   bottom = frame.rows - 2
   var top = journal_top
   if app.has_just_acted {
     news = app.hike.journal[app.first_new_note..]
-    top = min(top, bottom - status_view.bad_news_in(news, frame.columns).size)
+    top = min(top, bottom - status_view.vital_news_in(news, frame.columns).size)
   }
 
   clear_from(edit frame, top - 1)
