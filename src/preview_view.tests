@@ -9,6 +9,7 @@ import ./weather
 
 const enter = "\r"
 const escape = "\x1b"
+const right = "\x1b[C"
 
 type Window { game: App, session: ui.Session }
 
@@ -86,6 +87,29 @@ test "a full plan makes room for what dangles, and leaves on what she's wearing"
   expect window.dangling() == [:socks, :map, :lamp]
   _ = window.type_in("e{enter}")
   expect window.clock() == "09:33" and window.dangling() == [] and window.where_is(:coat) == "worn"
+}
+
+// On moor 7959, this leaves the sleeping bag dangling, one step from the station.
+const hang_the_bag = "ccjjr{right}bh "
+
+test "a quick plan doesn't lay a thing in the river just to hang it again" {
+  var window = on_moor(7959)
+  _ = window.type_in(hang_the_bag + right.repeat(7))
+
+  // Another key gives back any rows that the bad news has borrowed.
+  before = window.type_in("y")
+  expect window.clock() == "11:32" and window.dangling() == [:bag]
+  expect window.type_in("v").contains("Nothing to do.")
+  expect window.type_in(enter) == before and window.game.hike.kit.item(:bag).water / 10 == 50
+  expect window.type_in("ve").contains("take 50 minutes")
+}
+
+test "a quick plan still takes that thing in, while it's dry" {
+  var window = on_moor(7959)
+  screen = window.type_in(hang_the_bag + "v")
+  expect screen.contains("take 10 minutes") and screen.contains("Nothing would dangle.")
+  _ = window.type_in(enter)
+  expect window.clock() == "09:05" and window.dangling() == []
 }
 
 fn columns_of(row: Str, from: Int, to: Int) -> Text {
