@@ -105,6 +105,13 @@ pub fn App.press(edit self, key: Key) {
     }
   }
 
+  // A quick plan never costs her anything just to leave every thing where it was.
+  claim if (old self).has_true_preview() and old @preview is some(preview) and key is :enter {
+    if preview.plan.scope is :quick and @hike.ending is none and is_all_in_place(old @hike, @hike) {
+      identical(@hike, old @hike)
+    }
+  }
+
   shown = @notice.take()
   @has_just_acted = false
 
@@ -144,6 +151,10 @@ pub fn App.withdraw_question(edit self) {
 
 spec fn App.has_true_preview(self) -> Bool {
   @preview is not some(preview) or identical(preview.after, @hike.after_following(preview.plan))
+}
+
+spec fn is_all_in_place(before: Hike, after: Hike) -> Bool {
+  every kind: Kind { after.kit.item(kind).place == before.kit.item(kind).place }
 }
 
 // What one key may do to a walk that isn't over.
