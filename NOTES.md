@@ -97,7 +97,8 @@ None.
 - The preview always opens quick and neat. Neither plan touches what's worn or lies on another
   square. A dangling thing takes two minutes to untie, and none if it stays.
 - In a plan, she chooses again after each move, at the sizes that things have by then, and hangs
-  what's left at the end. So she may untie a thing, find that it has swollen, and hang it again.
+  what's left at the end. So she may untie a thing, find that it has swollen, and hang it again,
+  unless that's all that a quick plan would do.
 - A plan may hang a thing that has just come out, to take in a bigger one that dangled. Untying that
   one lays it out, so rule 8 doesn't apply.
 - If sizes change so that `r` or `x` would leave less dangling, or so that the plan would break
@@ -106,7 +107,9 @@ None.
   rule 14.
 - She repacks even if it's only the plan's own layout that would swell a thing, and `r` or `x` is
   done before anything swells. Rule 13 doesn't apply then, so a wanted thing may be buried.
-- A plan that would move nothing says "Nothing to do.", and Enter then goes back to where I was.
+- A plan that would move nothing says "Nothing to do.", and Enter then goes back to where I was. So
+  does a quick plan that would finish with every thing just where it is now, even if it would have
+  dried one. If the walk would end partway through it, it says that instead.
 - A plan isn't shortened to beat the cold or the train. If the walk would end, even in its last
   minute, the preview says "The walk would end first." and shows no pack. Enter still starts it.
 - After a finished plan, the journal says "It all goes in.", or else names all that dangles as bad

@@ -49,7 +49,7 @@ The preview shows the pack as it would be, what would dangle, the minutes that i
 where each wanted thing would be. Looking costs nothing. Enter carries the plan out, and Escape,
 Space, `v` or `q` goes back. `f` switches between neat and hasty folds, and `e` between two plans:
 - The quick plan moves nothing that's packed. It packs or hangs all that's laid out, and may take in
-  what dangles.
+  what dangles. If it would leave every thing where it is, it says "Nothing to do.".
 - The full plan first lays out all that's packed, and then does the same.
 
 A plan leaves as little dangling as it can, then puts wanted thing 1 on top, then wanted thing 2,
@@ -83,8 +83,9 @@ Proved of a walk, though its end may cut a job short:
   fold, if she'd finish the repack. That "more" is counted in cells, at dry, neat sizes, is only
   tested.
 - An open preview always holds the walk as its plan would leave it, and Enter makes the walk exactly
-  that, or changes nothing if the plan takes no time. During a walk, `+`, `v` and every other key in
-  the preview leave the walk as it was, including her luck.
+  that, or changes nothing if there's nothing to do. That's so of every quick plan that would finish
+  with each thing where it is now, and of no other plan that takes any time. During a walk, `+`, `v`
+  and every other key in the preview leave the walk as it was, including her luck.
 - Only a step moves her, and it goes one square, never into a wall or a tarn. It goes the way
   she chose unless she's lost, and then at worst sideways.
 - The rivers are in spate just when it's raining hard, or was at most two hours ago. During a walk,

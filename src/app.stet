@@ -27,8 +27,20 @@ fn Preview.new(walk: Hike, plan: Plan) -> Preview {
   Preview { plan, after: walk.after_following(plan) }
 }
 
-// Whether the plan would move nothing. Every move takes time.
-pub fn Preview.is_idle(self, walk: Hike) -> Bool { @after.time == walk.time }
+// Whether the plan would move nothing, or is a quick one that would only put things back where they
+// are, as when she unties a thing, finds that it has swollen and hangs it again.
+pub fn Preview.is_idle(self, walk: Hike) -> Bool {
+  // No other plan is skipped.
+  claim if result and @after.time != walk.time {
+    @plan.scope is :quick and @after.ending is none and is_all_in_place(walk, @after)
+  }
+
+  // Every move takes time.
+  if @after.time == walk.time { return true }
+  @plan.scope is :quick
+    and @after.ending is none
+    and walk.kit.items.all(item => @after.kit.item(item.kind).place == item.place)
+}
 
 pub data App {
   seed: u32,

@@ -1,4 +1,5 @@
 import extra/tui { Frame }
+import ./app
 import ./gear_view
 import ./moor_view
 import ./routes { Routes }
@@ -689,6 +690,18 @@ test "a thing that swells as she unties it is hung again" {
   hike.spend(2, :busy)
   hike.follow(Plan {})
   expect hike.kit.kinds_at(:dangling) == [:tent] and hike.elapsed() == 5 + 2 + 1
+}
+
+test "hanging it again is nothing to do, unless the plan is full or the walk would end first" {
+  var hike = hike_over([], :rain, 7)
+  hike.hang(:tent)
+  hike.spend(2, :busy)
+  (spare, keys, is_idle) = each((3, "v", true), (2, "v", false), (200, "ve", false))
+  hike.time = weather.last_train - spare
+  var game = app.App { seed: 7, hike }
+  for key in keys.chars { game.press(:char(key)) }
+  game.press(:enter)
+  expect (game.hike.time == hike.time) == is_idle and game.preview is none
 }
 
 test "a plan stops where the walk ends, and writes nothing about how it went" {
