@@ -37,6 +37,12 @@ fn Window.ground(self) -> Terrain { @game.hike.moor.at(@game.hike.kit.here) }
 
 fn Window.step_times(edit self) -> Text { @type_in().lines()[2].first_bytes(50) }
 
+// How the square to her east is drawn.
+fn Window.east_of_her(edit self) -> Text {
+  rest = @type_in().cut('@').1 else panic("she's on the map")
+  rest.char_list()[1..3].map(each => "{each}").join("")
+}
+
 fn Window.expect_step(edit self, key: Str, ground: Terrain, clock: Str) {
   _ = @type_in(key)
   expect @ground() == ground and @clock() == clock
@@ -154,6 +160,18 @@ test "a river looks different while it's in spate, even without colour" {
   fallen = window.type_in("z")
   expect risen.contains("§§") and not risen.contains("~")
   for screen in [calm, fallen] { expect screen.contains("~") and not screen.contains("§") }
+}
+
+test "when she's lost, a river with the food in it still shows whether she can wade in" {
+  var window = on_moor(7, "ccjjr{to_the_bank}{up}{right}fu {left}y" + "z".repeat(9))
+  expect window.clock() == "16:41" and window.step_times().contains("No bearing")
+  expect window.east_of_her() == "!§"
+  window.expect_refused(right)
+  _ = window.type_in("zzz")
+  expect window.clock() == "18:11" and window.step_times().contains("No bearing")
+  expect window.east_of_her() == "!~"
+  window.expect_step(right, :river, "18:37")
+  expect window.game.hike.kit.is_laid_out(:food)
 }
 
 test "the help explains a spate, and it all fits 80 by 24" {
