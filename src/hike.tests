@@ -765,6 +765,21 @@ test "a step into a spate is refused when she's lost too, and doesn't change her
   expect hike.rng.below(1_000_000) == twin.rng.below(1_000_000)
 }
 
+test "whatever lies on it, in any light or weather, a square shows whether it's in spate" {
+  terrain = each(Terrain.all.filter(terrain => terrain.minutes is not none))
+  var hike = hike_over([terrain], each(Sky.all))
+  (home, next) = (hike.kit.here, hike.kit.here.toward(:east))
+  is_dropped = each(false, true)
+  hike.kit.carry_to(next)
+  if is_dropped { hike.reach(:bag) }
+  hike.kit.carry_to(home)
+  hike.time = each(12 * weather.hour, weather.dusk)
+  drawn = moor_view.draw(hike, 44).text().lines()[next.y].pad_end(4).char_list()[2..4]
+  is_refused = hike.minutes_to(next) is none
+  expect drawn.has('§') == is_refused and drawn.has('~') == (terrain == :river and not is_refused)
+  expect (drawn[0] == '!') == is_dropped and (drawn[1] == '!') == (is_dropped and terrain != :river)
+}
+
 // She never tires or chills, so only the land and the rivers can hold her up.
 test "there's a way across in time with no waiting, even if the rivers never fall" {
   var hike = Hike.new(u32(each(0..100)))

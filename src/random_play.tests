@@ -168,15 +168,13 @@ fn Player.expect_rivers_shown_truly(edit self, screen: Str) {
     rows = screen.lines()
     if not walk.is_lost() { expect rows[2].contains(sign(direction)) == can_step }
 
-    // A dropped thing may hide the square, and bad news may hide the foot of the map.
+    // Bad news may hide the foot of the map.
     map_end = rows.find_where(row => row.starts_with(" warmth")) else panic("it's always shown")
     if max(next.y, walk.kit.here.y) + 3 >= map_end { continue }
     her = rows[walk.kit.here.y + 3].char_list().find('@') else panic("she's on the map")
     column = her + 2 * direction.dx
     drawn = rows[next.y + 3].char_list()[column..column + 2]
-    if not drawn.has('!') {
-      expect drawn.has('§') == is_up and drawn.has('~') == (not is_up)
-    }
+    expect drawn.has('§') == is_up and drawn.has('~') == (not is_up)
   }
 }
 
