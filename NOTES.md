@@ -70,8 +70,7 @@ None.
   refused, from a bank or a bridge, going by the time at which the step begins. Once she's in a
   river, she can wade on or climb out. When she's lost, she doesn't stray into one in spate.
 - The journal says "The rivers rise.", as bad news, and "The rivers fall.", wherever she is. Every
-  river on the map shows its present state, even out of her sight. The `!!` of a dropped thing
-  covers a river square as it does any other.
+  river on the map shows its present state, even out of her sight.
 - Things snag as she leaves a wood or a stile. One that's pulled off lies on that square, and is
   only marked on the map once she misses it, an hour later. Wading wets what dangles.
 - Walking away from gear that's laid out has to be confirmed with `y`. That's asked first, even if

@@ -24,6 +24,8 @@ one. So hurry across before the rain, go round by the bridge, or sit it out. Wha
 when the step begins, and once she's in a river she can wade on or climb out. Every moor has a way
 across by the bridges, though if she wades off it, a spate may still leave her waiting.
 
+A dropped thing is `!!` on the map. On a river it's `!§` in spate, and otherwise `!~`.
+
 ## Keys
 | Key | What it does |
 |-|-|

@@ -75,7 +75,9 @@ fn draw_square(edit frame: Frame, column: Int, walk: Hike, square: Square) {
     frame.put(column, square.y, "@", bold(paint.paper, paint.chalk))
   } else if walk.kit.kinds_at(:lying(square)).first_where(kind => not walk.is_unmissed(kind))
       is some(fallen) {
-    frame.put(column, square.y, "!!", bold(paint.paper, pack_view.color_of(fallen)))
+    // A river still has to show whether she can wade in.
+    mark = if terrain is not :river { "!!" } else if walk.has_spate() { "!§" } else { "!~" }
+    frame.put(column, square.y, mark, bold(paint.paper, pack_view.color_of(fallen)))
   }
 }
 
