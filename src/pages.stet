@@ -17,6 +17,8 @@ const story = """
   """
 
 const spate_note = "Rivers are in spate in hard rain, and for two hours after. No wading in!"
+const bridge_note = "The journal says when they fall, and there's always a way by the bridges."
+const dropped_note = "A dropped thing. On a river it's !§ in spate, and otherwise !~."
 
 const ground_notes: List<(Terrain, Text)> = [
   (:path, "quick"),
@@ -56,15 +58,18 @@ pub fn draw_help(edit frame: Frame, seed: u32) {
   for row, line in story.lines() { frame.put(2, 1 + row, line, ink(paint.chalk)) }
   moor_view.draw_spate_sample(edit frame, 2, 6)
   frame.put(5, 6, spate_note, ink(paint.chalk))
+  frame.put(5, 7, bridge_note, ink(paint.chalk))
+  frame.put(2, 8, "!!", bold(paint.paper, paint.amber))
+  frame.put(5, 8, dropped_note, ink(paint.chalk))
   for row, (key, action) in key_notes {
-    frame.put(2, 8 + row, key, bold(paint.amber))
-    frame.put(9, 8 + row, action, ink(paint.faded))
+    frame.put(2, 9 + row, key, bold(paint.amber))
+    frame.put(9, 9 + row, action, ink(paint.faded))
   }
 
   for row, (terrain, note) in ground_notes {
-    moor_view.draw_sample(edit frame, 45, 8 + row, terrain)
-    frame.put(48, 8 + row, terrain.title, ink(paint.chalk))
-    frame.put(60, 8 + row, note, ink(paint.faded))
+    moor_view.draw_sample(edit frame, 45, 9 + row, terrain)
+    frame.put(48, 9 + row, terrain.title, ink(paint.chalk))
+    frame.put(60, 9 + row, note, ink(paint.faded))
   }
 
   status_view.draw_keys(edit frame, frame.rows - 1, [

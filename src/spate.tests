@@ -180,6 +180,9 @@ test "the help explains a spate, and it all fits 80 by 24" {
   expect help.contains(
     "§§ Rivers are in spate in hard rain, and for two hours after. No wading in!"
   )
+  expect help.contains("The journal says when they fall, and there's always a way by the bridges.")
+  expect help.contains("!! A dropped thing. On a river it's !§ in spate, and otherwise !~.")
+  expect help.contains("Enter does it, Esc goes back")
   expect help.contains("bridge      dry, even in spate")
   expect help.contains("IT FIT THIS MORNING  moor 7") and help.contains("Sun and bothies dry it.")
 }

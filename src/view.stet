@@ -94,7 +94,7 @@ fn draw(edit frame: Frame, app: App) {
 
 fn draw_quit_question(edit frame: Frame, column: Int, row: Int, app: App) {
   if app.notice is some(notice) and notice is :confirm_quitting {
-    frame.put(column, row, notice.message(), bold(paint.alarm))
+    frame.put(column, row, notice.message().pad_end(frame.columns), bold(paint.alarm))
   }
 }
 

@@ -211,6 +211,13 @@ test "a question from a small window is still showing when it grows, and a q the
   expect window.session.has_quit()
 }
 
+test "the question has a row to itself over the help" {
+  var window = Window.new()
+  _ = window.type_at(roomy, "?")
+  _ = window.type_at(tiny, "q")
+  expect window.type_at(roomy).lines().any(line => line.trim() == question)
+}
+
 test "a window with no room at all, or that's small from the start, still only heeds q" {
   size = each((0, 0), (1, 1), tiny)
   var window = Window { app: App.new(7), session: ui.Session.new(size) }
