@@ -113,7 +113,7 @@ None.
   minute, the preview says "The walk would end first." and shows no pack. Enter still starts it.
 - After a finished plan, the journal says "It all goes in.", or else names all that dangles as bad
   news, including what dangled before.
-- All the bad news from an action is shown, and so is each "The rivers fall.", in order. If the
+- All the bad news from an action is shown, and so is its last "The rivers fall.", in order. If the
   journal is too small for them, they cover the bottom of the map and the pack until the next key.
   Other good news is left out when there's no room for it too.
 - A character can be read if it has a contrast of 3 to 1 with its background, and one that hasn't is

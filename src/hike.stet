@@ -17,9 +17,6 @@ pub type Ending = caught_train | missed_train | rescued
 // A line in the journal. An all-clear is good news without which a warning would mislead.
 pub data Note { text: Text, is_bad: Bool, is_all_clear: Bool = false }
 
-// Other notes may be left out for lack of room.
-pub fn Note.is_vital(self) -> Bool { @is_bad or @is_all_clear }
-
 // An action that's refused takes no time and changes nothing.
 pub table Refusal  | message: Str {
   over             | "The walk is over."

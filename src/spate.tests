@@ -138,12 +138,13 @@ test "after a night's sleep, the journal ends on what the rivers last did, with 
   }
 }
 
-test "the fall still looks like good news" {
+test "only the last fall is sure of room, and it still looks like good news" {
   var frame = tui.Frame.new((80, 5))
   game = on_moor(1, a_night_out).game
   status_view.draw_journal(edit frame, 0, 5, game.hike.journal, game.first_new_note)
   fall = frame.runs().flat_map(row => row).last_where(run => run.text.contains("fall."))
   expect fall?.style == paint.ink(paint.chalk) and not frame.text().contains("Day breaks.")
+  expect frame.text().count("fall.") == 1
 }
 
 test "a y doesn't take her into a spate, and her gear is still with her" {

@@ -93,8 +93,15 @@ pub fn draw_journal(edit frame: Frame, top: Int, rows: Int, journal: [Note], fir
   for index, line in lines.last_items(rows) { frame.put_row(1, top + index, line) }
 }
 
+// All the bad news and the last all-clear, in order.
 pub fn vital_news_in(notes: [Note], columns: Int) -> List<List<Run>> {
-  paragraph(notes.filter(note => note.is_vital()), columns)
+  last_all_clear = notes.find_last_where(note => note.is_all_clear)
+  var vital = List<Note>()
+  for index, note in notes {
+    if note.is_bad or last_all_clear == index { vital.push(note) }
+  }
+
+  paragraph(vital, columns)
 }
 
 // Wraps the notes for a screen this wide, with a margin on each side.
