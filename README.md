@@ -17,12 +17,13 @@ works. It suits its shades to 16 colours, 256 or full colour, and uses none if `
 walk is one sitting, and nothing is saved.
 
 ## Rivers
-The rivers are in spate while it rains hard (the forecast's "rain", not "drizzle"), and
-for two hours after it stops. The journal always says when they rise and fall, and the map shows
-them as `§§` in place of `~~`. She can't step into one then, even in wellies, and won't stray into
-one. So hurry across before the rain, go round by the bridge, or sit it out. What counts is the time
-when the step begins, and once she's in a river she can wade on or climb out. Every moor has a way
-across by the bridges, though if she wades off it, a spate may still leave her waiting.
+The rivers are in spate while it rains hard (the forecast's "rain", not "drizzle"), and for two
+hours after it stops. The journal says when they rise and fall, and its last word on them is always
+true. The map shows them as `§§` in place of `~~`. She can't step into one then, even in wellies,
+and won't stray into one. So hurry across before the rain, go round by the bridge, or sit it out.
+What counts is the time when the step begins, and once she's in a river she can wade on or climb
+out. Every moor has a way across by the bridges, though if she wades off it, a spate may still leave
+her waiting.
 
 A dropped thing is `!!` on the map. On a river it's `!§` in spate, and otherwise `!~`.
 

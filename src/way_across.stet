@@ -50,6 +50,8 @@ fn Moor.clear_way_across(edit self) {
   claim only_tarns_are_now_bog(old self, self)
 
   way = @way_with_fewest_tarns()
+
+  // If some way has no tarns on it, then neither has this one.
   prove every open: List<Square> {
     if is_way(open, @start, @finish) and (every square in open { @is_always_open(square) }) {
       every square in way { not @is_tarn(square) }
@@ -113,6 +115,7 @@ fn Moor.way_with_fewest_tarns(self) -> List<Square> {
     }
   }
 
+  // No step improves on any square's way now, so no whole way can.
   prove every other: List<Square> {
     if @is_clearable_way(other, @finish) {
       best.has(@finish) and best[@finish].tarns <= @tarns_on(other)
@@ -163,6 +166,8 @@ proof fn settled_ways_are_best(moor: Moor, best: Map<Square, Way>, other: [Squar
     settled_ways_are_best(moor, best, other[..other.size - 1], other[other.size - 2])
   }
 }
+
+// The rest of this file shows that tarns are all that can block the way.
 
 // Nothing has become wall or river.
 spec fn blocks_nothing(before: Moor, after: Moor) -> Bool {
