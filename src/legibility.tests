@@ -1,5 +1,4 @@
 // Sends a frame to a terminal emulator, as the game would, and works out what could be read there.
-import arrays
 import colors { ColorSupport }
 import extra/tui { Color, Frame, Style }
 
@@ -18,19 +17,19 @@ fn number_of(color: Color) -> Int {
   named.find(color) else panic("the terminal's own colours could be anything")
 }
 
-fn channels(color: Color) -> [Int; 3] {
+fn channels(color: Color) -> List<Int> {
   if color is :rgb(red, green, blue) { return [red, green, blue] }
   number = number_of(color)
   if number < 16 {
-    return arrays.map([16, 8, 0], shift => (sixteen[number] >> shift) & 0xff)
+    return [16, 8, 0].map(shift => (sixteen[number] >> shift) & 0xff)
   }
 
-  if number >= 232 { return [8 + 10 * (number - 232); 3] }
-  arrays.map([36, 6, 1], step => [0, 95, 135, 175, 215, 255][(number - 16) / step % 6])
+  if number >= 232 { return List.filled(3, 8 + 10 * (number - 232)) }
+  [36, 6, 1].map(step => [0, 95, 135, 175, 215, 255][(number - 16) / step % 6])
 }
 
 fn luminance(color: Color) -> F64 {
-  light = arrays.map(channels(color), channel => colors.srgb_to_linear(F64(channel) / 255.0))
+  light = channels(color).map(channel => colors.srgb_to_linear(F64(channel) / 255.0))
   0.2126 * light[0] + 0.7152 * light[1] + 0.0722 * light[2]
 }
 
