@@ -1,12 +1,13 @@
 import ./weather
 
-fn App.type_in(edit self, letters: Str) {
-  for letter in letters.chars { @press(:char(letter)) }
+// Presses these letters straight on the app, and draws nothing.
+pub fn press_each(edit app: App, letters: Str) {
+  for letter in letters.chars { app.press(:char(letter)) }
 }
 
 fn after(letters: Str, seed: u32 = 1) -> App {
   var app = App.new(seed)
-  app.type_in(letters)
+  press_each(edit app, letters)
   app
 }
 
@@ -33,7 +34,7 @@ test "walking away from gear takes a y, however often the arrow is pressed" {
   var app = after("lu ")
   for _ in 0..3 { app.press(:right) }
   expect app.hike.kit.is_laid_out(:lamp) and app.notice == :confirm_leaving(:east)
-  app.type_in("yy")
+  press_each(edit app, "yy")
   expect app.hike.kit.is_left_behind(:lamp) and app.hike.kit.here.x == 1
 }
 
@@ -44,7 +45,7 @@ test "quitting takes two presses in a row" {
 test "a q that puts down what she's holding isn't the first of those two" {
   var app = after("tpqq")
   expect not app.has_quit and app.screen == :gear
-  app.type_in("q")
+  press_each(edit app, "q")
   expect app.has_quit
 }
 
@@ -52,7 +53,7 @@ test "packing by hand chooses the order, so what's needed next can go on top" {
   var app = after("cu")
   for kind in [Kind.jumper, Kind.coat] {
     app.selected = kind
-    app.type_in("p")
+    press_each(edit app, "p")
     app.press(:down)
   }
 
@@ -75,7 +76,7 @@ test "a thing that won't go in stays in her hands, and can be hung outside" {
   app.press(:left)
   app.press(:down)
   expect app.screen is :aiming(_) and app.notice == :refused(:no_room)
-  app.type_in("h")
+  press_each(edit app, "h")
   expect app.hike.kit.item(:lamp).place is :dangling and app.screen == :moor
 }
 
@@ -109,7 +110,7 @@ test "a thing can be wanted wherever it is, and stays wanted when it's used or m
   expect after(each("c+", "cc+", "cu+", "ch+", "c+c", "c+cr")).wanted == [:coat]
   var app = after("cu ")
   app.press(:right)
-  app.type_in("yc+")
+  press_each(edit app, "yc+")
   expect app.hike.kit.is_left_behind(:coat) and app.wanted == [:coat]
 }
 

@@ -1,18 +1,11 @@
 // Looks at the game on terminals that have more or fewer colours.
-import extra/term_ui as ui
-import ./app { App }
 import ./legibility { readable_text }
-import ./view
+import ./window { left, on_moor, right, roomy, tiny }
 
-// The screen on moor 7 after these keys.
-fn frame_after(keys: Str, palette: ColorSupport, size: (Int, Int) = (80, 24)) -> Frame {
-  var game = App.new(7), session = ui.Session.new(size)
-  session.send_keys(keys)
-  session.render((edit provider) => with ui.View = edit provider { view.show(edit game, palette) })
-}
-
+// What can be read on moor 7 after these keys.
 fn seen_after(keys: Str, palette: ColorSupport) -> Text {
-  readable_text(frame_after(keys, palette), palette)
+  var window = on_moor(7, keys, roomy, palette)
+  readable_text(window.frame(), palette)
 }
 
 test "with 16 colours, all of the row that's picked can be read" {
@@ -25,7 +18,7 @@ test "with 16 colours, paths and woods have their marks in the help" {
 }
 
 test "with 16 colours, the river and the land that she remembers have their marks at night" {
-  rows = seen_after("ccjjr" + "\x1b[C".repeat(8) + "z".repeat(20), :ansi16).lines()
+  rows = seen_after("ccjjr" + right.repeat(8) + "z".repeat(20), :ansi16).lines()
   her_row = rows.find_where(row => row.contains("@")) else panic("she's on the map")
   her = rows[her_row].char_list().find('@') else panic("it's in that row")
   expect rows[0].contains("20:59") and rows[her_row + 1].char_list()[her..her + 2].has('~')
@@ -36,9 +29,10 @@ test "with 16 colours, the river and the land that she remembers have their mark
 // Random play looks at the map in all weathers, but doesn't open a preview or shrink the window.
 test "every character can be read on each kind of screen, with any number of colours" {
   palette = each(legibility.palettes)
-  size = each((80, 24), (40, 10))
-  keys = each("", "?", "q", "b+", "lp\x1b[D", "tuxc+vef", "z".repeat(18) + "ve", "z".repeat(120))
-  frame = frame_after(keys, palette, size)
+  size = each(roomy, tiny)
+  keys = each("", "?", "q", "b+", "lp{left}", "tuxc+vef", "z".repeat(18) + "ve", "z".repeat(120))
+  var window = on_moor(7, keys, size, palette)
+  frame = window.frame()
   expect readable_text(frame, palette) == frame.text()
 }
 

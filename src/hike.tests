@@ -699,7 +699,7 @@ test "hanging it again is nothing to do, unless the plan is full or the walk wou
   (spare, keys, is_idle) = each((3, "v", true), (2, "v", false), (200, "ve", false))
   hike.time = weather.last_train - spare
   var game = app.App { seed: 7, hike }
-  for key in keys.chars { game.press(:char(key)) }
+  app.press_each(edit game, keys)
   game.press(:enter)
   expect (game.hike.time == hike.time) == is_idle and game.preview is none
 }

@@ -1,30 +1,10 @@
 // Types into the whole game: first chosen cases and edges, and then random walks.
 import random
-import extra/term_ui as ui
-import ./app { App }
+import ./app
 import ./gear { Kind }
 import ./routes { Routes }
-import ./view
 import ./weather
-
-const enter = "\r"
-const escape = "\x1b"
-const right = "\x1b[C"
-
-type Window { game: App, session: ui.Session }
-
-fn on_moor(seed: u32) -> Window {
-  Window { game: App.new(seed), session: ui.Session.new((80, 24)) }
-}
-
-// Types these keys, and returns the text on the screen.
-fn Window.type_in(edit self, keys: Str) -> Text {
-  @session.send_keys(keys, uses_alt: false)
-  edit game = @game
-  @session.render((edit provider) => with ui.View = edit provider { view.show(edit game) }).text()
-}
-
-fn Window.clock(self) -> Text { weather.clock(@game.hike.time).last_bytes(5) }
+import ./window { Window, down, enter, escape, left, on_moor, right, roomy, tab, tiny, up }
 
 fn Window.where_is(self, kind: Kind) -> Text { gear_view.whereabouts(@game.hike, kind) }
 
@@ -144,14 +124,14 @@ test "Escape, Space, v and q go back, and so does Enter if there's nothing to do
   before = window.type_in(each("", "c"))
   _ = window.type_in("v" + each("", "e", "ef"))
   expect window.type_in(each(escape, " ", "v", "q")) == before
-  expect window.type_in("v").contains("Quick plan") and window.type_in("").contains("are neat.")
+  expect window.type_in("v").contains("Quick plan") and window.screen().contains("are neat.")
   expect window.type_in(enter) == before
 }
 
 test "other keys do nothing in the preview, and v does nothing while she packs by hand" {
   var window = on_moor(7)
   screen = window.type_in("cuv")
-  expect window.type_in("tbjcokmswlarxdzuph+yng\t\x1b[A\x1b[B\x1b[C\x1b[D") == screen
+  expect window.type_in("tbjcokmswlarxdzuph+yng{tab}{up}{down}{right}{left}") == screen
   aiming = window.type_in("vp")
   expect window.type_in("v") == aiming
 }
@@ -160,21 +140,13 @@ test "the help and a small window both leave the preview as it was" {
   var window = on_moor(7)
   screen = window.type_in("vef")
   expect window.type_in("?").contains("preview a plan") and window.type_in(enter) == screen
-  window.session.resize((40, 10))
-  expect window.type_in("e{enter}q").contains("Press q again")
-  window.session.resize((80, 24))
-  expect window.type_in("").contains("Press q again") and window.type_in("z") == screen
+  expect window.type_at(tiny, "e{enter}q").contains("Press q again")
+  expect window.type_at(roomy).contains("Press q again") and window.type_in("z") == screen
 }
 
 test "the preview says when she's too numb for neat folds" {
   var window = on_moor(7)
   expect window.type_in("z".repeat(18) + "v").contains("neat, but hasty while she's numb.")
-}
-
-// Presses keys without drawing, and returns to the map.
-fn App.play(edit self, letters: Str) {
-  for letter in letters.chars { @press(:char(letter)) }
-  if @screen is :gear { @press(:escape) }
 }
 
 // Enter has to bring about all that the screen says.
@@ -206,9 +178,14 @@ test "on whole walks, the preview is what she gets, and looking changes nothing,
     var ways = Routes {}
     while twin.ending is none {
       (used, wanted) = (Kind.all[rng.below(12)], Kind.all[rng.below(12)])
-      window.game.play("{app.letter_of(wanted)}+")
-      window.game.play("vef" + ["v", "q", " "][rng.below(3)])
-      window.game.play("{app.letter_of(used)}".repeat(2))
+
+      // Space goes back from the gear list to the map.
+      app.press_each(
+        edit window.game,
+        "{app.letter_of(wanted)}+ vef" + ["v", "q", " "][rng.below(3)],
+      )
+      app.press_each(edit window.game, "{app.letter_of(used)}".repeat(2))
+      if window.game.screen is :gear { window.game.press(:escape) }
       twin.use(used) catch _ {}
       if twin.ending is not none { break }
 

@@ -1,8 +1,6 @@
 // Presses keys at random, and checks the rules in NOTES.md after each. The checks look only at the
 // cells and squares that things are in, and use none of the pack's own rules.
-import colors { ColorSupport }
 import random { Rng }
-import extra/term_ui as ui
 import extra/tui { Key }
 import ./app { App }
 import ./body
@@ -12,8 +10,8 @@ import ./kit { Item }
 import ./legibility
 import ./routes { Routes }
 import ./square { Direction, Square }
-import ./view
 import ./weather
+import ./window { Window }
 
 fn keys() -> List<Key> {
   var all: List<Key> = [:up, :up, :down, :down, :left, :enter, :escape, :tab, :home]
@@ -75,10 +73,8 @@ type Event =
   | rescued
 
 type Player {
-  game: App,
+  window: Window,
   rng: Rng,
-  session: ui.Session,
-  palette: ColorSupport,
   // What has been pulled off, and not yet picked up.
   torn_off: Set<Kind> = Set(),
   events: Set<Event> = Set(),
@@ -86,42 +82,38 @@ type Player {
 }
 
 fn Player.new(seed: Int) -> Player {
-  Player {
-    game: App.new(u32(seed)),
-    rng: random.new(seed),
-    session: ui.Session.new((80 + seed, 24)),
-    palette: legibility.palettes[seed / 3 % 3],
-  }
+  palette = legibility.palettes[seed / 3 % 3]
+  Player { window: Window(App.new(u32(seed)), (80 + seed, 24), palette), rng: random.new(seed) }
 }
 
-fn Player.is_walking(self) -> Bool { @game.hike.ending is none }
+fn Player.is_walking(self) -> Bool { @window.game.hike.ending is none }
 
 fn Player.press(edit self, key: Key) {
   if not @is_walking() { return }
-  before = copy @game.hike
-  @game.press(key)
-  expect_sound_pack(@game.hike)
-  expect_fair_move(before, @game.hike)
-  expect_spate_kept(before, @game.hike)
+  before = copy @window.game.hike
+  @window.game.press(key)
+  expect_sound_pack(@window.game.hike)
+  expect_fair_move(before, @window.game.hike)
+  expect_spate_kept(before, @window.game.hike)
 
   // A key that's refused costs nothing.
-  if @game.notice is not none {
-    expect @game.hike.time == before.time
-    expect @game.hike.kit.items == before.kit.items and @game.hike.kit.here == before.kit.here
+  if @window.game.notice is not none {
+    expect @window.game.hike.time == before.time
+    expect @window.game.hike.kit.items == before.kit.items
+      and @window.game.hike.kit.here == before.kit.here
     @events.add(:refusal)
   }
 
   @note_events(before)
-  edit game = @game
-  frame = @session.render((edit provider) => with ui.View = edit provider {
-    view.show(edit game, @palette)
-  })
+  frame = @window.frame()
+  expect legibility.readable_text(frame, @window.palette) == frame.text()
+  expect_bad_news_shown(before, @window.game.hike, frame.text())
+  expect_true_river_news(before, @window.game.hike, frame.text())
+  if @window.game.screen is :gear and not @window.game.shows_help {
+    expect_way_marked(@window.game, frame.text())
+  }
 
-  expect legibility.readable_text(frame, @palette) == frame.text()
-  expect_bad_news_shown(before, @game.hike, frame.text())
-  expect_true_river_news(before, @game.hike, frame.text())
-  if @game.screen is :gear and not @game.shows_help { expect_way_marked(@game, frame.text()) }
-  if @is_walking() and @game.screen is :moor and not @game.shows_help {
+  if @is_walking() and @window.game.screen is :moor and not @window.game.shows_help {
     @expect_rivers_shown_truly(frame.text())
   }
 }
@@ -153,7 +145,7 @@ table sign(direction: Direction) -> Str {
 
 // Tries each step into a river on a copy, and compares that with the step times and the map.
 fn Player.expect_rivers_shown_truly(edit self, screen: Str) {
-  walk = @game.hike
+  walk = @window.game.hike
   for direction in Direction.all {
     next = walk.kit.here.toward(direction)
     if not walk.moor.is_walkable(next) or walk.moor.at(next) is not :river { continue }
@@ -211,7 +203,7 @@ fn expect_true_river_news(before: Hike, after: Hike, screen: Str) {
 }
 
 fn Player.note_events(edit self, before: Hike) {
-  after = @game.hike
+  after = @window.game.hike
   has_moved = after.kit.here != before.kit.here
   for was in before.kit.items {
     now = after.kit.item(was.kind)
@@ -251,7 +243,9 @@ fn Player.press_at_random(edit self) {
 
 // Closes the help, puts down whatever she's holding, and closes the gear list.
 fn Player.show_moor(edit self) {
-  while @is_walking() and (@game.shows_help or @game.screen is not :moor) { @press(:escape) }
+  while @is_walking() and (@window.game.shows_help or @window.game.screen is not :moor) {
+    @press(:escape)
+  }
 }
 
 fn Player.use(edit self, kind: Kind) {
@@ -268,37 +262,37 @@ table arrow(direction: Direction) -> Key {
 
 // She usually repacks first, and sometimes walks away from her gear.
 fn Player.head_for(edit self, goal: Square, steps: Int) {
-  if not @game.hike.kit.laid_out().is_empty() and @rng.chance(0.9) {
+  if not @window.game.hike.kit.laid_out().is_empty() and @rng.chance(0.9) {
     @show_moor()
     @press(:char(if @rng.chance(0.7) { 'r' } else { 'x' }))
   }
 
   @show_moor()
   for _ in 0..steps {
-    if @game.hike.kit.here == goal { return }
-    step = @ways.best_step(@game.hike, goal) else return @press(:char('z'))
+    if @window.game.hike.kit.here == goal { return }
+    step = @ways.best_step(@window.game.hike, goal) else return @press(:char('z'))
     @press(arrow(step))
-    if @game.notice is not none { @press(:char('y')) }
+    if @window.game.notice is not none { @press(:char('y')) }
   }
 }
 
 fn Player.set_worn(edit self, kind: Kind, is_wanted: Bool) {
-  if @game.hike.is_wearing(kind) != is_wanted { @use(kind) }
+  if @window.game.hike.is_wearing(kind) != is_wanted { @use(kind) }
 }
 
 // Does what a player might do next, since random keys alone never get far.
 fn Player.run_an_errand(edit self, goes_back: Bool) {
-  walk = copy @game.hike
+  walk = copy @window.game.hike
   if walk.is_dark() and walk.time < 2 * weather.day + weather.dawn {
     @use(:tent)
-    if @game.hike.is_tent_up {
+    if @window.game.hike.is_tent_up {
       @set_worn(:coat, false)
       @use(:towel)
       @use(:bag)
     }
   }
 
-  sky = @game.hike.sky()
+  sky = @window.game.hike.sky()
   if sky.is_falling() or sky is :clear { @set_worn(:coat, sky.is_falling()) }
   if walk.body.is_shivering() {
     @use(if walk.is_wearing(:jumper) { :stove } else { :jumper })

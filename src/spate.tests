@@ -1,45 +1,20 @@
 // Types into the whole game, to try the rivers in hard rain. On moor 7 that's from 12:00 to 16:00.
-import extra/term_ui as ui
 import extra/tui
-import ./app { App }
 import ./moor { Terrain }
 import ./paint
 import ./status_view
-import ./view
-import ./weather
-
-const up = "\x1b[A"
-const down = "\x1b[B"
-const right = "\x1b[C"
-const left = "\x1b[D"
+import ./window { Window, down, left, on_moor, right, up }
 
 // On moor 7, this ends on the path beside the first bridge, with the river to her south.
 const to_the_bank = right.repeat(8)
 
-type Window { game: App, session: ui.Session }
-
-fn on_moor(seed: u32, keys: Str) -> Window {
-  var window = Window { game: App.new(seed), session: ui.Session.new((80, 24)) }
-  _ = window.type_in(keys)
-  window
-}
-
-// Types these keys, and returns the text on the screen.
-fn Window.type_in(edit self, keys: Str = "") -> Text {
-  @session.send_keys(keys, uses_alt: false)
-  edit game = @game
-  @session.render((edit provider) => with ui.View = edit provider { view.show(edit game) }).text()
-}
-
-fn Window.clock(self) -> Text { weather.clock(@game.hike.time).last_bytes(5) }
-
 fn Window.ground(self) -> Terrain { @game.hike.moor.at(@game.hike.kit.here) }
 
-fn Window.step_times(edit self) -> Text { @type_in().lines()[2].first_bytes(50) }
+fn Window.step_times(edit self) -> Text { @screen().lines()[2].first_bytes(50) }
 
 // How the square to her east is drawn.
 fn Window.east_of_her(edit self) -> Text {
-  rest = @type_in().cut('@').1 else panic("she's on the map")
+  rest = @screen().cut('@').1 else panic("she's on the map")
   rest.char_list()[1..3].map(each => "{each}").join("")
 }
 
@@ -62,7 +37,7 @@ test "before the rain, she wades in" {
 
 test "in hard rain she can't wade in, from the bank or from the bridge" {
   var window = on_moor(7, to_the_bank + "zzzz")
-  expect window.clock() == "12:16" and window.type_in().contains("The rivers rise.")
+  expect window.clock() == "12:16" and window.screen().contains("The rivers rise.")
   expect not window.step_times().contains("↓") and window.step_times().contains("→ 14m")
   window.expect_refused(down)
   window.expect_step(right, :bridge, "12:30")
@@ -130,7 +105,7 @@ const a_night_out = "ccjjr" + "z".repeat(20) + "ttbb"
 test "after a night's sleep, the journal ends on what the rivers last did, with all the bad news" {
   (seed, ending) = each((1, "fall."), (5, "fall."), (3, "rise."))
   var window = on_moor(u32(seed), a_night_out)
-  screen = window.type_in().words().list().join(" ")
+  screen = window.screen().words().list().join(" ")
   expect window.clock() == "06:00"
   expect screen.split_text("The rivers ").last() is some(last) and last.starts_with(ending)
   for note in window.game.hike.journal[window.game.first_new_note..] {
@@ -156,7 +131,7 @@ test "a y doesn't take her into a spate, and her gear is still with her" {
 
 test "a river looks different while it's in spate, even without colour" {
   var window = on_moor(7, "ccjjr" + to_the_bank)
-  calm = window.type_in()
+  calm = window.screen()
   risen = window.type_in("z".repeat(14))
   fallen = window.type_in("z")
   expect risen.contains("§§") and not risen.contains("~")
@@ -177,7 +152,7 @@ test "when she's lost, a river with the food in it still shows whether she can w
 
 test "the help explains a spate, and it all fits 80 by 24" {
   var window = on_moor(7, "?")
-  help = window.type_in()
+  help = window.screen()
   expect help.contains(
     "§§ Rivers are in spate in hard rain, and for two hours after. No wading in!"
   )

@@ -1,82 +1,73 @@
-// A Session runs the view with no terminal.
-
 import random
 import ./gear { Kind }
 import ./hike
 import ./weather
-
-const right = "\x1b[C"
-const left = "\x1b[D"
-const down = "\x1b[B"
-
-// Returns the text on the screen after these keys are typed.
-fn screen_after(keys: Str, size: (Int, Int) = (80, 24)) -> Text {
-  var app = App.new(1), session = ui.Session.new(size)
-  session.send_keys(keys)
-  frame = session.render((edit provider) => with ui.View = edit provider { show(edit app) })
-  frame.text()
+import ./window {
+  Window, ctrl_a, down, enter, left, on_moor, right, roomy, screen_after, tab, tiny, up,
 }
 
 test "the pack shows each thing by name" {
-  expect ["tent", "bag", "stove", "lamp"].all(name => screen_after("").contains(name))
+  expect ["tent", "bag", "stove", "lamp"].all(name => screen_after(1, "").contains(name))
 }
 
 test "an arrow takes a step, which moves the clock on" {
-  expect screen_after("").contains("Day 1 08:00") and screen_after("").contains("77 squares")
-  expect not screen_after(right).contains("08:00") and screen_after(right).contains("76 squares")
+  expect screen_after(1, "").contains("Day 1 08:00") and screen_after(1, "").contains("77 squares")
+  expect not screen_after(1, right).contains("08:00")
+    and screen_after(1, right).contains("76 squares")
 }
 
-test "a step that's refused says why" { expect screen_after(left).contains("no way through") }
+test "a step that's refused says why" { expect screen_after(1, left).contains("no way through") }
 
 test "the screen asks before she gives up, or leaves gear" {
-  expect screen_after("q").contains("Press q again to give up the walk.")
-  expect screen_after("lu " + right).contains("still laid out! Press r to repack, or y to walk on")
+  expect screen_after(1, "q").contains("Press q again to give up the walk.")
+  expect screen_after(1, "lu " + right)
+    .contains("still laid out! Press r to repack, or y to walk on")
 }
 
 test "a small window asks for more room, and a huge one works" {
-  expect screen_after("", each((79, 24), (80, 23))).contains("Make the window 80 by 24.")
-  expect screen_after("", (300, 90)).contains("@")
+  expect screen_after(1, "", each((79, 24), (80, 23))).contains("Make the window 80 by 24.")
+  expect screen_after(1, "", (300, 90)).contains("@")
 }
 
 test "a thing's letter shows what's in its way, and costs nothing" {
-  screen = screen_after("c")
+  screen = screen_after(1, "c")
   expect screen.contains("▸c raincoat") and screen.contains("3 things to lay out first: 8 min.")
   expect screen.contains("08:00")
 }
 
 test "the letter again uses it, and what covered it is shown lying out" {
-  expect screen_after("cc").contains("Out: jumper socks stove Worn: coat")
+  expect screen_after(1, "cc").contains("Out: jumper socks stove Worn: coat")
 }
 
 test "packing by hand shows what each fold costs" {
-  screen = screen_after("tp")
+  screen = screen_after(1, "tp")
   expect screen.contains("▸dry and neat: 8 cells, 10 min")
   expect screen.contains(" dry and hasty: 10 cells, 1 min")
 }
 
 test "? shows the help, and the next key only closes it" {
-  expect screen_after("?").contains("moor 1") and screen_after("?").contains("snags badly")
-  expect screen_after("?z") == screen_after("")
+  expect screen_after(1, "?").contains("moor 1") and screen_after(1, "?").contains("snags badly")
+  expect screen_after(1, "?z") == screen_after(1, "")
 }
 
 test "the end of a walk says how it went, and offers the same moor or the next" {
   waiting = "z".repeat(120)
-  expect screen_after(waiting).contains("mountain rescue")
-  expect screen_after(waiting + "g") == screen_after("")
-  expect screen_after(waiting + "n?").contains("moor 2")
+  expect screen_after(1, waiting).contains("mountain rescue")
+  expect screen_after(1, waiting + "g") == screen_after(1, "")
+  expect screen_after(1, waiting + "n?").contains("moor 2")
 }
 
 test "she's warned that she's getting cold, well before she has to be rescued" {
   var app = App.new(1)
   while not app.hike.body.is_shivering() { app.press(:char('z')) }
-  screen = screen_after("z".repeat((app.hike.time - weather.setting_out) / 30))
+  screen = screen_after(1, "z".repeat((app.hike.time - weather.setting_out) / 30))
   expect screen.contains("She's shivering.")
     and screen.contains("↓")
     and not app.hike.body.is_numb()
 }
 
 test "the forecast's longest words don't run together" {
-  screens = List.filled_by(24, waits => screen_after("z".repeat(waits)))
+  screens = List.filled_by(24, waits => screen_after(1, "z".repeat(waits)))
   expect screens.any(screen => screen.contains("drizzle? rain?"))
   expect not screens.any(screen => screen.contains("?drizzle") or screen.contains("?rain"))
 }
@@ -90,44 +81,29 @@ test "a long night's weather doesn't push bad news off the screen" {
 }
 
 test "a lot of bad news doesn't push the first of it off the screen" {
-  screen = screen_after("e" + right + "y")
+  screen = screen_after(1, "e" + right + "y")
   expect screen.contains("leaves the tent behind") and screen.contains("the first aid behind")
 }
 
 test "the rows that bad news borrows go back to the map and the pack at the next key" {
-  expect not screen_after("e" + right + "y").contains("┗━")
-  expect screen_after("e" + right + "y").contains("warmth")
-  expect screen_after("e" + right + "y ").contains("┗━")
+  expect not screen_after(1, "e" + right + "y").contains("┗━")
+  expect screen_after(1, "e" + right + "y").contains("warmth")
+  expect screen_after(1, "e" + right + "y ").contains("┗━")
 }
 
-const roomy = (80, 24)
-const tiny = (40, 10)
 const question = "Press q again to give up the walk."
 
-// A game on moor 7, in a window that can be resized.
-type Window { app: App, session: ui.Session }
-
-fn Window.new() -> Window { Window { app: App.new(7), session: ui.Session.new(roomy) } }
-
-// Resizes the window, types these keys, and returns the text on the screen.
-fn Window.type_at(edit self, size: (Int, Int), keys: Str = "") -> Text {
-  @session.resize(size)
-  @session.send_keys(keys, uses_alt: false)
-  edit app = @app
-  @session.render((edit provider) => with ui.View = edit provider { show(edit app) }).text()
-}
-
 test "keys do nothing while the window is too small" {
-  var window = Window.new()
+  var window = on_moor(7)
   before = window.type_at(roomy)
   _ = window.type_at(each(tiny, (79, 24), (80, 23)), "z{right}e?")
   expect window.type_at(roomy) == before
   expect before.contains("08:00") and before.contains("75 squares left") and before.contains("@")
-  expect window.app.hike.kit.items.all(item => item.place is :packed(_, _))
+  expect window.game.hike.kit.items.all(item => item.place is :packed(_, _))
 }
 
 test "a small window asks before she gives up, and leaves what she's holding in her hands" {
-  var window = Window.new()
+  var window = on_moor(7)
   before = window.type_at(roomy, "tp")
   expect window.type_at(tiny, "q").lines()[1].trim_end() == question
   expect not window.type_at(tiny, down).contains("Press q")
@@ -138,16 +114,16 @@ test "a small window asks before she gives up, and leaves what she's holding in 
 }
 
 test "a y in a small window withdraws the question about leaving gear" {
-  var window = Window.new()
+  var window = on_moor(7)
   expect window.type_at(roomy, "e{right}").contains("still laid out!")
   _ = window.type_at(tiny, "y")
   expect window.type_at(roomy, "y").contains("08:24")
-  walk = window.app.hike
+  walk = window.game.hike
   expect walk.kit.here == walk.moor.start and walk.kit.laid_out().size == 12
 }
 
 test "a small window shows as much of the question as fits, even over the help" {
-  var window = Window.new()
+  var window = on_moor(7)
   _ = window.type_at(roomy, "?")
   expect window.type_at((13, 2), "q").lines() == ["Make the wind", "Press q again"]
   _ = window.type_at(tiny, "z")
@@ -155,7 +131,7 @@ test "a small window shows as much of the question as fits, even over the help" 
 }
 
 test "once the walk is over, one q quits in a small window, and g and n do nothing" {
-  var window = Window.new()
+  var window = on_moor(7)
   before = window.type_at(roomy, "z".repeat(120) + each("", "?"))
   _ = window.type_at(tiny, "gn")
   expect window.type_at(roomy) == before
@@ -163,28 +139,29 @@ test "once the walk is over, one q quits in a small window, and g and n do nothi
   expect window.session.has_quit()
 }
 
-// Ctrl-A and Shift-Right are among them.
+const shift_right = "\x1b[1;2C"
+
 fn any_keys() -> List<Text> {
-  var keys: List<Text> = [right, right, left, down, "\x1b[A", "\r", "\t", "\x01", "\x1b[1;2C"]
+  var keys: List<Text> = [right, right, left, down, up, enter, tab, ctrl_a, shift_right]
   for letter in "tbcslupphfrxdezyygn ?qqq+vv".chars { keys.push("{letter}") }
   keys
 }
 
 test "whatever is pressed, nothing happens unseen, and q quits just when the screen has asked" {
-  var rng = random.new(each(0..30)), window = Window.new(), size = roomy
+  var rng = random.new(each(0..30)), window = on_moor(7), size = roomy
   (keys, sizes) = (any_keys(), [roomy, roomy, (120, 40), tiny, (79, 60), (200, 23)])
   for _ in 0..300 {
     if rng.chance(0.3) { size = sizes[rng.below(sizes.size)] }
     screen = window.type_at(size)
-    (before, key) = (copy window.app, keys[rng.below(keys.size)])
+    (before, key) = (copy window.game, keys[rng.below(keys.size)])
     is_over = before.hike.ending is not none
     after = window.type_at(size, key)
     if not is_over {
-      expect window.app.has_quit == (key == "q" and screen.contains(question))
+      expect window.game.has_quit == (key == "q" and screen.contains(question))
     }
 
     if screen.contains("Make the window") {
-      now = window.app
+      now = window.game
       expect now.hike.time == before.hike.time and now.hike.kit.here == before.hike.kit.here
       expect now.hike.kit.items == before.hike.kit.items and now.seed == before.seed
       expect now.screen == before.screen and now.selected == before.selected
@@ -196,14 +173,14 @@ test "whatever is pressed, nothing happens unseen, and q quits just when the scr
     }
 
     // Carry on as if she hadn't quit.
-    if window.app.has_quit {
-      window = Window { app: App { ..window.app, has_quit: false }, session: ui.Session.new(size) }
+    if window.game.has_quit {
+      window = Window(App { ..window.game, has_quit: false }, size)
     }
   }
 }
 
 test "a question from a small window is still showing when it grows, and a q then quits" {
-  var window = Window.new()
+  var window = on_moor(7)
   _ = window.type_at(roomy, each("", "?", "tp"))
   _ = window.type_at(tiny, "q")
   expect window.type_at(roomy).contains(question)
@@ -212,7 +189,7 @@ test "a question from a small window is still showing when it grows, and a q the
 }
 
 test "the question has a row to itself over the help" {
-  var window = Window.new()
+  var window = on_moor(7)
   _ = window.type_at(roomy, "?")
   _ = window.type_at(tiny, "q")
   expect window.type_at(roomy).lines().any(line => line.trim() == question)
@@ -220,9 +197,9 @@ test "the question has a row to itself over the help" {
 
 test "a window with no room at all, or that's small from the start, still only heeds q" {
   size = each((0, 0), (1, 1), tiny)
-  var window = Window { app: App.new(7), session: ui.Session.new(size) }
+  var window = on_moor(7, size: size)
   _ = window.type_at(size, "zqzq")
-  expect window.app.hike.time == weather.setting_out and not window.session.has_quit()
+  expect window.game.hike.time == weather.setting_out and not window.session.has_quit()
   _ = window.type_at(size, "q")
   expect window.session.has_quit()
 }
@@ -236,14 +213,16 @@ fn marked_on(screen: Str) -> List<Kind> {
 }
 
 test "the gear list marks what's in the way of the thing that's picked" {
-  var window = Window.new()
+  var window = on_moor(7)
   expect marked_on(window.type_at(roomy, "s")) == [:tent, :food]
   expect marked_on(window.type_at(roomy, "b")) == [:tent, :socks, :stove, :food, :lamp]
   expect marked_on(window.type_at(roomy, "t")) == []
 }
 
 test "the help explains the mark" {
-  expect screen_after("?").lines().any(line => line.contains("*") and line.contains("in the way"))
+  expect screen_after(1, "?")
+    .lines()
+    .any(line => line.contains("*") and line.contains("in the way"))
 }
 
 // The start of each row of the gear list that has a number beside its name.
@@ -253,7 +232,7 @@ fn numbered_on(screen: Str) -> List<Text> {
 }
 
 test "two things can be wanted, and the second moves up if the first goes" {
-  var window = Window.new()
+  var window = on_moor(7)
   screen = window.type_at(roomy, "c+f+m+")
   expect numbered_on(screen) == ["raincoat 1", "food 2"]
   expect screen.contains("Only two things can be wanted.")
@@ -263,5 +242,5 @@ test "two things can be wanted, and the second moves up if the first goes" {
 }
 
 test "the help explains wanting" {
-  expect screen_after("?").lines().any(line => line.contains("+") and line.contains("want it"))
+  expect screen_after(1, "?").lines().any(line => line.contains("+") and line.contains("want it"))
 }

@@ -1,12 +1,11 @@
 // Plays whole walks, to check that the game can be won and that the pack matters.
-import extra/term_ui as ui
 import ./app { App }
 import ./body { percent }
 import ./gear { Kind }
 import ./hike { Ending, Hike }
 import ./routes { Routes }
-import ./view
 import ./weather
+import ./window { Window }
 
 // A player who's refused just carries on.
 fn try_to_use(edit walk: Hike, kind: Kind) {
@@ -71,9 +70,9 @@ test "on nearly every walk, there comes a time when it no longer fits" {
 }
 
 test "the last screen of a good walk adds up her score" {
-  var game = App { seed: 1, hike: play(1, :sensible) }, session = ui.Session.new((80, 24))
-  frame = session.render((edit provider) => with ui.View = edit provider { view.show(edit game) })
+  var window = Window(App { seed: 1, hike: play(1, :sensible) })
+  screen = window.screen()
   expect ["the train comes in", "things brought home", "Score on moor 1"].all(
-    line => frame.text().contains(line)
+    line => screen.contains(line)
   )
 }
