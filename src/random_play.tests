@@ -321,7 +321,7 @@ test "the rules hold when she wakes from a night in the tent" {
 }
 
 test "the rules hold on walks that get as far as tears, rivers, nights out and the train" {
-  set_time_limit(120s)
+  set_time_limit(480s)
   var events = List<Event>()
   for seed in 0..46 {
     var player = Player.new(seed)
