@@ -50,3 +50,9 @@ test "it says so if there's no terminal" {
   Terminal.attached = false
   expect main() == 1 and Log.lines.any(line => line.contains("can't use the terminal"))
 }
+
+test "a moor's number can't be over 4294967295" {
+  Env.arguments = ["4294967296"]
+  expect main() == 2
+  expect Log.lines.any(line => line.contains("MOOR must be from 0 to 4294967295"))
+}

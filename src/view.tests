@@ -244,3 +244,13 @@ test "two things can be wanted, and the second moves up if the first goes" {
 test "the help explains wanting" {
   expect screen_after(1, "?").lines().any(line => line.contains("+") and line.contains("want it"))
 }
+
+test "Ctrl-A leaves the question showing, except in a small window" {
+  var window = on_moor(7), small = on_moor(7, size: tiny)
+  expect window.type_in("q{ctrl_a}").contains(question)
+  _ = window.type_in("q")
+  expect window.session.has_quit()
+
+  expect not small.type_in("q{ctrl_a}").contains(question)
+  expect small.type_in("q").contains(question) and not small.session.has_quit()
+}
