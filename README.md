@@ -150,9 +150,9 @@ the screen with what Enter then does.
 | In src/ | What it has |
 |-|-|
 | gear, kit | Shapes, and where each thing is, with the claims about the pack |
-| morning, repacking, best_fit | Finding a perfect fit, planning a repack, and finding a plan's layout |
+| morning, repack_steps, best_fit | Finding a perfect fit, finding a repack's steps, and finding a plan's layout |
 | square, moor with way_across, weather, body | The land and the way over it, the sky and the walker |
-| hike, with walking, unpacking, planning, using and snags | One walk, and each action in it, with the claims about a walk |
+| hike, with walking, unpacking, repacking, planning, using and snags | One walk, and each action in it, with the claims about a walk |
 | score | What a finished walk is worth |
 | app | What each key does |
 | view, the `_view` files, pages, paint, contrast | The screen |

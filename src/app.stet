@@ -3,7 +3,7 @@ import extra/tui { Key }
 import ./gear { Kind, Wanted }
 import ./hike { Hike, Plan, Refusal }
 import ./kit { Aim }
-import ./repacking
+import ./repack_steps
 import ./square { Direction }
 
 // While `aiming`, the selected thing is held over the pack.
@@ -298,7 +298,7 @@ fn App.select_next(edit self, step: Int) {
 fn App.take_aim(edit self) {
   @hike.reach(@selected)
   fold = @hike.possible_fold(@selected, :neat)
-  @hold(repacking.snuggest(@hike.kit, @selected, fold) else Aim { column: 0, turns: 0, fold })
+  @hold(repack_steps.snuggest(@hike.kit, @selected, fold) else Aim { column: 0, turns: 0, fold })
 }
 
 // Holds the selected thing like this, pushed in from the pack's sides if it would cross them.

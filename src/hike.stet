@@ -6,11 +6,11 @@ import ./gear { Fold, Kind, Wanted, Wetness }
 import ./kit { Aim, Item, Kit, Layer, has_each_once }
 import ./moor { Moor, Terrain }
 import ./morning
-import ./repacking
+import ./repack_steps
 import ./square { Direction, Square }
 import ./weather { Sky, Weather }
 
-part planning, snags, unpacking, using, walking
+part planning, repacking, snags, unpacking, using, walking
 
 pub type Ending = caught_train | missed_train | rescued
 

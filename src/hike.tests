@@ -535,7 +535,7 @@ test "a bearing lasts three hours, and a soaked map gives none" {
 test "things that no layout knows go back biggest first" {
   var hike = hike_on(:path, :clear, [(:lamp, 0), (:tent, 1), (:coat, 0)])
   hike.lay_out_everything()
-  expect repacking.plan(hike.kit, [], :neat).map(step => step.kind) == [:tent, :coat, :lamp]
+  expect repack_steps.plan(hike.kit, [], :neat).map(step => step.kind) == [:tent, :coat, :lamp]
 }
 
 test "she keeps her socks on if the spare pair got wetter than them while she dug it out" {
@@ -642,7 +642,7 @@ test "retracing puts a thing that has shrunk back within its old cells, however 
   room = carried.item(kind).cells()
   expect carried.lay_out(kind)
   carried.wet(kind, -each(0, 500, 1000))
-  aim = repacking.aim_for(carried, repacking.retracing(carried)[0], each(Fold.all))
+  aim = repack_steps.aim_for(carried, repack_steps.retracing(carried)[0], each(Fold.all))
     else panic("the pack is empty")
   expect carried.settled(kind, aim).cells().all(cell => {
     room.any(was => was.column == cell.column and was.row >= cell.row)

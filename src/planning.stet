@@ -93,13 +93,6 @@ fn Hike.pack_or_repack(edit self, fold: Fold, wanted: Wanted) {
   }
 }
 
-// The walk as a repack would leave it, apart from the journal's line about how that went.
-fn Hike.after_repacking(self, fold: Fold) -> Hike {
-  var after = copy self
-  _ = after.put_back_best(fold) catch _ { panic("putting back is never refused") }
-  after
-}
-
 spec fn is_no_worse_than(repacked: Hike, after: Kit) -> Bool {
   repacked.ending is not none or cells_dangling(after) <= cells_dangling(repacked.kit)
 }

@@ -175,151 +175,6 @@ pub fn Hike.hang(edit self, kind: Kind) {
   @spend(minutes_to_hang, :busy)
 }
 
-// Puts back everything that's laid out, and hangs whatever won't go in.
-pub fn Hike.repack(edit self, wanted: Fold) {
-  claim fails == (old @ending is not none or (old @kit).laid_out().is_empty())
-  claim every kind: Kind {
-    if not (old @kit).is_laid_out(kind) {
-      has_stayed((old @kit).item(kind), @kit.item(kind))
-    } else if @ending is none {
-      @kit.item(kind).place is :packed(_, _) | :dangling
-    }
-  }
-
-  // It's the repack that a plan is measured against.
-  claim if succeeds {
-    repacked = (old self).after_repacking(wanted)
-    identical(@kit, repacked.kit) and @ending == repacked.ending
-  }
-
-  // She only hangs a thing if there's no room for it when its turn comes.
-  claim before Hike.hang(walk, kind) {
-    repacking.has_no_room(walk.kit, kind, walk.possible_fold(kind, wanted))
-  }
-
-  @refuse_if_over()
-  if @kit.laid_out().is_empty() { fail Refusal.nothing_laid_out }
-  outcome = @put_back_best(wanted)
-  if @ending is not none { return }
-  if outcome.overflow.is_empty() { return @note("It all goes back in.") }
-  @warn("It fit this morning! Left dangling: {outcome.overflow.join(", ")}.")
-}
-
-// Follows the usual plan, unless retracing her digging does better.
-fn Hike.put_back_best(edit self, wanted: Fold) -> Outcome {
-  // What came out since she last packed anything goes back in, unless some of it has grown.
-  claim if succeeds and @ending is none and not result.has_excuse { is_all_packed(old @kit, @kit) }
-  claim every kind: Kind {
-    if not (old @kit).is_laid_out(kind) {
-      has_stayed((old @kit).item(kind), @kit.item(kind))
-    } else if @ending is none {
-      @kit.item(kind).place is :packed(_, _) | :dangling
-    }
-  }
-
-  planned_fold = if @body.is_numb() { Fold.hasty } else { wanted }
-  steps = repacking.plan(@kit, [@last_layout, @morning_layout], planned_fold)
-  var retraced = copy self
-  var outcome = @put_back(steps, wanted)
-
-  // A plan can't tell what will swell or shrink while she works, so this is judged by doing both.
-  if not outcome.overflow.is_empty() {
-    other = retraced.put_back(repacking.retracing(retraced.kit), wanted)
-    if not outcome.has_excuse or cells_outside(retraced.kit) < cells_outside(@kit) {
-      self = retraced
-      outcome = other
-    }
-  }
-
-  outcome
-}
-
-spec fn is_all_packed(before: Kit, after: Kit) -> Bool {
-  every kind: Kind {
-    not before.is_laid_out(kind) or after.item(kind).place is :packed(_, _)
-  }
-}
-
-fn cells_outside(carried: Kit) -> Int {
-  carried.items.filter(item => item.place is not :packed(_, _)).sum(item => item.kind.cells)
-}
-
-// There's an excuse for an overflow if some thing was bigger at its turn than when it came out, or
-// hadn't come out since she last packed anything.
-data Outcome { overflow: List<Text> = [], has_excuse: Bool = false }
-
-// Whether a thing is among those that came out, and would go back no bigger than it was then.
-fn Hike.is_as_small_as_in(self, came_out: [Item], kind: Kind, wanted: Fold) -> Bool {
-  size = gear.size(kind, @kit.item(kind).wetness(), @possible_fold(kind, wanted))
-  came_out.any(was => was.kind == kind and size <= was.cells().size)
-}
-
-// Things may swell while she works, so each is aimed when its turn comes.
-fn Hike.put_back(edit self, steps: [repacking.Step], wanted: Fold) -> Outcome {
-  proved require repacking.is_whole_plan(@kit, steps)
-  claim succeeds
-  claim if succeeds and @ending is none and result.overflow.is_empty() {
-    is_all_packed(old @kit, @kit)
-  }
-
-  claim if succeeds and @ending is none and not result.has_excuse {
-    repacking.has_all_come_out(old @kit)
-  }
-
-  claim if succeeds and repacking.retraces(old @kit, steps) and not result.has_excuse {
-    result.overflow.is_empty()
-  }
-
-  came_out = @kit.came_out
-  var outcome = Outcome {}
-  for done, step in steps {
-    invariant every i in done..steps.size { @kit.is_laid_out(steps[i].kind) }
-    invariant @ending is not none
-      or every i in 0..done { @kit.item(steps[i].kind).place is :packed(_, _) | :dangling }
-    invariant every kind: Kind {
-      (old @kit).is_laid_out(kind) or has_stayed((old @kit).item(kind), @kit.item(kind))
-    }
-
-    invariant not outcome.overflow.is_empty()
-      or every i in 0..done { @kit.item(steps[i].kind).place is :packed(_, _) }
-    invariant outcome.has_excuse or every i in 0..done {
-      any was in came_out { was.kind == steps[i].kind }
-    }
-
-    // While she retraces and nothing has grown, the room of each thing that's left stays open.
-    invariant if repacking.retraces(old @kit, steps) and not outcome.has_excuse {
-      outcome.overflow.is_empty() and every i in done..steps.size {
-        steps[i].spot is :vacated(was) and kit.is_vacant(@kit.items, was)
-      }
-    }
-
-    if @ending is not none { break }
-    fold = @possible_fold(step.kind, wanted)
-    if not @is_as_small_as_in(came_out, step.kind, wanted) { outcome.has_excuse = true }
-
-    if repacking.aim_for(@kit, step, fold) is some(aim) {
-      spec before = @kit
-      @pack(step.kind, aim)
-
-      // It's under all the rooms that are still to be filled, and nothing else has moved.
-      prove if repacking.retraces(old @kit, steps) and not outcome.has_excuse {
-        every i in done + 1..steps.size {
-          steps[i].spot is :vacated(was) and kit.is_under(@kit.item(step.kind), was)
-        }
-      }
-
-      prove every item in @kit.items {
-        item.kind == step.kind or item.place is not :packed(_, _) or item == before.item(item.kind)
-      }
-    } else {
-      @hang(step.kind)
-      outcome.overflow.push(step.kind.title)
-    }
-  }
-
-  outcome
-}
-
 pub fn Hike.wait(edit self) {
   claim nothing_has_moved(old @kit, @kit)
 
