@@ -280,9 +280,9 @@ test "a dangling thing snags in woods and on stiles, and nowhere else" {
     hike.start_with([(:lamp, 0), (:tent, 1)])
     hike.hang(:lamp)
     hike.walk(:east)
-    (started, planned) = (hike.time, hike.minutes_to(hike.kit.here.toward(:east)))
+    (started, expected) = (hike.time, hike.minutes_to(hike.kit.here.toward(:east)))
     hike.walk(:east)
-    if hike.time - started != planned { delays += 1 }
+    if hike.time - started != expected { delays += 1 }
     if hike.kit.item(:lamp).place is not :dangling { falls += 1 }
     expect hike.kit.item(:tent).place is :packed(_, _)
   }
@@ -535,7 +535,8 @@ test "a bearing lasts three hours, and a soaked map gives none" {
 test "things that no layout knows go back biggest first" {
   var hike = hike_on(:path, :clear, [(:lamp, 0), (:tent, 1), (:coat, 0)])
   hike.lay_out_everything()
-  expect repack_steps.plan(hike.kit, [], :neat).map(step => step.kind) == [:tent, :coat, :lamp]
+  expect repack_steps.from_layouts(hike.kit, [], :neat).map(step => step.kind)
+    == [:tent, :coat, :lamp]
 }
 
 test "she keeps her socks on if the spare pair got wetter than them while she dug it out" {

@@ -206,10 +206,10 @@ pub spec fn Kit.can_come_out(self, order: [Kind]) -> Bool {
   every i in 0..order.size { @has_all_above(order[..i], order[i]) }
 }
 
-// The thing at `index` covers the one that's wanted, or another that has still to come out.
-pub spec fn Kit.is_needed(self, order: [Kind], index: Int, wanted: Kind) -> Bool {
+// The thing at `index` covers the buried one, or another that has still to come out.
+pub spec fn Kit.is_needed(self, order: [Kind], index: Int, buried: Kind) -> Bool {
   0 <= index < order.size
-    and (is_above(@item(order[index]), @item(wanted))
+    and (is_above(@item(order[index]), @item(buried))
       or any later in index + 1..order.size { is_above(@item(order[index]), @item(order[later])) })
 }
 

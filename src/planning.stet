@@ -143,10 +143,14 @@ fn Hike.pack_best_fit(edit self, fold: Fold, wanted: Wanted) -> Outcome {
 }
 
 // Packing a thing that's laid out saves hanging it, and one that dangles has to be untied.
-fn Hike.loose_things(self, wanted: Fold) -> List<best_fit.Loose> {
+fn Hike.loose_things(self, fold: Fold) -> List<best_fit.Loose> {
   (@kit.laid_out() + @kit.kinds_at(:dangling)).map(kind => {
-    fold = @possible_fold(kind, wanted)
+    own_fold = @possible_fold(kind, fold)
     handling = if @kit.is_laid_out(kind) { -minutes_to_hang } else { minutes_to_lay_out }
-    best_fit.Loose { kind, fold, extra_minutes: minutes_to_pack(kind, fold) + handling }
+    best_fit.Loose {
+      kind,
+      fold: own_fold,
+      extra_minutes: minutes_to_pack(kind, own_fold) + handling,
+    }
   })
 }

@@ -276,8 +276,8 @@ fn Player.head_for(edit self, goal: Square, steps: Int) {
   }
 }
 
-fn Player.set_worn(edit self, kind: Kind, is_wanted: Bool) {
-  if @window.game.hike.is_wearing(kind) != is_wanted { @use(kind) }
+fn Player.set_worn(edit self, kind: Kind, is_worn: Bool) {
+  if @window.game.hike.is_wearing(kind) != is_worn { @use(kind) }
 }
 
 // Does what a player might do next, since random keys alone never get far.

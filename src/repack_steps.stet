@@ -1,6 +1,6 @@
-// Plans how to put back everything that's laid out, for a player who doesn't want to place each
-// thing. It knows a few old layouts, how things came out, and one rule of thumb. It has no idea
-// what will be needed next.
+// Works out the steps of a repack, for a player who doesn't want to place each thing. It knows a
+// few old layouts, how things came out, and one rule of thumb. It has no idea what will be needed
+// next.
 import ./gear { Fold, Kind }
 import ./kit { Aim, Item, Kit, Layer }
 
@@ -10,18 +10,18 @@ pub type Spot = anywhere | aimed(Aim) | vacated(Item)
 pub data Step { kind: Kind, spot: Spot }
 
 // Tries each of the layouts, and then biggest first. The first that leaves the least outside wins.
-pub fn plan(carried: Kit, layouts: [List<Layer>], fold: Fold) -> List<Step> {
+pub fn from_layouts(carried: Kit, layouts: [List<Layer>], fold: Fold) -> List<Step> {
   proved require every layout in layouts { kit.has_each_once(layout) }
-  claim is_whole_plan(carried, result)
+  claim is_whole_repack(carried, result)
 
-  plans = layouts.map(layout => following(carried, layout)) + [following(carried, [])]
-  plans.min_by(steps => cells_left_out(copy carried, steps, fold))
-    else panic("there's always one plan")
+  candidates = layouts.map(layout => following(carried, layout)) + [following(carried, [])]
+  candidates.min_by(steps => cells_left_out(copy carried, steps, fold))
+    else panic("biggest first is always a candidate")
 }
 
 // Undoes her digging, so that the last thing to come out is the first to go back.
 pub fn retracing(carried: Kit) -> List<Step> {
-  claim is_whole_plan(carried, result)
+  claim is_whole_repack(carried, result)
   claim if has_all_come_out(carried) { retraces(carried, result) }
 
   undone = carried.came_out.reversed().map(was => Step { kind: was.kind, spot: :vacated(was) })
@@ -59,7 +59,7 @@ spec fn is_bottom_first(steps: [Step]) -> Bool {
 }
 
 // It has one step for each thing that's laid out, and no others.
-pub spec fn is_whole_plan(carried: Kit, steps: [Step]) -> Bool {
+pub spec fn is_whole_repack(carried: Kit, steps: [Step]) -> Bool {
   (every kind: Kind {
     carried.is_laid_out(kind) == any step in steps { step.kind == kind }
   }) and has_each_once(steps)
@@ -72,7 +72,7 @@ spec fn has_each_once(steps: [Step]) -> Bool {
 }
 
 fn following(carried: Kit, layout: [Layer]) -> List<Step> {
-  claim if kit.has_each_once(layout) { is_whole_plan(carried, result) }
+  claim if kit.has_each_once(layout) { is_whole_repack(carried, result) }
 
   completed(carried, layout.map(layer => Step { kind: layer.kind, spot: :aimed(layer.aim) }))
 }
@@ -85,7 +85,7 @@ spec fn names_all_laid_out(carried: Kit, steps: [Step]) -> Bool {
 
 // Keeps the steps for what's laid out, and adds any other things, biggest first.
 fn completed(carried: Kit, remembered: [Step]) -> List<Step> {
-  claim if has_each_once(remembered) { is_whole_plan(carried, result) }
+  claim if has_each_once(remembered) { is_whole_repack(carried, result) }
   claim if names_all_laid_out(carried, remembered) and retraces(carried, remembered) {
     retraces(carried, result)
   }

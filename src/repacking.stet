@@ -3,7 +3,7 @@
 part of hike
 
 // Puts back everything that's laid out, and hangs whatever won't go in.
-pub fn Hike.repack(edit self, wanted: Fold) {
+pub fn Hike.repack(edit self, fold: Fold) {
   claim fails == (old @ending is not none or (old @kit).laid_out().is_empty())
   claim every kind: Kind {
     if not (old @kit).is_laid_out(kind) {
@@ -15,18 +15,18 @@ pub fn Hike.repack(edit self, wanted: Fold) {
 
   // It's the repack that a plan is measured against.
   claim if succeeds {
-    repacked = (old self).after_repacking(wanted)
+    repacked = (old self).after_repacking(fold)
     identical(@kit, repacked.kit) and @ending == repacked.ending
   }
 
   // She only hangs a thing if there's no room for it when its turn comes.
   claim before Hike.hang(walk, kind) {
-    repack_steps.has_no_room(walk.kit, kind, walk.possible_fold(kind, wanted))
+    repack_steps.has_no_room(walk.kit, kind, walk.possible_fold(kind, fold))
   }
 
   @refuse_if_over()
   if @kit.laid_out().is_empty() { fail Refusal.nothing_laid_out }
-  outcome = @put_back_best(wanted)
+  outcome = @put_back_best(fold)
   if @ending is not none { return }
   if outcome.overflow.is_empty() { return @note("It all goes back in.") }
   @warn("It fit this morning! Left dangling: {outcome.overflow.join(", ")}.")
@@ -39,8 +39,8 @@ fn Hike.after_repacking(self, fold: Fold) -> Hike {
   after
 }
 
-// Follows the usual plan, unless retracing her digging does better.
-fn Hike.put_back_best(edit self, wanted: Fold) -> Outcome {
+// Follows an old layout, unless retracing her digging does better.
+fn Hike.put_back_best(edit self, fold: Fold) -> Outcome {
   // What came out since she last packed anything goes back in, unless some of it has grown.
   claim if succeeds and @ending is none and not result.has_excuse { is_all_packed(old @kit, @kit) }
   claim every kind: Kind {
@@ -51,14 +51,15 @@ fn Hike.put_back_best(edit self, wanted: Fold) -> Outcome {
     }
   }
 
-  planned_fold = if @body.is_numb() { Fold.hasty } else { wanted }
-  steps = repack_steps.plan(@kit, [@last_layout, @morning_layout], planned_fold)
+  likely_fold = if @body.is_numb() { Fold.hasty } else { fold }
+  steps = repack_steps.from_layouts(@kit, [@last_layout, @morning_layout], likely_fold)
   var retraced = copy self
-  var outcome = @put_back(steps, wanted)
+  var outcome = @put_back(steps, fold)
 
-  // A plan can't tell what will swell or shrink while she works, so this is judged by doing both.
+  // The steps can't tell what will swell or shrink while she works, so this is judged by doing
+  // both.
   if not outcome.overflow.is_empty() {
-    other = retraced.put_back(repack_steps.retracing(retraced.kit), wanted)
+    other = retraced.put_back(repack_steps.retracing(retraced.kit), fold)
     if not outcome.has_excuse or cells_outside(retraced.kit) < cells_outside(@kit) {
       self = retraced
       outcome = other
@@ -83,14 +84,14 @@ fn cells_outside(carried: Kit) -> Int {
 data Outcome { overflow: List<Text> = [], has_excuse: Bool = false }
 
 // Whether a thing is among those that came out, and would go back no bigger than it was then.
-fn Hike.is_as_small_as_in(self, came_out: [Item], kind: Kind, wanted: Fold) -> Bool {
-  size = gear.size(kind, @kit.item(kind).wetness(), @possible_fold(kind, wanted))
+fn Hike.is_as_small_as_in(self, came_out: [Item], kind: Kind, fold: Fold) -> Bool {
+  size = gear.size(kind, @kit.item(kind).wetness(), @possible_fold(kind, fold))
   came_out.any(was => was.kind == kind and size <= was.cells().size)
 }
 
 // Things may swell while she works, so each is aimed when its turn comes.
-fn Hike.put_back(edit self, steps: [repack_steps.Step], wanted: Fold) -> Outcome {
-  proved require repack_steps.is_whole_plan(@kit, steps)
+fn Hike.put_back(edit self, steps: [repack_steps.Step], fold: Fold) -> Outcome {
+  proved require repack_steps.is_whole_repack(@kit, steps)
   claim succeeds
   claim if succeeds and @ending is none and result.overflow.is_empty() {
     is_all_packed(old @kit, @kit)
@@ -128,10 +129,10 @@ fn Hike.put_back(edit self, steps: [repack_steps.Step], wanted: Fold) -> Outcome
     }
 
     if @ending is not none { break }
-    fold = @possible_fold(step.kind, wanted)
-    if not @is_as_small_as_in(came_out, step.kind, wanted) { outcome.has_excuse = true }
+    own_fold = @possible_fold(step.kind, fold)
+    if not @is_as_small_as_in(came_out, step.kind, fold) { outcome.has_excuse = true }
 
-    if repack_steps.aim_for(@kit, step, fold) is some(aim) {
+    if repack_steps.aim_for(@kit, step, own_fold) is some(aim) {
       spec before = @kit
       @pack(step.kind, aim)
 

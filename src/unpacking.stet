@@ -65,33 +65,33 @@ pub fn Hike.lay_out_wet_things(edit self) {
   @dig_for_each(wet.map(item => item.kind))
 }
 
-fn Hike.dig_for_each(edit self, wanted: [Kind]) {
-  proved require every kind in wanted { not @kit.is_left_behind(kind) }
+fn Hike.dig_for_each(edit self, kinds: [Kind]) {
+  proved require every kind in kinds { not @kit.is_left_behind(kind) }
 
   // Apart from the things themselves, only what was packed can have been in their way.
   claim every kind: Kind {
     has_stayed((old @kit).item(kind), @kit.item(kind))
       or (@kit.is_laid_out(kind)
-        and (wanted.has(kind) or (old @kit).item(kind).place is :packed(_, _)))
+        and (kinds.has(kind) or (old @kit).item(kind).place is :packed(_, _)))
   }
 
-  for kind in wanted { @dig_for(kind) }
+  for kind in kinds { @dig_for(kind) }
 }
 
-fn Hike.dig_for(edit self, wanted: Kind) {
-  proved require not @kit.is_left_behind(wanted)
+fn Hike.dig_for(edit self, buried: Kind) {
+  proved require not @kit.is_left_behind(buried)
   claim if @ending is none {
-    @kit.is_laid_out(wanted)
-      and is_dug_out(old @kit, @kit, wanted)
-      and every kind in (old @kit).in_the_way(wanted) { @kit.is_laid_out(kind) }
+    @kit.is_laid_out(buried)
+      and is_dug_out(old @kit, @kit, buried)
+      and every kind in (old @kit).in_the_way(buried) { @kit.is_laid_out(kind) }
   }
 
   claim every kind: Kind {
     has_stayed((old @kit).item(kind), @kit.item(kind))
-      or (@kit.is_laid_out(kind) and (kind == wanted or (old @kit).in_the_way(wanted).has(kind)))
+      or (@kit.is_laid_out(kind) and (kind == buried or (old @kit).in_the_way(buried).has(kind)))
   }
 
-  order = @kit.in_the_way(wanted) + [wanted]
+  order = @kit.in_the_way(buried) + [buried]
 
   // When a thing's turn comes, all that covered it is already laid out.
   prove @kit.can_come_out(order)
@@ -127,8 +127,8 @@ fn Hike.put_down(edit self, kind: Kind) {
 }
 
 // Hard things don't fold, and numb fingers can only stuff things in.
-pub fn Hike.possible_fold(self, kind: Kind, wanted: Fold) -> Fold {
-  if not kind.is_soft() { :neat } else if @body.is_numb() { :hasty } else { wanted }
+pub fn Hike.possible_fold(self, kind: Kind, fold: Fold) -> Fold {
+  if not kind.is_soft() { :neat } else if @body.is_numb() { :hasty } else { fold }
 }
 
 pub fn minutes_to_pack(kind: Kind, fold: Fold) -> Int {

@@ -12,8 +12,8 @@ fn try_to_use(edit walk: Hike, kind: Kind) {
   walk.use(kind) catch _ {}
 }
 
-fn set_worn(edit walk: Hike, kind: Kind, is_wanted: Bool) {
-  if walk.is_wearing(kind) != is_wanted { try_to_use(edit walk, kind) }
+fn set_worn(edit walk: Hike, kind: Kind, is_worn: Bool) {
+  if walk.is_wearing(kind) != is_worn { try_to_use(edit walk, kind) }
 }
 
 // Reacts to each trouble as it comes, but never plans a route, a drying stop or a packing order.
