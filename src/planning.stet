@@ -39,9 +39,8 @@ pub fn Hike.follow(edit self, plan: Plan) {
 
   @pack_or_repack(plan.fold, plan.wanted)
   if @ending is not none { return }
-  dangling = @kit.kinds_at(:dangling).map(kind => kind.title)
-  if dangling.is_empty() { return @note("It all goes in.") }
-  @warn("It fit this morning! Left dangling: {dangling.join(", ")}.")
+  dangling = @kit.kinds_at(:dangling)
+  if dangling.is_empty() { @note("It all goes in.") } else { @warn_of_dangling(dangling) }
 }
 
 // This plays a plan out on a copy, so the real walk's time, gear and luck are untouched.
@@ -84,22 +83,14 @@ fn Hike.pack_or_repack(edit self, fold: Fold, wanted: Wanted) {
 
   repacked = @after_repacking(fold)
   outcome = @pack_best_fit(fold, wanted)
-
-  // What came out has to go back in, unless some of it has grown.
-  is_unfair = not outcome.overflow.is_empty() and not outcome.has_excuse
   if repacked.ending is none
-      and (is_unfair or cells_dangling(repacked.kit) < cells_dangling(@kit)) {
+      and (outcome.hung_what_fit_before() or cells_dangling(repacked.kit) < cells_dangling(@kit)) {
     self = repacked
   }
 }
 
 spec fn is_no_worse_than(repacked: Hike, after: Kit) -> Bool {
   repacked.ending is not none or cells_dangling(after) <= cells_dangling(repacked.kit)
-}
-
-// Each thing counts at its dry, neat size.
-fn cells_dangling(carried: Kit) -> Int {
-  carried.items.sum(item => if item.place is :dangling { item.kind.cells } else { 0 })
 }
 
 // Sizes may change with any minute, so she only ever makes the first move of a layout. If they
@@ -111,8 +102,8 @@ fn Hike.pack_best_fit(edit self, fold: Fold, wanted: Wanted) -> Outcome {
   came_out = @kit.came_out
 
   // A thing that's too big now sways the layout, even if it has dried by its turn.
-  has_grown = @kit.laid_out().any(kind => not @is_as_small_as_in(came_out, kind, fold))
-  var outcome = Outcome { has_excuse: has_grown }
+  needed_more_room = @kit.laid_out().any(kind => not @is_as_small_as_in(came_out, kind, fold))
+  var outcome = Outcome { needed_more_room }
   while @ending is none {
     invariant only_moves_loose_things(old @kit, @kit) and still_has_loose_things(old @kit, @kit)
 
@@ -121,7 +112,7 @@ fn Hike.pack_best_fit(edit self, fold: Fold, wanted: Wanted) -> Outcome {
     if @kit.item(next.kind).place is :dangling {
       @reach(next.kind)
     } else {
-      if not @is_as_small_as_in(came_out, next.kind, fold) { outcome.has_excuse = true }
+      if not @is_as_small_as_in(came_out, next.kind, fold) { outcome.needed_more_room = true }
       @pack(next.kind, next.aim) catch _ { panic("a layout only has moves that she can make") }
     }
   }
@@ -134,9 +125,9 @@ fn Hike.pack_best_fit(edit self, fold: Fold, wanted: Wanted) -> Outcome {
       or every other: Kind { @kit.is_laid_out(other) == left_over[done..].has(other) }
 
     if @ending is not none { break }
-    if not @is_as_small_as_in(came_out, kind, fold) { outcome.has_excuse = true }
+    if not @is_as_small_as_in(came_out, kind, fold) { outcome.needed_more_room = true }
     @hang(kind)
-    outcome.overflow.push(kind.title)
+    outcome.hung.push(kind)
   }
 
   outcome

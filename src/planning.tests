@@ -110,8 +110,17 @@ test "she repacks, even if more dangles, sooner than hang a thing when nothing h
   hike.kit.wet(:tent, 100)
   hike.weather = weather.constant(:drizzle)
   var unaided = copy hike, repacked = copy hike
-  expect unaided.pack_best_fit(:neat, []) == Outcome { overflow: ["map"], has_excuse: false }
+  expect unaided.pack_best_fit(:neat, []) == Outcome { hung: [:map], needed_more_room: false }
   repacked.repack(:neat)
   hike.follow(Plan {})
   expect hike.kit.items == repacked.kit.items and hike.kit.item(:tent).wetness() == :damp
+}
+
+test "a plan that the walk's end cuts short isn't swapped for a repack that she'd finish" {
+  var hike = hike_on(:path, :clear, [(:tent, 0), (:lamp, 0)])
+  hike.hang(:tent)
+  hike.time = weather.last_train - 1
+  expect hike.after_repacking(:neat).ending is none
+  hike.follow(Plan {})
+  expect hike.ending == :missed_train and hike.kit.laid_out() == [:tent, :lamp]
 }
