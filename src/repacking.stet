@@ -2,16 +2,21 @@
 // each thing goes.
 part of hike
 
+// All that was laid out is packed or dangling, unless the walk has ended. Nothing else has moved.
+spec fn stows_only_what_was_out(before: Kit, after: Hike) -> Bool {
+  every kind: Kind {
+    if not before.is_laid_out(kind) {
+      has_stayed(before.item(kind), after.kit.item(kind))
+    } else if after.ending is none {
+      after.kit.item(kind).place is :packed(_, _) | :dangling
+    }
+  }
+}
+
 // Puts back everything that's laid out, and hangs whatever won't go in.
 pub fn Hike.repack(edit self, fold: Fold) {
   claim fails == (old @ending is not none or (old @kit).laid_out().is_empty())
-  claim every kind: Kind {
-    if not (old @kit).is_laid_out(kind) {
-      has_stayed((old @kit).item(kind), @kit.item(kind))
-    } else if @ending is none {
-      @kit.item(kind).place is :packed(_, _) | :dangling
-    }
-  }
+  claim stows_only_what_was_out(old @kit, self)
 
   // It's the repack that a plan is measured against.
   claim if succeeds {
@@ -55,13 +60,7 @@ fn Hike.put_back_best(edit self, fold: Fold) -> Outcome {
     is_all_packed(old @kit, @kit)
   }
 
-  claim every kind: Kind {
-    if not (old @kit).is_laid_out(kind) {
-      has_stayed((old @kit).item(kind), @kit.item(kind))
-    } else if @ending is none {
-      @kit.item(kind).place is :packed(_, _) | :dangling
-    }
-  }
+  claim stows_only_what_was_out(old @kit, self)
 
   likely_fold = if @body.is_numb() { Fold.hasty } else { fold }
   steps = repack_steps.from_layouts(@kit, [@last_layout, @morning_layout], likely_fold)
@@ -104,7 +103,7 @@ fn Hike.is_as_small_as_in(self, came_out: [Item], kind: Kind, fold: Fold) -> Boo
 // Things may swell while she works, so each is aimed when its turn comes.
 fn Hike.put_back(edit self, steps: [repack_steps.Step], fold: Fold) -> Outcome {
   proved require repack_steps.is_whole_repack(@kit, steps)
-  claim succeeds
+  claim succeeds and stows_only_what_was_out(old @kit, self)
   claim if succeeds and @ending is none and result.hung.is_empty() { is_all_packed(old @kit, @kit) }
 
   claim if succeeds and @ending is none and not result.needed_more_room {

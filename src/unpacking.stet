@@ -17,6 +17,21 @@ spec fn is_dug_out(before: Kit, after: Kit, kind: Kind) -> Bool {
   }
 }
 
+// The thing is on the ground too, and so is all that was listed as in its way.
+spec fn is_reached(before: Kit, after: Kit, kind: Kind) -> Bool {
+  after.is_laid_out(kind)
+    and is_dug_out(before, after, kind)
+    and every other in before.in_the_way(kind) { after.is_laid_out(other) }
+}
+
+// Only the thing and what was in its way have moved, and they're laid out.
+spec fn only_lays_out_for(before: Kit, after: Kit, kind: Kind) -> Bool {
+  every other: Kind {
+    has_stayed(before.item(other), after.item(other))
+      or (after.is_laid_out(other) and (other == kind or before.in_the_way(kind).has(other)))
+  }
+}
+
 // Apart from the thing itself, only what was in its way has moved, and that's laid out.
 spec fn only_digs_for(before: Kit, after: Kit, kind: Kind) -> Bool {
   every other: Kind {
@@ -29,21 +44,9 @@ spec fn only_digs_for(before: Kit, after: Kit, kind: Kind) -> Bool {
 // Lays a thing out, after laying out everything that's in its way.
 pub fn Hike.reach(edit self, kind: Kind) {
   claim fails == (old @ending is not none or (old @kit).is_left_behind(kind))
-  claim if succeeds and @ending is none {
-    @kit.is_laid_out(kind) and is_dug_out(old @kit, @kit, kind)
-  }
-
-  // So is all that's listed as in its way.
-  claim if succeeds and @ending is none {
-    every other in (old @kit).in_the_way(kind) { @kit.is_laid_out(other) }
-  }
-
-  // Everything else stays where it was.
+  claim if succeeds and @ending is none { is_reached(old @kit, @kit, kind) }
+  claim only_lays_out_for(old @kit, @kit, kind)
   claim if (old @kit).is_laid_out(kind) { nothing_has_moved(old @kit, @kit) }
-  claim every other: Kind {
-    has_stayed((old @kit).item(other), @kit.item(other))
-      or (@kit.is_laid_out(other) and (other == kind or (old @kit).in_the_way(kind).has(other)))
-  }
 
   @refuse_if_over()
   if @kit.is_left_behind(kind) { fail Refusal.left_behind }
@@ -80,16 +83,8 @@ fn Hike.dig_for_each(edit self, kinds: [Kind]) {
 
 fn Hike.dig_for(edit self, buried: Kind) {
   proved require not @kit.is_left_behind(buried)
-  claim if @ending is none {
-    @kit.is_laid_out(buried)
-      and is_dug_out(old @kit, @kit, buried)
-      and every kind in (old @kit).in_the_way(buried) { @kit.is_laid_out(kind) }
-  }
-
-  claim every kind: Kind {
-    has_stayed((old @kit).item(kind), @kit.item(kind))
-      or (@kit.is_laid_out(kind) and (kind == buried or (old @kit).in_the_way(buried).has(kind)))
-  }
+  claim if @ending is none { is_reached(old @kit, @kit, buried) }
+  claim only_lays_out_for(old @kit, @kit, buried)
 
   order = @kit.in_the_way(buried) + [buried]
 
@@ -143,7 +138,6 @@ pub fn Hike.pack(edit self, kind: Kind, aim: Aim) {
       and (old @kit).is_laid_out(kind)
       and not (aim.fold is :neat and kind.is_soft() and (old @body).is_numb())
       and (old @kit).settled(kind, aim).is_inside())
-  claim if succeeds { @kit.item(kind).place is :packed(held, _) and held == aim }
   claim if succeeds { @kit.item(kind) == (old @kit).settled(kind, aim) }
   claim @kit.item(kind).water == (old @kit).item(kind).water
   claim only_moves(old @kit, @kit, kind)
