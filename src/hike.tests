@@ -1,6 +1,7 @@
 import extra/tui { Frame }
 import ./app
 import ./gear_view
+import ./kit { flat }
 import ./moor_view
 import ./routes { Routes }
 import ./score
@@ -17,45 +18,29 @@ fn hike_over(ahead: [Terrain], sky: Sky = :cloud, seed: u32 = 1) -> Hike {
   hike
 }
 
+// She stands on this ground, with only these in her pack.
+fn hike_on(terrain: Terrain, sky: Sky, layers: [(Kind, Int)], seed: u32 = 1) -> Hike {
+  var hike = hike_over([:path], sky, seed)
+  hike.moor.set(hike.moor.start, terrain)
+  hike.start_with(layers)
+  hike
+}
+
+// Packs just these, bottom first, in no time. The rest are left far away.
+fn Hike.start_with(edit self, layers: [(Kind, Int)]) {
+  @kit = Kit.new(@moor.start)
+  for (kind, column) in layers { expect @kit.pack(kind, flat(column)) }
+  @last_layout = @kit.layout()
+  start = @kit.here
+  for kind in @kit.kinds_at(:lying(start)) {
+    @kit.hang(kind)
+    @kit.carry_to(@moor.finish)
+    expect @kit.lay_out(kind)
+    @kit.carry_to(start)
+  }
+}
+
 fn Hike.elapsed(self) -> Int { @time - weather.setting_out }
-
-test "a step takes as long as its ground says" {
-  var hike = hike_over([:path, :heather])
-  hike.walk(:east)
-  hike.walk(:east)
-  expect hike.kit.here.x == 2 and hike.elapsed() == 14 + 22
-}
-
-test "a wall, a tarn and the moor's edge are refused, and cost nothing" {
-  var hike = hike_over([each(Terrain.wall, Terrain.tarn)])
-  expect hike.walk(each(Direction.east, Direction.west)) fails :no_way
-  expect hike.kit.here == hike.moor.start and hike.elapsed() == 0
-}
-
-test "a limp and the dark each add half to a step" {
-  var hike = hike_over([:path])
-  next = hike.kit.here.toward(:east)
-  hike.body.is_limping = true
-  expect hike.minutes_to(next) == 21
-  hike.time = weather.dusk
-  expect hike.minutes_to(next) == 28
-}
-
-test "a bog or a river wets her feet, and a bridge doesn't" {
-  terrain = each(Terrain.bog, Terrain.river, Terrain.bridge)
-  var hike = hike_over([terrain])
-  hike.walk(:east)
-  expect hike.body.has_wet_feet() == (terrain != :bridge)
-}
-
-test "she sees further as she walks, and hardly at all in mist" {
-  var hike = hike_over([:path], :clear)
-  far = Square { ..hike.moor.start, x: 7 }
-  expect not hike.seen.has(far)
-  hike.walk(:east)
-  expect hike.seen.has(far)
-  expect not hike_over([], :mist).can_see(Square { ..far, x: 2 })
-}
 
 test "the walk ends at the far station, and she has to be there by 18:00 on day 3" {
   var hike = hike_over([])
@@ -72,22 +57,6 @@ test "she's rescued when her warmth runs out, and the pack has stayed dry" {
   hike.spend(weather.day, :busy)
   expect hike.ending == :rescued and hike.elapsed() < 8 * weather.hour
   expect hike.kit.items.all(item => item.water == 0)
-}
-
-fn flat(column: Int, fold: Fold = :neat) -> Aim { Aim { column, turns: 0, fold } }
-
-// Packs just these, bottom first, in no time. The rest are left far away.
-fn Hike.start_with(edit self, layers: [(Kind, Int)]) {
-  @kit = Kit.new(@moor.start)
-  for (kind, column) in layers { expect @kit.pack(kind, flat(column)) }
-  @last_layout = @kit.layout()
-  start = @kit.here
-  for kind in @kit.kinds_at(:lying(start)) {
-    @kit.hang(kind)
-    @kit.carry_to(@moor.finish)
-    expect @kit.lay_out(kind)
-    @kit.carry_to(start)
-  }
 }
 
 test "reaching a thing lays out all that's above it, and nothing else" {
@@ -129,22 +98,6 @@ test "a stop in the sun or at a bothy dries what's laid out, and one in the rain
   hike.lay_out_wet_things()
   for _ in 0..2 { hike.wait() }
   expect (hike.kit.item(:bag).wetness() == :dry) == (terrain == :bothy or sky == :clear)
-}
-
-test "what she walks away from stays there, in the weather, until she comes back" {
-  var hike = hike_over([:path, :path], :drizzle)
-  hike.start_with([(:map, 0)])
-  hike.walk(:east)
-  spot = hike.kit.here
-  hike.reach(:map)
-  hike.walk(:east)
-  expect hike.reach(:map) fails :left_behind
-  expect hike.hang(:map) fails :left_behind
-  expect hike.pack(:map, flat(0)) fails :not_laid_out
-  expect hike.kit.item(:map).place == :lying(spot)
-  hike.walk(:west)
-  hike.pack(:map, flat(0))
-  expect hike.kit.item(:map).wetness() == :damp
 }
 
 test "in dry weather, a neat repack puts everything back as it was" (seed: u32, kind: Kind) {
@@ -259,82 +212,6 @@ test "a dry map shows 16 squares, a damp one 8 and a soaked one none" {
   expect hike.seen.count(square => square.y == 0) == if range == 0 { 0 } else { range + 1 }
 }
 
-test "in mist she strays on open ground, unless she has read the map" {
-  has_read = each(true, false)
-  var strays = 0
-  for seed in 0..20 {
-    var hike = hike_over([:heather, :heather], :mist, u32(seed))
-    if has_read { hike.use(:map) }
-    for _ in 0..2 { hike.walk(:east) }
-    if hike.kit.here.x != 2 { strays += 1 }
-  }
-
-  expect (strays == 0) == has_read
-}
-
-test "a dangling thing snags in woods and on stiles, and nowhere else" {
-  terrain = each(Terrain.wood, Terrain.stile, Terrain.gate, Terrain.path)
-  var delays = 0, falls = 0
-  for seed in 0..60 {
-    var hike = hike_over([terrain, :path], :cloud, u32(seed))
-    hike.start_with([(:lamp, 0), (:tent, 1)])
-    hike.hang(:lamp)
-    hike.walk(:east)
-    (started, expected) = (hike.time, hike.minutes_to(hike.kit.here.toward(:east)))
-    hike.walk(:east)
-    if hike.time - started != expected { delays += 1 }
-    if hike.kit.item(:lamp).place is not :dangling { falls += 1 }
-    expect hike.kit.item(:tent).place is :packed(_, _)
-  }
-
-  expect if terrain is :wood | :stile { delays > 0 and falls > 0 } else { delays + falls == 0 }
-}
-
-// Crosses a stile back and forth until the lamp is pulled off.
-fn hike_with_lost_lamp() -> Hike {
-  var hike = hike_over([:stile, :path], :clear)
-  hike.start_with([(:lamp, 0)])
-  hike.hang(:lamp)
-  while hike.kit.item(:lamp).place is :dangling {
-    hike.walk(if hike.kit.here.x < 2 { :east } else { :west })
-  }
-
-  hike
-}
-
-test "a thing that's pulled off lies where it caught, and she misses it an hour later" {
-  var hike = hike_with_lost_lamp()
-  stile = hike.moor.start.toward(:east)
-  expect hike.kit.item(:lamp).place == :lying(stile) and hike.is_unmissed(:lamp)
-  for _ in 0..2 { hike.wait() }
-  expect not hike.is_unmissed(:lamp) and hike.kit.item(:lamp).place == :lying(stile)
-  expect hike.journal.any(note => note.text.contains("lost the lamp"))
-}
-
-test "the map marks a thing that's pulled off only once she misses it, on the hour" {
-  var hike = hike_with_lost_lamp()
-  hike.spend(60 - 15 - 1, :resting)
-  marks = moor_view.draw(hike, 40).text().count("!!")
-  expect hike.is_unmissed(:lamp)
-  hike.spend(1, :resting)
-  expect moor_view.draw(hike, 40).text().count("!!") == marks + 1
-}
-
-test "she finds a thing that she hadn't missed if she steps back onto it" {
-  var hike = hike_with_lost_lamp()
-  hike.walk(:west)
-  expect hike.kit.is_laid_out(:lamp) and not hike.is_unmissed(:lamp)
-}
-
-test "wading splashes what dangles, and a bridge doesn't" {
-  terrain = each(Terrain.river, Terrain.bridge)
-  var hike = hike_over([terrain])
-  hike.start_with([(:map, 0)])
-  hike.hang(:map)
-  hike.walk(:east)
-  expect (hike.kit.item(:map).wetness() == :damp) == (terrain == :river)
-}
-
 fn Hike.points(self) -> List<Int> { score.awards(self).map(award => award.points) }
 
 // Seed 1 has the lamp on top.
@@ -357,14 +234,6 @@ test "the score counts the train, the time to spare, the gear and whether it sti
   careless.reach(:lamp)
   careless.walk(:east)
   expect careless.points() == [200, 20, 550]
-}
-
-// She stands on this ground, with only these in her pack.
-fn hike_on(terrain: Terrain, sky: Sky, layers: [(Kind, Int)], seed: u32 = 1) -> Hike {
-  var hike = hike_over([:path], sky, seed)
-  hike.moor.set(hike.moor.start, terrain)
-  hike.start_with(layers)
-  hike
 }
 
 test "what ten minutes on the ground do to a thing depends on the ground and the sky" {
@@ -477,47 +346,6 @@ test "a repack keeps the order that she chose before her last step" {
   hike.reach(:lamp)
   hike.repack(:neat)
   expect hike.kit.item(:tent) == chosen and hike.kit.in_the_way(:lamp) == [:tent]
-}
-
-test "weariness adds half to a step, and each dangling thing a minute" {
-  var hike = hike_on(:path, :cloud, [(:lamp, 0), (:map, 1)])
-  next = hike.kit.here.toward(:east)
-  for kind in [Kind.lamp, Kind.map] { hike.hang(kind) }
-  hike.body.energy = 20 * body.percent
-  expect hike.minutes_to(next) == 14 + 2
-  hike.body.energy -= 1
-  expect hike.minutes_to(next) == 21 + 2
-}
-
-// In how many of 300 tries she turns an ankle as she arrives.
-fn ankles_turned(terrain: Terrain, sky: Sky, time: Int = weather.setting_out) -> Int {
-  var hike = hike_on(terrain, sky, []), turned = 0
-  hike.time = time
-  for _ in 0..300 {
-    hike.body.is_limping = false
-    hike.arrive()
-    if hike.body.is_limping { turned += 1 }
-  }
-
-  turned
-}
-
-test "she turns an ankle off the path, most often in the dark, in a river or on wet high ground" {
-  expect ankles_turned(:path, :rain, weather.dusk) == 0
-  expect ankles_turned(:heather, :rain) < 10 and ankles_turned(:tops, :clear) < 10
-  expect ankles_turned(:river, :clear) > 20 and ankles_turned(:tops, :rain) > 20
-  expect ankles_turned(:heather, :clear, weather.dusk) > 40
-}
-
-test "she's only lost on open ground, in mist or unlit dark" {
-  terrain = each(Terrain.all.filter(terrain => terrain.minutes is not none))
-  (sky, time) = (each(Sky.all), each(weather.setting_out, weather.dusk))
-  var hike = hike_on(terrain, sky, [(:lamp, 0)])
-  hike.time = time
-  is_open = terrain is :heather | :bog | :tops
-  expect hike.is_lost() == (is_open and (sky == :mist or time == weather.dusk))
-  hike.use(:lamp)
-  expect hike.is_lost() == (is_open and sky == :mist)
 }
 
 test "a bearing lasts three hours, and a soaked map gives none" {

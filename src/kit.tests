@@ -1,7 +1,8 @@
 const camp = Square { x: 3, y: 3 }
 const next_field = Square { x: 4, y: 3 }
 
-fn flat(column: Int) -> Aim { Aim { column, turns: 0, fold: :neat } }
+// Holds a thing over this column, without turning it.
+pub fn flat(column: Int, fold: Fold = :neat) -> Aim { Aim { column, turns: 0, fold } }
 
 fn packed_with(layers: [(Kind, Int)]) -> Kit {
   var kit = Kit.new(camp)
