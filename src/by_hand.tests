@@ -1,4 +1,5 @@
-// A slow model of a plan's job, from the ticket's words. It lets each thing fall in every order,
+// A slow model of a plan's job, as README.md gives it: the least left dangling, then wanted thing 1
+// on top, then wanted thing 2, and then the fewest minutes. It lets each thing fall in every order,
 // column and turn, and shares only the shapes with the real search.
 import ./gear { Cell, Fold, Kind }
 import ./hike { Hike, Plan }

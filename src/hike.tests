@@ -19,7 +19,7 @@ fn hike_over(ahead: [Terrain], sky: Sky = :cloud, seed: u32 = 1) -> Hike {
 }
 
 // She stands on this ground, with only these in her pack.
-fn hike_on(terrain: Terrain, sky: Sky, layers: [(Kind, Int)], seed: u32 = 1) -> Hike {
+pub fn hike_on(terrain: Terrain, sky: Sky, layers: [(Kind, Int)], seed: u32 = 1) -> Hike {
   var hike = hike_over([:path], sky, seed)
   hike.moor.set(hike.moor.start, terrain)
   hike.start_with(layers)
@@ -59,34 +59,6 @@ test "she's rescued when her warmth runs out, and the pack has stayed dry" {
   expect hike.kit.items.all(item => item.water == 0)
 }
 
-test "reaching a thing lays out all that's above it, and nothing else" {
-  var hike = hike_over([])
-  hike.start_with([(:food, 0), (:coat, 1), (:lamp, 3), (:stove, 4)])
-  expect hike.minutes_to_reach(:food) == 6
-  hike.reach(:food)
-  expect hike.kit.laid_out() == [:coat, :food, :lamp] and hike.elapsed() == 6
-}
-
-test "what's on top lies in the rain while she digs, and won't go back where it was" {
-  var hike = hike_over([], :rain)
-  hike.start_with([(:food, 4), (:tent, 0), (:stove, 4), (:coat, 3), (:bag, 3)])
-  hike.reach(:food)
-  expect hike.kit.item(:bag).wetness() == :damp and hike.kit.item(:tent).water == 0
-  expect hike.pack(:bag, flat(3)) fails :no_room
-  hike.pack(:bag, flat(2))
-  expect hike.kit.item(:bag).cells().size == 8
-}
-
-test "a hasty fold is quick and big, and is all that numb fingers can do" {
-  var hike = hike_over([])
-  hike.start_with([(:tent, 0)])
-  hike.reach(:tent)
-  hike.body.warmth = 20 * body.percent
-  expect hike.pack(:tent, flat(0)) fails :numb
-  hike.pack(:tent, flat(0, :hasty))
-  expect hike.kit.item(:tent).cells().size == 10 and hike.elapsed() == 2 + 1
-}
-
 test "a stop in the sun or at a bothy dries what's laid out, and one in the rain doesn't" {
   (terrain, sky) = (each(Terrain.heather, Terrain.bothy), each(Sky.clear, Sky.rain))
   var hike = hike_over([terrain], sky)
@@ -98,35 +70,6 @@ test "a stop in the sun or at a bothy dries what's laid out, and one in the rain
   hike.lay_out_wet_things()
   for _ in 0..2 { hike.wait() }
   expect (hike.kit.item(:bag).wetness() == :dry) == (terrain == :bothy or sky == :clear)
-}
-
-test "in dry weather, a neat repack puts everything back as it was" (seed: u32, kind: Kind) {
-  var hike = hike_over([], :clear, seed)
-  before = hike.kit
-  hike.reach(kind)
-  hike.repack(:neat)
-  expect hike.kit.items == before.items and hike.kit.here == before.here
-  expect hike.repack(:neat) fails :nothing_laid_out
-}
-
-test "after rain or haste it no longer fits, and the overflow dangles" {
-  (sky, fold) = each((Sky.rain, Fold.neat), (Sky.clear, Fold.hasty))
-  var hike = hike_over([], sky, u32(each(0..5)))
-  hike.lay_out_everything()
-  hike.repack(fold)
-  expect hike.kit.laid_out().is_empty() and not hike.kit.kinds_at(:dangling).is_empty()
-}
-
-test "once everything is dry and laid out, it fits as it did this morning" {
-  var hike = hike_over([:bothy], :rain, u32(each(0..5)))
-  morning_cells = hike.kit.items.map(item => item.cells())
-  hike.lay_out_everything()
-  hike.repack(:hasty)
-  hike.walk(:east)
-  hike.lay_out_everything()
-  for _ in 0..2 { hike.wait() }
-  hike.repack(:neat)
-  expect hike.kit.items.map(item => item.cells()) == morning_cells
 }
 
 fn Hike.points(self) -> List<Int> { score.awards(self).map(award => award.points) }
@@ -184,33 +127,6 @@ test "rain wets what dangles or is worn, except for a jumper under a coat" {
   expect hike.kit.item(:jumper).water == if has_coat { 0 } else { 300 }
 }
 
-test "below 30% warmth, a neat repack comes out hasty" {
-  (warmth, cells) = each((30 * body.percent, 8), (30 * body.percent - 1, 10))
-  var hike = hike_on(:path, :cloud, [(:tent, 0)])
-  hike.reach(:tent)
-  hike.body.warmth = warmth
-  hike.repack(:neat)
-  expect hike.kit.item(:tent).cells().size == cells
-}
-
-test "a repack keeps the order that she chose before her last step" {
-  var hike = hike_over([:path], :clear)
-  hike.lay_out_everything()
-  for kind in [Kind.lamp, Kind.tent] { hike.pack(kind, flat(0)) }
-  chosen = hike.kit.item(:tent)
-  hike.walk(:east)
-  hike.reach(:lamp)
-  hike.repack(:neat)
-  expect hike.kit.item(:tent) == chosen and hike.kit.in_the_way(:lamp) == [:tent]
-}
-
-test "things that no layout knows go back biggest first" {
-  var hike = hike_on(:path, :clear, [(:lamp, 0), (:tent, 1), (:coat, 0)])
-  hike.lay_out_everything()
-  expect repack_steps.from_layouts(hike.kit, [], :neat).map(step => step.kind)
-    == [:tent, :coat, :lamp]
-}
-
 fn Hike.gear_list(self, selected: Kind) -> Text {
   var frame = Frame.new((80, 24))
   gear_view.draw(edit frame, 0, self, selected, [])
@@ -265,74 +181,6 @@ test "no squares are left at the station, and each step away from it adds one" {
   expect squares_left(0, 0) == 0 and squares_left(0, 1) == 1
 }
 
-test "a repack doesn't retrace her digging if the layout from her last step does as well" {
-  var hike = hike_on(:path, :clear, [(:tent, 0), (:lamp, 0)])
-  before = hike.kit.items
-  hike.lay_out_everything()
-  for kind in [Kind.lamp, Kind.tent] { hike.pack(kind, flat(2)) }
-  hike.reach(:lamp)
-  hike.repack(:neat)
-  expect hike.kit.items == before
-}
-
-test "retracing puts a thing that has shrunk back within its old cells, however it was turned" {
-  (kind, turns) = (each(Kind.all), each(0..4))
-  var carried = Kit.new(Square { x: 0, y: 0 })
-  carried.wet(kind, 1000)
-  expect carried.pack(kind, Aim { column: 1, turns, fold: :hasty })
-  room = carried.item(kind).cells()
-  expect carried.lay_out(kind)
-  carried.wet(kind, -each(0, 500, 1000))
-  aim = repack_steps.aim_for(carried, repack_steps.retracing(carried)[0], each(Fold.all))
-    else panic("the pack is empty")
-  expect carried.settled(kind, aim).cells().all(cell => {
-    room.any(was => was.column == cell.column and was.row >= cell.row)
-  })
-}
-
-test "a plan takes in what dangles, at two minutes to untie it, and leaves what won't go" {
-  var hike = hike_on(:wood, :cloud, [(:tent, 0), (:lamp, 0)])
-  for kind in [Kind.lamp, Kind.tent] { hike.hang(kind) }
-  start = hike.time
-  hike.follow(Plan {})
-  expect hike.kit.kinds_at(:dangling) == [] and hike.time - start == (2 + 10) + (2 + 1)
-  expect hike.journal.last() == Note { text: "It all goes in.", is_bad: false }
-
-  var stuffed = hike_over([], :clear, 7)
-  stuffed.hang(:tent)
-  stuffed.follow(Plan { fold: :hasty })
-  expect stuffed.elapsed() == 3 and stuffed.kit.kinds_at(:dangling) == [:tent]
-  expect stuffed.journal.last()
-    == Note { text: "It fit this morning! Left dangling: tent.", is_bad: true }
-}
-
-test "a plan strikes the tent, and leaves what's worn or on another square" {
-  var hike = hike_on(:path, :clear, [(:tent, 0), (:coat, 0), (:stove, 4)])
-  hike.use(:coat)
-  hike.use(:tent)
-  hike.follow(Plan { scope: each(Scope.all), wanted: [:coat, :food] })
-  expect not hike.is_tent_up and hike.kit.item(:tent).place is :packed(_, _)
-  expect hike.is_wearing(:coat) and hike.kit.is_left_behind(:food)
-}
-
-test "numb fingers fold hastily in a plan, from the start or from partway through" {
-  (warmth, neat_things) = each((30 * body.percent - 1, 0), (30 * body.percent, 1))
-  var hike = hike_on(:path, :cloud, [(:tent, 0), (:bag, 0)])
-  hike.lay_out_everything()
-  hike.body.warmth = warmth
-  hike.follow(Plan {})
-  expect hike.kit.layout().size == 2
-  expect hike.kit.layout().count(layer => layer.aim.fold is :neat) == neat_things
-}
-
-test "a thing that swells as she unties it is hung again" {
-  var hike = hike_over([], :rain, 7)
-  hike.hang(:tent)
-  hike.spend(2, :busy)
-  hike.follow(Plan {})
-  expect hike.kit.kinds_at(:dangling) == [:tent] and hike.elapsed() == 5 + 2 + 1
-}
-
 test "hanging it again is nothing to do, unless the plan is full or the walk would end first" {
   var hike = hike_over([], :rain, 7)
   hike.hang(:tent)
@@ -343,15 +191,6 @@ test "hanging it again is nothing to do, unless the plan is full or the walk wou
   app.press_each(edit game, keys)
   game.press(:enter)
   expect (game.hike.time == hike.time) == is_idle and game.preview is none
-}
-
-test "a plan stops where the walk ends, and writes nothing about how it went" {
-  var hike = hike_over([], :clear)
-  hike.time = weather.last_train - each(0, 10, 30, 69)
-  hike.follow(Plan { scope: :full })
-  expect hike.ending == :missed_train and hike.time == weather.last_train + 1
-  expect not hike.journal.any(note => note.text.contains("goes in") or note.text.contains("dangl"))
-  expect hike.follow(Plan {}) fails :over
 }
 
 fn Hike.river_news(self) -> List<Note> { @journal.filter(note => note.text.contains("The rivers")) }

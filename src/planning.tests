@@ -1,5 +1,95 @@
-// Checks plans from random starts, against a slow model and against a plain repack.
+// Follows plans in chosen cases, and then from random starts against a slow model and a repack.
 import ./by_hand
+
+test "a plan takes in what dangles, at two minutes to untie it, and leaves what won't go" {
+  var hike = hike_on(:wood, :cloud, [(:tent, 0), (:lamp, 0)])
+  for kind in [Kind.lamp, Kind.tent] { hike.hang(kind) }
+  start = hike.time
+  hike.follow(Plan {})
+  expect hike.kit.kinds_at(:dangling) == [] and hike.time - start == (2 + 10) + (2 + 1)
+  expect hike.journal.last() == Note { text: "It all goes in.", is_bad: false }
+
+  var stuffed = hike_over([], :clear, 7)
+  stuffed.hang(:tent)
+  stuffed.follow(Plan { fold: :hasty })
+  expect stuffed.elapsed() == 3 and stuffed.kit.kinds_at(:dangling) == [:tent]
+  expect stuffed.journal.last()
+    == Note { text: "It fit this morning! Left dangling: tent.", is_bad: true }
+}
+
+test "a plan strikes the tent, and leaves what's worn or on another square" {
+  var hike = hike_on(:path, :clear, [(:tent, 0), (:coat, 0), (:stove, 4)])
+  hike.use(:coat)
+  hike.use(:tent)
+  hike.follow(Plan { scope: each(Scope.all), wanted: [:coat, :food] })
+  expect not hike.is_tent_up and hike.kit.item(:tent).place is :packed(_, _)
+  expect hike.is_wearing(:coat) and hike.kit.is_left_behind(:food)
+}
+
+test "numb fingers fold hastily in a plan, from the start or from partway through" {
+  (warmth, neat_things) = each((30 * body.percent - 1, 0), (30 * body.percent, 1))
+  var hike = hike_on(:path, :cloud, [(:tent, 0), (:bag, 0)])
+  hike.lay_out_everything()
+  hike.body.warmth = warmth
+  hike.follow(Plan {})
+  expect hike.kit.layout().size == 2
+  expect hike.kit.layout().count(layer => layer.aim.fold is :neat) == neat_things
+}
+
+test "a thing that swells as she unties it is hung again" {
+  var hike = hike_over([], :rain, 7)
+  hike.hang(:tent)
+  hike.spend(2, :busy)
+  hike.follow(Plan {})
+  expect hike.kit.kinds_at(:dangling) == [:tent] and hike.elapsed() == 5 + 2 + 1
+}
+
+test "a plan stops where the walk ends, and writes nothing about how it went" {
+  var hike = hike_over([], :clear)
+  hike.time = weather.last_train - each(0, 10, 30, 69)
+  hike.follow(Plan { scope: :full })
+  expect hike.ending == :missed_train and hike.time == weather.last_train + 1
+  expect not hike.journal.any(note => note.text.contains("goes in") or note.text.contains("dangl"))
+  expect hike.follow(Plan {}) fails :over
+}
+
+test "a plan that the walk's end cuts short isn't swapped for a repack that she'd finish" {
+  var hike = hike_on(:path, :clear, [(:tent, 0), (:lamp, 0)])
+  hike.hang(:tent)
+  hike.time = weather.last_train - 1
+  expect hike.after_repacking(:neat).ending is none
+  hike.follow(Plan {})
+  expect hike.ending == :missed_train and hike.kit.laid_out() == [:tent, :lamp]
+}
+
+// The plan's own way leaves more dangling than r does here.
+test "if a thing swells or shrinks partway and a repack does better, she repacks" {
+  var hike = Hike.new(6074)
+  hike.reach(:bag)
+  for _ in 0..3 { hike.wait() }
+  var unaided = copy hike
+  _ = unaided.pack_best_fit(:neat, [])
+  hike.follow(Plan {})
+  expect cells_dangling(unaided.kit) > 0 and cells_dangling(hike.kit) == 0
+  expect hike.journal.last()?.text == "It all goes in."
+}
+
+test "she repacks, even if more dangles, sooner than hang a thing when nothing has grown" {
+  var hike = Hike.new(112)
+  hike.weather = weather.constant(:clear)
+  hike.use(:coat)
+  hike.repack(:hasty)
+  hike.reach(:bag)
+  hike.repack(:neat)
+  hike.reach(:wellies)
+  hike.kit.wet(:tent, 100)
+  hike.weather = weather.constant(:drizzle)
+  var unaided = copy hike, repacked = copy hike
+  expect unaided.pack_best_fit(:neat, []) == Outcome { hung: [:map], needed_more_room: false }
+  repacked.repack(:neat)
+  hike.follow(Plan {})
+  expect hike.kit.items == repacked.kit.items and hike.kit.item(:tent).wetness() == :damp
+}
 
 fn any_kind(edit rng: Rng) -> Kind { Kind.all[rng.below(Kind.all.size)] }
 
@@ -85,42 +175,4 @@ test "in any weather, a quick plan leaves no more dangling than r or x would" {
       expect by_hand.cells_dangling(planned) <= by_hand.cells_dangling(repacked)
     }
   }
-}
-
-// The plan's own way leaves more dangling than r does here.
-test "if a thing swells or shrinks partway and a repack does better, she repacks" {
-  var hike = Hike.new(6074)
-  hike.reach(:bag)
-  for _ in 0..3 { hike.wait() }
-  var unaided = copy hike
-  _ = unaided.pack_best_fit(:neat, [])
-  hike.follow(Plan {})
-  expect cells_dangling(unaided.kit) > 0 and cells_dangling(hike.kit) == 0
-  expect hike.journal.last()?.text == "It all goes in."
-}
-
-test "she repacks, even if more dangles, sooner than hang a thing when nothing has grown" {
-  var hike = Hike.new(112)
-  hike.weather = weather.constant(:clear)
-  hike.use(:coat)
-  hike.repack(:hasty)
-  hike.reach(:bag)
-  hike.repack(:neat)
-  hike.reach(:wellies)
-  hike.kit.wet(:tent, 100)
-  hike.weather = weather.constant(:drizzle)
-  var unaided = copy hike, repacked = copy hike
-  expect unaided.pack_best_fit(:neat, []) == Outcome { hung: [:map], needed_more_room: false }
-  repacked.repack(:neat)
-  hike.follow(Plan {})
-  expect hike.kit.items == repacked.kit.items and hike.kit.item(:tent).wetness() == :damp
-}
-
-test "a plan that the walk's end cuts short isn't swapped for a repack that she'd finish" {
-  var hike = hike_on(:path, :clear, [(:tent, 0), (:lamp, 0)])
-  hike.hang(:tent)
-  hike.time = weather.last_train - 1
-  expect hike.after_repacking(:neat).ending is none
-  hike.follow(Plan {})
-  expect hike.ending == :missed_train and hike.kit.laid_out() == [:tent, :lamp]
 }
