@@ -1,4 +1,6 @@
 // What the gear list and packing by hand show, and what their keys do.
+import ./hike { hike_over, set_ground, set_time }
+import ./weather
 import ./window { down, enter, escape, left, on_moor, right, tab, up }
 
 test "Tab and Enter open the list, and Tab and Escape close it" {
@@ -48,4 +50,36 @@ test "a hard thing has only one fold, and stays in her hands if it would stick o
   screen = window.type_in(down)
   expect screen.contains("It won't go in like that.") and screen.contains("Packing the food")
   expect window.clock() == "08:02"
+}
+
+fn Hike.gear_list(self, selected: Kind) -> Text {
+  var frame = Frame.new((80, 24))
+  draw(edit frame, 0, self, selected, [])
+  frame.text()
+}
+
+test "reaching a thing takes as long as the gear list says" (seed: u32, kind: Kind) {
+  var walk = hike_over([], :rain, seed)
+  promise = walk.gear_list(kind)
+  walk.reach(kind)
+  expect promise.contains("to lay out first: {walk.time - weather.setting_out} min.")
+}
+
+test "the gear list doesn't offer sleep until dawn if it'll be dawn before the bag is out" {
+  var walk = hike_over([], :clear)
+  set_time(edit walk, weather.day + weather.dawn - 5)
+  expect not walk.gear_list(:bag).contains("Sleep until dawn")
+}
+
+test "she sleeps for as long as the gear list says, whenever she turns in" {
+  var walk = hike_over([], :clear, u32(each(0..3)))
+  set_ground(edit walk, walk.moor.start, :bothy)
+  set_time(edit walk, each(18 * 60, 20 * 60, 30 * 60) + each(-25..=1))
+  (promise, in_bed) = (walk.gear_list(:bag), walk.time + walk.minutes_to_reach(:bag))
+  walk.use(:bag)
+  if promise.contains("Sleep until dawn") {
+    expect weather.clock(walk.time) == "Day 2 06:00"
+  } else {
+    expect promise.contains("Nap two hours") and walk.time == in_bed + 2 * 60
+  }
 }

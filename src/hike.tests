@@ -1,14 +1,9 @@
-import extra/tui { Frame }
 import ./app
-import ./gear_view
 import ./kit { flat }
-import ./moor_view
 import ./routes { Routes }
-import ./score
-import ./status_view
 
 // A walk under an unchanging sky, which starts with these squares to the east.
-fn hike_over(ahead: [Terrain], sky: Sky = :cloud, seed: u32 = 1) -> Hike {
+pub fn hike_over(ahead: [Terrain], sky: Sky = :cloud, seed: u32 = 1) -> Hike {
   var hike = Hike.new(seed)
   hike.weather = weather.constant(sky)
   for index, terrain in ahead {
@@ -42,6 +37,15 @@ fn Hike.start_with(edit self, layers: [(Kind, Int)]) {
 
 fn Hike.elapsed(self) -> Int { @time - weather.setting_out }
 
+// Only this module can change a walk's fields, so other modules' tests set a scene with these.
+pub fn set_time(edit hike: Hike, time: Int) { hike.time = time }
+
+pub fn set_ground(edit hike: Hike, square: Square, terrain: Terrain) {
+  hike.moor.set(square, terrain)
+}
+
+pub fn move_to(edit hike: Hike, square: Square) { hike.kit.carry_to(square) }
+
 test "the walk ends at the far station, and she has to be there by 18:00 on day 3" {
   var hike = hike_over([])
   hike.kit.carry_to(hike.moor.finish.toward(:west))
@@ -70,30 +74,6 @@ test "a stop in the sun or at a bothy dries what's laid out, and one in the rain
   hike.lay_out_wet_things()
   for _ in 0..2 { hike.wait() }
   expect (hike.kit.item(:bag).wetness() == :dry) == (terrain == :bothy or sky == :clear)
-}
-
-fn Hike.points(self) -> List<Int> { score.awards(self).map(award => award.points) }
-
-// Seed 1 has the lamp on top.
-fn one_step_from_the_train() -> Hike {
-  var hike = hike_over([])
-  hike.kit.carry_to(hike.moor.finish.toward(:west))
-  hike.moor.set(hike.kit.here, :path)
-  hike.time = weather.last_train - 2 * weather.hour
-  hike
-}
-
-test "the score counts the train, the time to spare, the gear and whether it still fits" {
-  var tidy = one_step_from_the_train(), untidy = copy tidy, careless = copy tidy
-  expect tidy.points().is_empty()
-  tidy.walk(:east)
-  expect tidy.points() == [200, 21, 600, 300]
-  untidy.hang(:lamp)
-  untidy.walk(:east)
-  expect untidy.points() == [200, 20, 600]
-  careless.reach(:lamp)
-  careless.walk(:east)
-  expect careless.points() == [200, 20, 550]
 }
 
 test "what ten minutes on the ground do to a thing depends on the ground and the sky" {
@@ -125,60 +105,6 @@ test "rain wets what dangles or is worn, except for a jumper under a coat" {
   hike.spend(10, :resting)
   expect hike.kit.item(:map).water == 300
   expect hike.kit.item(:jumper).water == if has_coat { 0 } else { 300 }
-}
-
-fn Hike.gear_list(self, selected: Kind) -> Text {
-  var frame = Frame.new((80, 24))
-  gear_view.draw(edit frame, 0, self, selected, [])
-  frame.text()
-}
-
-test "the gear list doesn't offer sleep until dawn if it'll be dawn before the bag is out" {
-  var hike = hike_over([], :clear)
-  hike.time = weather.day + weather.dawn - 5
-  expect not hike.gear_list(:bag).contains("Sleep until dawn")
-}
-
-test "she sleeps for as long as the gear list says, whenever she turns in" {
-  var hike = hike_over([], :clear, u32(each(0..3)))
-  hike.moor.set(hike.moor.start, :bothy)
-  hike.time = each(18 * 60, 20 * 60, 30 * 60) + each(-25..=1)
-  (promise, in_bed) = (hike.gear_list(:bag), hike.time + hike.minutes_to_reach(:bag))
-  hike.use(:bag)
-  if promise.contains("Sleep until dawn") {
-    expect weather.clock(hike.time) == "Day 2 06:00"
-  } else {
-    expect promise.contains("Nap two hours") and hike.time == in_bed + 2 * 60
-  }
-}
-
-test "reaching a thing takes as long as the gear list says" (seed: u32, kind: Kind) {
-  var hike = hike_over([], :rain, seed)
-  promise = hike.gear_list(kind)
-  hike.reach(kind)
-  expect promise.contains("to lay out first: {hike.elapsed()} min.")
-}
-
-// What the screen says is left, with her this far west and south of the far station.
-fn distance_shown(west: Int, south: Int) -> Text {
-  var hike = hike_over([]), frame = Frame.new((80, 2))
-  hike.kit.carry_to(Square { x: hike.moor.finish.x - west, y: hike.moor.finish.y + south })
-  status_view.draw_forecast(edit frame, hike)
-  frame.text().lines()[1].first_bytes(17).trim()
-}
-
-test "there are still squares left if she reaches the east edge away from the station" {
-  expect distance_shown(0, -1) == "1 square left"
-}
-
-fn squares_left(west: Int, south: Int) -> Int? { distance_shown(west, south).cut(' ').0.to_int() }
-
-test "no squares are left at the station, and each step away from it adds one" {
-  // The far station of this moor is in row 13.
-  (west, north) = (each(0, 1, 35, 70), each(0..13))
-  here = squares_left(west, -north) else panic("it's a number")
-  expect squares_left(west + 1, -north) == here + 1 and squares_left(west, -north - 1) == here + 1
-  expect squares_left(0, 0) == 0 and squares_left(0, 1) == 1
 }
 
 test "hanging it again is nothing to do, unless the plan is full or the walk would end first" {
@@ -243,21 +169,6 @@ test "a step into a spate is refused when she's lost too, and doesn't change her
   expect hike.is_lost()
   expect hike.walk(:east) fails :in_spate
   expect hike.rng.below(1_000_000) == twin.rng.below(1_000_000)
-}
-
-test "whatever lies on it, in any light or weather, a square shows whether it's in spate" {
-  terrain = each(Terrain.all.filter(terrain => terrain.minutes is not none))
-  var hike = hike_over([terrain], each(Sky.all))
-  (home, next) = (hike.kit.here, hike.kit.here.toward(:east))
-  is_dropped = each(false, true)
-  hike.kit.carry_to(next)
-  if is_dropped { hike.reach(:bag) }
-  hike.kit.carry_to(home)
-  hike.time = each(12 * weather.hour, weather.dusk)
-  drawn = moor_view.draw(hike, 44).text().lines()[next.y].pad_end(4).char_list()[2..4]
-  is_refused = hike.minutes_to(next) is none
-  expect drawn.has('§') == is_refused and drawn.has('~') == (terrain == :river and not is_refused)
-  expect (drawn[0] == '!') == is_dropped and (drawn[1] == '!') == (is_dropped and terrain != :river)
 }
 
 // She never tires or chills, so only the land and the rivers can hold her up.
