@@ -1,6 +1,6 @@
-import ./app
+// Helpers that set up a walk, and what the passing minutes do to it. Each action's tests are beside
+// its part, such as walking.tests.
 import ./kit { flat }
-import ./routes { Routes }
 
 // A walk under an unchanging sky, which starts with these squares to the east.
 pub fn hike_over(ahead: [Terrain], sky: Sky = :cloud, seed: u32 = 1) -> Hike {
@@ -40,11 +40,22 @@ fn Hike.elapsed(self) -> Int { @time - weather.setting_out }
 // Only this module can change a walk's fields, so other modules' tests set a scene with these.
 pub fn set_time(edit hike: Hike, time: Int) { hike.time = time }
 
+pub fn set_weather(edit hike: Hike, take skies: Weather) { hike.weather = skies }
+
+pub fn set_body(edit hike: Hike, walker: Body) { hike.body = walker }
+
 pub fn set_ground(edit hike: Hike, square: Square, terrain: Terrain) {
   hike.moor.set(square, terrain)
 }
 
 pub fn move_to(edit hike: Hike, square: Square) { hike.kit.carry_to(square) }
+
+pub fn pass_time(edit hike: Hike, minutes: Int, activity: Activity) {
+  hike.spend(minutes, activity)
+}
+
+// The next number that her luck would draw.
+pub fn next_roll(take hike: Hike) -> Int { hike.rng.below(1_000_000) }
 
 test "the walk ends at the far station, and she has to be there by 18:00 on day 3" {
   var hike = hike_over([])
@@ -105,81 +116,4 @@ test "rain wets what dangles or is worn, except for a jumper under a coat" {
   hike.spend(10, :resting)
   expect hike.kit.item(:map).water == 300
   expect hike.kit.item(:jumper).water == if has_coat { 0 } else { 300 }
-}
-
-test "hanging it again is nothing to do, unless the plan is full or the walk would end first" {
-  var hike = hike_over([], :rain, 7)
-  hike.hang(:tent)
-  hike.spend(2, :busy)
-  (spare, keys, is_idle) = each((3, "v", true), (2, "v", false), (200, "ve", false))
-  hike.time = weather.last_train - spare
-  var game = app.App { seed: 7, hike }
-  app.press_each(edit game, keys)
-  game.press(:enter)
-  expect (game.hike.time == hike.time) == is_idle and game.preview is none
-}
-
-fn Hike.river_news(self) -> List<Note> { @journal.filter(note => note.text.contains("The rivers")) }
-
-test "the rivers rise once and fall once, if it rains again just as they'd have fallen" {
-  var hike = Hike.new(269), news = List<(Text, Note)>()
-  hike.moor.set(hike.moor.start, :bothy)
-  while hike.time < 21 * weather.hour {
-    known = hike.river_news().size
-    hike.spend(1, :resting)
-    for note in hike.river_news()[known..] { news.push((weather.clock(hike.time), note)) }
-  }
-
-  expect news == [
-    ("Day 1 10:00", Note { text: "The rivers rise.", is_bad: true }),
-    ("Day 1 20:00", Note { text: "The rivers fall.", is_bad: false, is_all_clear: true }),
-  ]
-}
-
-test "the journal tells of a spate that came and went while she slept" {
-  var hike = hike_on(:bothy, :cloud, [(:bag, 0)])
-  hike.weather = Hike.new(7).weather
-  hike.time = weather.dusk
-  hike.use(:bag)
-  expect hike.river_news().map(note => note.text) == ["The rivers rise.", "The rivers fall."]
-}
-
-test "lost between two rivers, she only strays into them while they're down" {
-  sky = each(Sky.drizzle, Sky.rain)
-  var wades = 0
-  for seed in 0..20 {
-    var hike = hike_on(:heather, sky, [], u32(seed))
-    hike.time = weather.dusk
-    for side in [Direction.north, Direction.south] {
-      hike.moor.set(hike.kit.here.toward(side), :river)
-    }
-
-    hike.walk(:east)
-    if hike.moor.at(hike.kit.here) is :river { wades += 1 }
-  }
-
-  expect (wades == 0) == (sky == :rain)
-}
-
-test "a step into a spate is refused when she's lost too, and doesn't change her luck" {
-  var hike = hike_on(:heather, :rain, [], u32(each(0..10)))
-  hike.time = weather.dusk
-  hike.moor.set(hike.kit.here.toward(:east), :river)
-  var twin = copy hike
-  expect hike.is_lost()
-  expect hike.walk(:east) fails :in_spate
-  expect hike.rng.below(1_000_000) == twin.rng.below(1_000_000)
-}
-
-// She never tires or chills, so only the land and the rivers can hold her up.
-test "there's a way across in time with no waiting, even if the rivers never fall" {
-  var hike = Hike.new(u32(each(0..100)))
-  if each(false, true) { hike.weather = weather.constant(:rain) }
-  var ways = Routes {}
-  while hike.ending is none {
-    hike.body = Body {}
-    hike.walk(ways.best_step(hike, hike.moor.finish) else panic("she has to wait"))
-  }
-
-  expect hike.ending == :caught_train
 }

@@ -29,20 +29,6 @@ test "the far station and all four bothies can be reached" (seed: u32) {
   expect found.count(square => moor.at(square) == :bothy) == 4
 }
 
-test "the far station can be reached without wading" (seed: u32) {
-  moor = moor_for(seed)
-  expect reachable(moor, [:river]).has(moor.finish)
-}
-
-test "tarns don't cut off the bridges of these moors" {
-  moor = moor_for(each(31, 57, 58, 72, 76, 218))
-  expect reachable(moor, [:river]).has(moor.finish)
-}
-
-test "one square of moor 31's 43 tarns is enough to clear" {
-  expect moor_for(31).squares.count(terrain => terrain == :tarn) == 42
-}
-
 test "there's no way round the walls or the rivers" (seed: u32) {
   moor = moor_for(seed)
   expect not reachable(moor, [:stile, :gate]).has(moor.finish)

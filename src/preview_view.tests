@@ -1,7 +1,8 @@
 // Types into the whole game: first chosen cases and edges, and then random walks.
 import random
-import ./app
+import ./app { App }
 import ./gear { Kind }
+import ./hike { hike_over, pass_time, set_time }
 import ./routes { Routes }
 import ./weather
 import ./window { Window, down, enter, escape, left, on_moor, right, roomy, tab, tiny, up }
@@ -90,6 +91,18 @@ test "a quick plan still takes that thing in, while it's dry" {
   expect screen.contains("take 10 minutes") and screen.contains("Nothing would dangle.")
   _ = window.type_in(enter)
   expect window.clock() == "09:05" and window.dangling() == []
+}
+
+test "hanging it again is nothing to do, unless the plan is full or the walk would end first" {
+  var walk = hike_over([], :rain, 7)
+  walk.hang(:tent)
+  pass_time(edit walk, 2, :busy)
+  (spare, keys, is_idle) = each((3, "v", true), (2, "v", false), (200, "ve", false))
+  set_time(edit walk, weather.last_train - spare)
+  var game = App { seed: 7, hike: walk }
+  app.press_each(edit game, keys)
+  game.press(:enter)
+  expect (game.hike.time == walk.time) == is_idle and game.preview is none
 }
 
 fn columns_of(row: Str, from: Int, to: Int) -> Text {

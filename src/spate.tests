@@ -1,8 +1,11 @@
-// Types into the whole game, to try the rivers in hard rain. On moor 7 that's from 12:00 to 16:00.
+// The rivers in hard rain. On moor 7 that's from 12:00 to 16:00.
 import extra/tui
+import ./hike { Hike, Note, hike_on, next_roll, pass_time, set_ground, set_time, set_weather }
 import ./moor { Terrain }
 import ./paint
+import ./square { Direction }
 import ./status_view
+import ./weather { Sky }
 import ./window { Window, down, left, on_moor, right, up }
 
 // On moor 7, this ends on the path beside the first bridge, with the river to her south.
@@ -161,4 +164,56 @@ test "the help explains a spate, and it all fits 80 by 24" {
   expect help.contains("Enter does it, Esc goes back")
   expect help.contains("bridge      dry, even in spate")
   expect help.contains("IT FIT THIS MORNING  moor 7") and help.contains("Sun and bothies dry it.")
+}
+
+fn Hike.river_news(self) -> List<Note> { @journal.filter(note => note.text.contains("The rivers")) }
+
+test "the rivers rise once and fall once, if it rains again just as they'd have fallen" {
+  var walk = Hike.new(269), news = List<(Text, Note)>()
+  set_ground(edit walk, walk.moor.start, :bothy)
+  while walk.time < 21 * weather.hour {
+    known = walk.river_news().size
+    pass_time(edit walk, 1, :resting)
+    for note in walk.river_news()[known..] { news.push((weather.clock(walk.time), note)) }
+  }
+
+  expect news == [
+    ("Day 1 10:00", Note { text: "The rivers rise.", is_bad: true }),
+    ("Day 1 20:00", Note { text: "The rivers fall.", is_bad: false, is_all_clear: true }),
+  ]
+}
+
+test "the journal tells of a spate that came and went while she slept" {
+  var walk = hike_on(:bothy, :cloud, [(:bag, 0)])
+  set_weather(edit walk, Hike.new(7).weather)
+  set_time(edit walk, weather.dusk)
+  walk.use(:bag)
+  expect walk.river_news().map(note => note.text) == ["The rivers rise.", "The rivers fall."]
+}
+
+test "lost between two rivers, she only strays into them while they're down" {
+  sky = each(Sky.drizzle, Sky.rain)
+  var wades = 0
+  for seed in 0..20 {
+    var walk = hike_on(:heather, sky, [], u32(seed))
+    set_time(edit walk, weather.dusk)
+    for side in [Direction.north, Direction.south] {
+      set_ground(edit walk, walk.kit.here.toward(side), :river)
+    }
+
+    walk.walk(:east)
+    if walk.moor.at(walk.kit.here) is :river { wades += 1 }
+  }
+
+  expect (wades == 0) == (sky == :rain)
+}
+
+test "a step into a spate is refused when she's lost too, and doesn't change her luck" {
+  var walk = hike_on(:heather, :rain, [], u32(each(0..10)))
+  set_time(edit walk, weather.dusk)
+  set_ground(edit walk, walk.kit.here.toward(:east), :river)
+  roll = next_roll(walk)
+  expect walk.is_lost()
+  expect walk.walk(:east) fails :in_spate
+  expect next_roll(walk) == roll
 }
