@@ -1,7 +1,7 @@
 // What the gear list and packing by hand show, and what their keys do.
 import ./hike { hike_over, set_ground, set_time }
 import ./weather
-import ./window { down, enter, escape, left, on_moor, right, tab, up }
+import ./window { down, enter, escape, left, on_moor, right, screen_after, tab, up }
 
 test "Tab and Enter open the list, and Tab and Escape close it" {
   var window = on_moor(7)
@@ -11,6 +11,47 @@ test "Tab and Enter open the list, and Tab and Escape close it" {
   }
 
   expect window.clock() == "08:00"
+}
+
+test "a thing's letter shows what's in its way, and costs nothing" {
+  screen = screen_after(1, "c")
+  expect screen.contains("▸c raincoat") and screen.contains("3 things to lay out first: 8 min.")
+  expect screen.contains("08:00")
+}
+
+test "the letter again uses it, and what covered it is shown lying out" {
+  expect screen_after(1, "cc").contains("Out: jumper socks stove Worn: coat")
+}
+
+// The things whose rows begin with a star. The text has no colours.
+fn marked_on(screen: Str) -> List<Kind> {
+  rows = screen.lines().filter(line => line.starts_with("*"))
+  kinds = Kind.all.filter(kind => rows.any(row => row[3..].starts_with(kind.title)))
+  expect kinds.size == rows.size
+  kinds
+}
+
+test "the gear list marks what's in the way of the thing that's picked" {
+  var window = on_moor(7)
+  expect marked_on(window.type_in("s")) == [:tent, :food]
+  expect marked_on(window.type_in("b")) == [:tent, :socks, :stove, :food, :lamp]
+  expect marked_on(window.type_in("t")) == []
+}
+
+// The start of each row of the gear list that has a number beside its name.
+fn numbered_on(screen: Str) -> List<Text> {
+  starts = screen.lines()[3..15].map(row => row.char_list()[3..17].map(each => "{each}").join(""))
+  starts.filter(start => not start.ends_with(" ")).map(start => start.words().list().join(" "))
+}
+
+test "two things can be wanted, and the second moves up if the first goes" {
+  var window = on_moor(7)
+  screen = window.type_in("c+f+m+")
+  expect numbered_on(screen) == ["raincoat 1", "food 2"]
+  expect screen.contains("Only two things can be wanted.")
+  later = window.type_in("c+")
+  expect numbered_on(later) == ["food 1"] and later.contains("08:00")
+  expect numbered_on(window.type_in("b+")) == ["sleeping bag 2", "food 1"]
 }
 
 test "there's nothing to repack or dry at first, and a thing is only hung once" {
@@ -39,6 +80,12 @@ test "a flat lamp can be taken off, but not put on again" {
   expect screen.contains("She takes off the lamp.") and screen.contains("Lasts 0 min")
   expect window.clock() == "13:56"
   expect window.type_in("l").contains("The lamp's battery is flat.") and window.clock() == "13:56"
+}
+
+test "packing by hand shows what each fold costs" {
+  screen = screen_after(1, "tp")
+  expect screen.contains("▸dry and neat: 8 cells, 10 min")
+  expect screen.contains(" dry and hasty: 10 cells, 1 min")
 }
 
 test "a hard thing has only one fold, and stays in her hands if it would stick out" {

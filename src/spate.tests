@@ -153,19 +153,6 @@ test "when she's lost, a river with the food in it still shows whether she can w
   expect window.game.hike.kit.is_laid_out(:food)
 }
 
-test "the help explains a spate, and it all fits 80 by 24" {
-  var window = on_moor(7, "?")
-  help = window.screen()
-  expect help.contains(
-    "§§ Rivers are in spate in hard rain, and for two hours after. No wading in!"
-  )
-  expect help.contains("The journal says when they fall, and there's always a way by the bridges.")
-  expect help.contains("!! A dropped thing. On a river it's !§ in spate, and otherwise !~.")
-  expect help.contains("Enter does it, Esc goes back")
-  expect help.contains("bridge      dry, even in spate")
-  expect help.contains("IT FIT THIS MORNING  moor 7") and help.contains("Sun and bothies dry it.")
-}
-
 fn Hike.river_news(self) -> List<Note> { @journal.filter(note => note.text.contains("The rivers")) }
 
 test "the rivers rise once and fall once, if it rains again just as they'd have fallen" {

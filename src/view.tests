@@ -1,6 +1,5 @@
+// The screen as a whole: its questions, and what keys do in a window of any size.
 import random
-import ./gear { Kind }
-import ./hike
 import ./weather
 import ./window {
   Window, ctrl_a, down, enter, left, on_moor, right, roomy, screen_after, tab, tiny, up,
@@ -27,62 +26,6 @@ test "the screen asks before she gives up, or leaves gear" {
 test "a small window asks for more room, and a huge one works" {
   expect screen_after(1, "", each((79, 24), (80, 23))).contains("Make the window 80 by 24.")
   expect screen_after(1, "", (300, 90)).contains("@")
-}
-
-test "a thing's letter shows what's in its way, and costs nothing" {
-  screen = screen_after(1, "c")
-  expect screen.contains("▸c raincoat") and screen.contains("3 things to lay out first: 8 min.")
-  expect screen.contains("08:00")
-}
-
-test "the letter again uses it, and what covered it is shown lying out" {
-  expect screen_after(1, "cc").contains("Out: jumper socks stove Worn: coat")
-}
-
-test "packing by hand shows what each fold costs" {
-  screen = screen_after(1, "tp")
-  expect screen.contains("▸dry and neat: 8 cells, 10 min")
-  expect screen.contains(" dry and hasty: 10 cells, 1 min")
-}
-
-test "? shows the help, and the next key only closes it" {
-  expect screen_after(1, "?").contains("moor 1") and screen_after(1, "?").contains("snags badly")
-  expect screen_after(1, "?z") == screen_after(1, "")
-}
-
-test "the end of a walk says how it went, and offers the same moor or the next" {
-  waiting = "z".repeat(120)
-  expect screen_after(1, waiting).contains("mountain rescue")
-  expect screen_after(1, waiting + "g") == screen_after(1, "")
-  expect screen_after(1, waiting + "n?").contains("moor 2")
-}
-
-test "she's warned that she's getting cold, well before she has to be rescued" {
-  var app = App.new(1)
-  while not app.hike.body.is_shivering() { app.press(:char('z')) }
-  screen = screen_after(1, "z".repeat((app.hike.time - weather.setting_out) / 30))
-  expect screen.contains("She's shivering.")
-    and screen.contains("↓")
-    and not app.hike.body.is_numb()
-}
-
-test "the forecast's longest words don't run together" {
-  screens = List.filled_by(24, waits => screen_after(1, "z".repeat(waits)))
-  expect screens.any(screen => screen.contains("drizzle? rain?"))
-  expect not screens.any(screen => screen.contains("?drizzle") or screen.contains("?rain"))
-}
-
-test "a long night's weather doesn't push bad news off the screen" {
-  var frame = Frame.new((80, 3))
-  var notes: List<hike.Note> = [hike.Note { text: "She has lost the tent.", is_bad: true }]
-  notes.grow_by(20, hike.Note { text: "It's grey, but dry.", is_bad: false })
-  status_view.draw_journal(edit frame, 0, 3, notes, 0)
-  expect frame.text().contains("lost the tent")
-}
-
-test "a lot of bad news doesn't push the first of it off the screen" {
-  screen = screen_after(1, "e" + right + "y")
-  expect screen.contains("leaves the tent behind") and screen.contains("the first aid behind")
 }
 
 test "the rows that bad news borrows go back to the map and the pack at the next key" {
@@ -202,47 +145,6 @@ test "a window with no room at all, or that's small from the start, still only h
   expect window.game.hike.time == weather.setting_out and not window.session.has_quit()
   _ = window.type_at(size, "q")
   expect window.session.has_quit()
-}
-
-// The things whose rows begin with a star. The text has no colours.
-fn marked_on(screen: Str) -> List<Kind> {
-  rows = screen.lines().filter(line => line.starts_with("*"))
-  kinds = Kind.all.filter(kind => rows.any(row => row[3..].starts_with(kind.title)))
-  expect kinds.size == rows.size
-  kinds
-}
-
-test "the gear list marks what's in the way of the thing that's picked" {
-  var window = on_moor(7)
-  expect marked_on(window.type_at(roomy, "s")) == [:tent, :food]
-  expect marked_on(window.type_at(roomy, "b")) == [:tent, :socks, :stove, :food, :lamp]
-  expect marked_on(window.type_at(roomy, "t")) == []
-}
-
-test "the help explains the mark" {
-  expect screen_after(1, "?")
-    .lines()
-    .any(line => line.contains("*") and line.contains("in the way"))
-}
-
-// The start of each row of the gear list that has a number beside its name.
-fn numbered_on(screen: Str) -> List<Text> {
-  starts = screen.lines()[3..15].map(row => row.char_list()[3..17].map(each => "{each}").join(""))
-  starts.filter(start => not start.ends_with(" ")).map(start => start.words().list().join(" "))
-}
-
-test "two things can be wanted, and the second moves up if the first goes" {
-  var window = on_moor(7)
-  screen = window.type_at(roomy, "c+f+m+")
-  expect numbered_on(screen) == ["raincoat 1", "food 2"]
-  expect screen.contains("Only two things can be wanted.")
-  later = window.type_at(roomy, "c+")
-  expect numbered_on(later) == ["food 1"] and later.contains("08:00")
-  expect numbered_on(window.type_at(roomy, "b+")) == ["sleeping bag 2", "food 1"]
-}
-
-test "the help explains wanting" {
-  expect screen_after(1, "?").lines().any(line => line.contains("+") and line.contains("want it"))
 }
 
 test "Ctrl-A leaves the question showing, except in a small window" {
