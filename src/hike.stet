@@ -14,8 +14,11 @@ part planning, repacking, snags, unpacking, using, walking
 
 pub type Ending = caught_train | missed_train | rescued
 
-// A line in the journal. An all-clear is good news without which a warning would mislead.
-pub data Note { text: Text, is_bad: Bool, is_all_clear: Bool = false }
+// An all-clear is good news without which an earlier warning would mislead.
+pub type News = ordinary | bad | all_clear
+
+// A line in the journal.
+pub data Note { text: Text, news: News }
 
 // An action that's refused takes no time and changes nothing.
 pub table Refusal  | message: Str {
@@ -138,16 +141,16 @@ pub fn Hike.has_light(self) -> Bool { not @is_dark() or (@is_wearing(:lamp) and 
 
 // Nothing more happens to her once the walk is over, even partway through an action. So whatever
 // writes in the journal has to prove that it's still going on.
-fn Hike.note(edit self, text: Str, is_all_clear: Bool = false) {
+fn Hike.note(edit self, text: Str, news: News = :ordinary) {
   proved require @ending is none
 
-  @journal.push(Note { text, is_bad: false, is_all_clear })
+  @journal.push(Note { text, news })
 }
 
 fn Hike.warn(edit self, text: Str) {
   proved require @ending is none
 
-  @journal.push(Note { text, is_bad: true })
+  @journal.push(Note { text, news: :bad })
 }
 
 fn Hike.refuse_if_over(self) {
@@ -255,11 +258,7 @@ fn Hike.note_changes(edit self, before: Conditions, was: Body) {
 
   if @sky() != before.sky { @note(onset(@sky())) }
   if @has_spate() != @weather.has_spate_at(@time - 1) {
-    if @has_spate() {
-      @warn("The rivers rise.")
-    } else {
-      @note("The rivers fall.", is_all_clear: true)
-    }
+    if @has_spate() { @warn("The rivers rise.") } else { @note("The rivers fall.", :all_clear) }
   }
 
   if @is_dark() != before.is_dark {

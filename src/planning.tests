@@ -7,14 +7,14 @@ test "a plan takes in what dangles, at two minutes to untie it, and leaves what 
   start = hike.time
   hike.follow(Plan {})
   expect hike.kit.kinds_at(:dangling) == [] and hike.time - start == (2 + 10) + (2 + 1)
-  expect hike.journal.last() == Note { text: "It all goes in.", is_bad: false }
+  expect hike.journal.last() == Note { text: "It all goes in.", news: :ordinary }
 
   var stuffed = hike_over([], :clear, 7)
   stuffed.hang(:tent)
   stuffed.follow(Plan { fold: :hasty })
   expect stuffed.elapsed() == 3 and stuffed.kit.kinds_at(:dangling) == [:tent]
   expect stuffed.journal.last()
-    == Note { text: "It fit this morning! Left dangling: tent.", is_bad: true }
+    == Note { text: "It fit this morning! Left dangling: tent.", news: :bad }
 }
 
 test "a plan strikes the tent, and leaves what's worn or on another square" {

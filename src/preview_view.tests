@@ -51,7 +51,7 @@ test "a hasty plan names what dangles, beforehand and afterward" {
   expect window.type_in("c+vef").contains("Would dangle: towel, spare socks, map.")
   expect window.type_in(enter).contains("Left dangling: towel, spare socks, map.")
   expect window.clock() == "08:36" and window.dangling() == [:towel, :socks, :map]
-  expect window.where_is(:coat) == "on top" and window.last_note().is_bad
+  expect window.where_is(:coat) == "on top" and window.last_note().news is :bad
 }
 
 test "a quick plan takes in what dangles, if it fits with that fold" {

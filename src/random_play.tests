@@ -185,7 +185,7 @@ fn expect_way_marked(game: App, screen: Str) {
 
 // A note may be wrapped anywhere between its words.
 fn expect_bad_news_shown(before: Hike, after: Hike, screen: Str) {
-  for note in after.journal[before.journal.size..].filter(note => note.is_bad) {
+  for note in after.journal[before.journal.size..].filter(note => note.news is :bad) {
     expect screen.words().list().join(" ").contains(note.text)
   }
 }

@@ -112,7 +112,7 @@ test "after a night's sleep, the journal ends on what the rivers last did, with 
   expect window.clock() == "06:00"
   expect screen.split_text("The rivers ").last() is some(last) and last.starts_with(ending)
   for note in window.game.hike.journal[window.game.first_new_note..] {
-    if note.is_bad { expect screen.contains(note.text) }
+    if note.news is :bad { expect screen.contains(note.text) }
   }
 }
 
@@ -165,8 +165,8 @@ test "the rivers rise once and fall once, if it rains again just as they'd have 
   }
 
   expect news == [
-    ("Day 1 10:00", Note { text: "The rivers rise.", is_bad: true }),
-    ("Day 1 20:00", Note { text: "The rivers fall.", is_bad: false, is_all_clear: true }),
+    ("Day 1 10:00", Note { text: "The rivers rise.", news: :bad }),
+    ("Day 1 20:00", Note { text: "The rivers fall.", news: :all_clear }),
   ]
 }
 

@@ -95,10 +95,10 @@ pub fn draw_journal(edit frame: Frame, top: Int, rows: Int, journal: [Note], fir
 
 // All the bad news and the last all-clear, in order.
 pub fn vital_news_in(notes: [Note], columns: Int) -> List<List<Run>> {
-  last_all_clear = notes.find_last_where(note => note.is_all_clear)
+  last_all_clear = notes.find_last_where(note => note.news is :all_clear)
   var vital = List<Note>()
   for index, note in notes {
-    if note.is_bad or last_all_clear == index { vital.push(note) }
+    if note.news is :bad or last_all_clear == index { vital.push(note) }
   }
 
   paragraph(vital, columns)
@@ -109,7 +109,7 @@ fn paragraph(notes: [Note], columns: Int) -> List<List<Run>> {
   if notes.is_empty() { return [] }
   runs = notes.map(note => Run {
     text: note.text + " ",
-    style: ink(if note.is_bad { paint.amber } else { paint.chalk }),
+    style: ink(if note.news is :bad { paint.amber } else { paint.chalk }),
   })
 
   tui.wrap(runs, columns - 2)

@@ -43,8 +43,8 @@ test "she's warned that she's getting cold, well before she has to be rescued" {
 
 test "a long night's weather doesn't push bad news off the screen" {
   var frame = Frame.new((80, 3))
-  var notes: List<Note> = [Note { text: "She has lost the tent.", is_bad: true }]
-  notes.grow_by(20, Note { text: "It's grey, but dry.", is_bad: false })
+  var notes: List<Note> = [Note { text: "She has lost the tent.", news: :bad }]
+  notes.grow_by(20, Note { text: "It's grey, but dry.", news: :ordinary })
   draw_journal(edit frame, 0, 3, notes, 0)
   expect frame.text().contains("lost the tent")
 }
