@@ -6,8 +6,8 @@ import ./kit { Aim }
 import ./repack_steps
 import ./square { Direction }
 
-// While `aiming`, the selected thing is held over the pack.
-pub type Screen = moor | gear | aiming(Aim)
+// What the player has open during a walk. While `aiming`, the selected thing is held over the pack.
+pub type Screen = moor | gear | aiming(Aim) | preview(Preview)
 
 // Why a key did nothing. Only the very next key can confirm it.
 pub type Notice = refused(Refusal) | confirm_quitting | confirm_leaving(Direction)
@@ -20,16 +20,17 @@ pub fn Notice.message(self) -> Str {
   }
 }
 
-// A plan, and the walk as it would be once she had followed it.
-pub data Preview { plan: Plan, after: Hike }
-
-fn Preview.new(walk: Hike, plan: Plan) -> Preview {
-  Preview { plan, after: walk.after_following(plan) }
-}
+// A plan, and the walk as it would be once she had followed it. Closing it goes back to the gear
+// list if it was opened there, and otherwise to the map.
+pub data Preview { plan: Plan, after: Hike, is_from_gear: Bool }
 
 // Whether the plan would move nothing, or is a quick one that would only put things back where they
 // are, as when she unties a thing, finds that it has swollen and hangs it again.
 pub fn Preview.is_idle(self, walk: Hike) -> Bool {
+  claim if @plan.scope is :quick and @after.ending is none and is_all_in_place(walk, @after) {
+    result
+  }
+
   // No other plan is skipped.
   claim if result and @after.time != walk.time {
     @plan.scope is :quick and @after.ending is none and is_all_in_place(walk, @after)
@@ -49,8 +50,6 @@ pub data App {
   screen: Screen = :moor,
   selected: Kind = :tent,
   wanted: Wanted = [],
-  // This shows over the map or the gear list.
-  preview: Preview? = none,
   // Where the notes that came from the last action begin, in the journal.
   first_new_note: Int = 0,
   // Whether the last key was the one that did that action.
@@ -103,13 +102,13 @@ pub fn App.press(edit self, key: Key) {
   claim is_raised_by(@notice, key)
 
   // Wanting things and looking at plans never changes the walk.
-  claim if key is :char('+' | 'v') or (old @preview is not none and key is not :enter) {
+  claim if key is :char('+' | 'v') or (old @screen is :preview(_) and key is not :enter) {
     if old @hike.ending is none { identical(@hike, old @hike) }
   }
 
   // An open preview is always of the walk as it is now, and Enter brings about just that.
   claim if (old self).has_true_preview() { @has_true_preview() }
-  claim if (old self).has_true_preview() and old @preview is some(preview) and key is :enter {
+  claim if (old self).has_true_preview() and old @screen is :preview(preview) and key is :enter {
     if old @hike.ending is none and not old @shows_help and not preview.is_idle(old @hike) {
       identical(@hike, preview.after)
     } else {
@@ -118,7 +117,7 @@ pub fn App.press(edit self, key: Key) {
   }
 
   // A quick plan never costs her anything just to leave every thing where it was.
-  claim if (old self).has_true_preview() and old @preview is some(preview) and key is :enter {
+  claim if (old self).has_true_preview() and old @screen is :preview(preview) and key is :enter {
     if preview.plan.scope is :quick and @hike.ending is none and is_all_in_place(old @hike, @hike) {
       identical(@hike, old @hike)
     }
@@ -162,7 +161,7 @@ pub fn App.withdraw_question(edit self) {
 }
 
 spec fn App.has_true_preview(self) -> Bool {
-  @preview is not some(preview) or identical(preview.after, @hike.after_following(preview.plan))
+  @screen is not :preview(preview) or identical(preview.after, @hike.after_following(preview.plan))
 }
 
 spec fn is_all_in_place(before: Hike, after: Hike) -> Bool {
@@ -204,7 +203,7 @@ fn App.act_on(edit self, key: Key, shown: Notice?) {
   claim @notice == old @notice or is_raised_by(@notice, key)
   claim if fails or @notice != old @notice { identical(@hike, old @hike) }
 
-  if @preview is some(preview) { return @act_on_preview(key, preview) }
+  if @screen is :preview(preview) { return @act_on_preview(key, preview) }
   if @screen is :aiming(aim) { return @act_on_aim(key, aim) }
   if Kind.all.first_where(kind => key == :char(letter_of(kind))) is some(kind) {
     return @choose(kind)
@@ -213,7 +212,7 @@ fn App.act_on(edit self, key: Key, shown: Notice?) {
   match key {
     :char('r') => @repack(:neat)
     :char('x') => @repack(:hasty)
-    :char('v') => @preview = Preview(@hike, Plan { wanted: @wanted })
+    :char('v') => @open_preview(Plan { wanted: @wanted }, is_from_gear: @screen is :gear)
     :char('e') => @hike.lay_out_everything()
     :char('d') => @hike.lay_out_wet_things()
     :char('z') => @hike.wait()
@@ -239,16 +238,24 @@ fn App.repack(edit self, fold: gear.Fold) {
   @screen = :moor
 }
 
+fn App.open_preview(edit self, plan: Plan, is_from_gear: Bool) {
+  @screen = :preview(Preview { plan, after: @hike.after_following(plan), is_from_gear })
+}
+
 fn App.act_on_preview(edit self, key: Key, preview: Preview) {
-  plan = preview.plan
+  (plan, is_from_gear) = (preview.plan, preview.is_from_gear)
   match key {
-    :char('e') => @preview = Preview(@hike, Plan { ..plan, scope: plan.scope.other() })
-    :char('f') => @preview = Preview(@hike, Plan { ..plan, fold: plan.fold.other() })
+    :char('e') => @open_preview(Plan { ..plan, scope: plan.scope.other() }, is_from_gear)
+    :char('f') => @open_preview(Plan { ..plan, fold: plan.fold.other() }, is_from_gear)
     :enter if not preview.is_idle(@hike) => {
       @hike.follow(plan)
-      (@screen, @preview) = (:moor, none)
+      @screen = :moor
     }
-    :enter | :escape | :char(' ') | :char('v') | :char('q') => @preview = none
+    :enter | :escape | :char(' ') | :char('v') | :char('q') => @screen = if is_from_gear {
+      :gear
+    } else {
+      :moor
+    }
     else => {}
   }
 }

@@ -14,7 +14,7 @@ fn after(letters: Str, seed: u32 = 1) -> App {
 test "no two things share a letter, and each letter selects its thing" {
   kind = each(Kind.all)
   app = after("{letter_of(kind)}")
-  expect app.screen == :gear and app.selected == kind
+  expect app.screen is :gear and app.selected == kind
 }
 
 test "the selection wraps round the list" {
@@ -27,7 +27,7 @@ test "the selection wraps round the list" {
 
 test "three keys put the coat on and the rest back" {
   app = after("ccr")
-  expect app.hike.is_wearing(:coat) and app.hike.kit.laid_out().is_empty() and app.screen == :moor
+  expect app.hike.is_wearing(:coat) and app.hike.kit.laid_out().is_empty() and app.screen is :moor
 }
 
 test "walking away from gear takes a y, however often the arrow is pressed" {
@@ -44,7 +44,7 @@ test "quitting takes two presses in a row" {
 
 test "a q that puts down what she's holding isn't the first of those two" {
   var app = after("tpqq")
-  expect not app.has_quit and app.screen == :gear
+  expect not app.has_quit and app.screen is :gear
   press_each(edit app, "q")
   expect app.has_quit
 }
@@ -60,13 +60,17 @@ test "packing by hand chooses the order, so what's needed next can go on top" {
   expect app.hike.kit.in_the_way(:jumper) == [:coat] and not app.hike.kit.is_covered(:coat)
 }
 
+fn App.held(self) -> Aim? {
+  if @screen is :aiming(aim) { aim } else { none }
+}
+
 test "a thing that's held can be moved, turned and refolded, and stays between the sides" {
   var app = after("etpf")
   for _ in 0..9 { app.press(:right) }
-  expect app.screen == :aiming(Aim { column: 2, turns: 0, fold: :hasty })
+  expect app.held() == Aim { column: 2, turns: 0, fold: :hasty }
   app.press(:up)
   for _ in 0..9 { app.press(:right) }
-  expect app.screen == :aiming(Aim { column: 3, turns: 1, fold: :hasty })
+  expect app.held() == Aim { column: 3, turns: 1, fold: :hasty }
   app.press(:enter)
   expect app.hike.kit.item(:tent).cells().size == 10 and app.selected == :bag
 }
@@ -77,7 +81,7 @@ test "a thing that won't go in stays in her hands, and can be hung outside" {
   app.press(:down)
   expect app.screen is :aiming(_) and app.notice == :refused(:no_room)
   press_each(edit app, "h")
-  expect app.hike.kit.item(:lamp).place is :dangling and app.screen == :moor
+  expect app.hike.kit.item(:lamp).place is :dangling and app.screen is :moor
 }
 
 fn App.has_packed(self, kinds: [Kind]) -> Bool {

@@ -22,7 +22,7 @@ test "a plan leaves the food on top after a meal, where r buries it" {
   _ = window.type_in(enter)
   expect window.clock() == "08:47" and window.where_is(:food) == "on top"
   expect window.game.wanted == [:food] and window.last_note().text == "It all goes in."
-  expect window.game.screen == :moor and window.game.preview is none
+  expect window.game.screen is :moor
   _ = repacked.type_in("f+fr")
   expect repacked.where_is(:food) == "under 6"
 }
@@ -40,7 +40,7 @@ test "a full plan brings up what a quick one can't" {
   before = window.type_in("c+f+")
   expect window.type_in("v").contains("Nothing to do.")
   expect window.type_in("e").contains("take 70 minutes")
-  expect window.type_in(escape) == before and window.game.screen == :gear
+  expect window.type_in(escape) == before and window.game.screen is :gear
   _ = window.type_in("ve{enter}")
   expect window.clock() == "09:10" and window.game.hike.kit.layout().size == 12
   expect window.where_is(:coat) == "on top" and window.where_is(:food) == "on top"
@@ -102,7 +102,7 @@ test "hanging it again is nothing to do, unless the plan is full or the walk wou
   var game = App { seed: 7, hike: walk }
   app.press_each(edit game, keys)
   game.press(:enter)
-  expect (game.hike.time == walk.time) == is_idle and game.preview is none
+  expect (game.hike.time == walk.time) == is_idle and game.screen is :moor
 }
 
 fn columns_of(row: Str, from: Int, to: Int) -> Text {
@@ -203,7 +203,7 @@ test "on whole walks, the preview is what she gets, and looking changes nothing,
       if twin.ending is not none { break }
 
       screen = window.type_in("v" + ["", "", "f", "e", "ef"][rng.below(5)])
-      preview = window.game.preview else panic("v opens it")
+      :preview(preview) = window.game.screen else panic("v opens it")
       previews.push(screen)
       if not screen.contains("Nothing to do.") { twin.follow(preview.plan) }
       window.expect_plan_as_shown(screen)

@@ -72,7 +72,7 @@ fn draw(edit frame: Frame, app: App) {
   match app.screen {
     _ if app.hike.ending is some(ending) =>
       pages.draw_ending(edit frame, main_top, app.hike, ending, app.seed)
-    _ if app.preview is some(preview) => preview_view.draw(edit frame, main_top, app.hike, preview)
+    :preview(preview) => preview_view.draw(edit frame, main_top, app.hike, preview)
     :moor => {
       status_view.draw_steps(edit frame, main_top, app.hike)
       frame.put_frame(0, main_top + 1, moor_view.draw(app.hike, pack_left - 1))
@@ -124,7 +124,7 @@ fn pack_picture(app: App) -> Frame? {
   carried = app.hike.kit
   match app.screen {
     _ if app.hike.ending is not none => pack_view.draw(carried, [])
-    _ if app.preview is some(preview) => if preview.after.ending is none {
+    :preview(preview) => if preview.after.ending is none {
       pack_view.draw(preview.after.kit, [])
     } else {
       none
@@ -143,7 +143,7 @@ fn keys_for(app: App) -> List<(Str, Str)> {
       ("n", "next moor"),
       ("q", "quit"),
     ]
-    _ if app.preview is some(preview) => [
+    :preview(preview) => [
       ("↵", if preview.is_idle(app.hike) { "close" } else { "do it" }),
       ("e", if preview.plan.scope is :quick { "full plan" } else { "quick plan" }),
       ("f", if preview.plan.fold is :neat { "hasty folds" } else { "neat folds" }),

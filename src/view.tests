@@ -90,6 +90,15 @@ fn any_keys() -> List<Text> {
   keys
 }
 
+fn is_same_screen(one: app.Screen, other: app.Screen) -> Bool {
+  match (one, other) {
+    (:moor, :moor) | (:gear, :gear) => true
+    (:aiming(a), :aiming(b)) => a == b
+    (:preview(a), :preview(b)) => a.plan == b.plan and a.is_from_gear == b.is_from_gear
+    else => false
+  }
+}
+
 test "whatever is pressed, nothing happens unseen, and q quits just when the screen has asked" {
   var rng = random.new(each(0..30)), window = on_moor(7), size = roomy
   (keys, sizes) = (any_keys(), [roomy, roomy, (120, 40), tiny, (79, 60), (200, 23)])
@@ -107,8 +116,8 @@ test "whatever is pressed, nothing happens unseen, and q quits just when the scr
       now = window.game
       expect now.hike.time == before.hike.time and now.hike.kit.here == before.hike.kit.here
       expect now.hike.kit.items == before.hike.kit.items and now.seed == before.seed
-      expect now.screen == before.screen and now.selected == before.selected
-      expect now.wanted == before.wanted and now.preview?.plan == before.preview?.plan
+      expect is_same_screen(now.screen, before.screen) and now.selected == before.selected
+      expect now.wanted == before.wanted
       expect now.shows_help == before.shows_help and now.has_just_acted == before.has_just_acted
       expect now.notice is not some(:confirm_leaving(_))
       if is_over { expect now.has_quit == (key == "q") }
