@@ -1,13 +1,16 @@
 // The state of the interface, and what each key does to it.
 import extra/tui { Key }
 import ./gear { Kind, Wanted }
-import ./hike { Hike, Plan, Refusal }
+import ./hike { Ending, Hike, Plan, Refusal }
 import ./kit { Aim }
 import ./repack_steps
 import ./square { Direction }
 
 // What the player has open during a walk. While `aiming`, the selected thing is held over the pack.
 pub type Screen = moor | gear | aiming(Aim) | preview(Preview)
+
+// What the player sees, and so what a key acts on.
+pub type Showing = help | ending(Ending) | walk(read Screen)
 
 // Why a key did nothing. Only the very next key can confirm it.
 pub type Notice = refused(Refusal) | confirm_quitting | confirm_leaving(Direction)
@@ -62,6 +65,12 @@ pub fn App.new(seed: u32) -> App {
   claim result.wanted.is_empty() and result.has_true_preview()
 
   App { seed, hike: Hike.new(seed) }
+}
+
+// The help covers everything, and the walk's ending replaces whatever screen was open.
+pub fn App.showing(self) -> Showing {
+  if @shows_help { return :help }
+  if @hike.ending is some(ending) { :ending(ending) } else { :walk(@screen) }
 }
 
 pub table letter_of(kind: Kind) -> Char {
@@ -132,16 +141,17 @@ pub fn App.press(edit self, key: Key) {
     return
   }
 
-  if @shows_help or key is :char('?') {
-    @shows_help = not @shows_help
-    return
+  match @showing() {
+    :help => @shows_help = false
+    :ending(_) | :walk(_) if key is :char('?') => @shows_help = true
+    :ending(_) => @act_after_ending(key)
+    :walk(_) => {
+      (time, notes) = (@hike.time, @hike.journal.size)
+      @act_on(key, shown) catch refusal { @notice = :refused(refusal) }
+      @has_just_acted = @hike.time != time or @hike.journal.size != notes
+      if @has_just_acted { @first_new_note = notes }
+    }
   }
-
-  if @hike.ending is not none { return @act_after_ending(key) }
-  (time, notes) = (@hike.time, @hike.journal.size)
-  @act_on(key, shown) catch refusal { @notice = :refused(refusal) }
-  @has_just_acted = @hike.time != time or @hike.journal.size != notes
-  if @has_just_acted { @first_new_note = notes }
 }
 
 // While the window is too small to show the game, all that she can do is give up.

@@ -2,9 +2,12 @@
 import colors { ColorSupport }
 import extra/term_ui as ui
 import extra/tui { Event, Frame }
-import ./app { App }
+import ./app { App, Preview }
 import ./contrast
+import ./gear { Kind }
 import ./gear_view
+import ./hike { Ending }
+import ./kit { Aim }
 import ./moor_view
 import ./pack_view
 import ./pages
@@ -62,26 +65,96 @@ fn draw(edit frame: Frame, app: App) {
     return draw_quit_question(edit frame, 0, 1, app)
   }
 
-  if app.shows_help {
-    pages.draw_help(edit frame, app.seed)
-    return draw_quit_question(edit frame, 2, frame.rows - 2, app)
+  match app.showing() {
+    :help => draw_help(edit frame, app)
+    :ending(ending) => draw_ending(edit frame, app, ending)
+    :walk(:moor) => draw_moor(edit frame, app)
+    :walk(:gear) => draw_gear(edit frame, app)
+    :walk(:aiming(aim)) => draw_aiming(edit frame, app, aim)
+    :walk(:preview(preview)) => draw_preview(edit frame, app, preview)
   }
+}
 
-  pack_left = frame.columns - pack_view.width
+fn draw_help(edit frame: Frame, app: App) {
+  pages.draw_help(edit frame, app.seed)
+  draw_quit_question(edit frame, 2, frame.rows - 2, app)
+}
+
+fn draw_ending(edit frame: Frame, app: App, ending: Ending) {
+  pages.draw_ending(edit frame, main_top, app.hike, ending, app.seed)
+  draw_surround(edit frame, app, pack_view.draw(app.hike.kit, []), [
+    ("g", "go again on this moor"),
+    ("n", "next moor"),
+    ("q", "quit"),
+  ])
+}
+
+fn draw_moor(edit frame: Frame, app: App) {
+  status_view.draw_steps(edit frame, main_top, app.hike)
+  frame.put_frame(0, main_top + 1, moor_view.draw(app.hike, pack_left(frame) - 1))
+  draw_surround(edit frame, app, pack_view.draw(app.hike.kit, []), [
+    ("←↑↓→", "walk"),
+    ("space", "gear"),
+    ("r", "repack"),
+    ("v", "plan"),
+    ("d", "dry gear"),
+    ("z", "wait"),
+    ("?", "help"),
+    ("q", "quit"),
+  ])
+}
+
+fn draw_gear(edit frame: Frame, app: App) {
+  (carried, selected) = (app.hike.kit, app.selected)
+  gear_view.draw(edit frame, main_top, app.hike, selected, app.wanted)
+  is_packed = carried.item(selected).place is :packed(_, _)
+  lit: List<Kind> = if is_packed { carried.in_the_way(selected) + [selected] } else { [] }
+  draw_surround(edit frame, app, pack_view.draw(carried, lit), [
+    ("r", "repack"),
+    ("x", "stuff in"),
+    ("v", "plan"),
+    ("e", "empty"),
+    ("d", "dry gear"),
+    ("z", "wait"),
+    ("space", "moor"),
+    ("?", "help"),
+  ])
+}
+
+fn draw_aiming(edit frame: Frame, app: App, aim: Aim) {
+  gear_view.draw_aiming(edit frame, main_top, app.hike, app.selected, aim)
+  settled = app.hike.kit.settled(app.selected, aim)
+  draw_surround(edit frame, app, pack_view.draw_settling(app.hike.kit, settled), [
+    ("←→", "move"),
+    ("↑", "turn"),
+    ("f", "fold"),
+    ("↓", "let go"),
+    ("h", "hang"),
+    ("esc", "put down"),
+  ])
+}
+
+fn draw_preview(edit frame: Frame, app: App, preview: Preview) {
+  preview_view.draw(edit frame, main_top, app.hike, preview)
+
+  // There's no pack to show for a plan that she wouldn't finish.
+  pack = if preview.after.ending is none { pack_view.draw(preview.after.kit, []) } else { none }
+  draw_surround(edit frame, app, pack, [
+    ("↵", if preview.is_idle(app.hike) { "close" } else { "do it" }),
+    ("e", if preview.plan.scope is :quick { "full plan" } else { "quick plan" }),
+    ("f", if preview.plan.fold is :neat { "hasty folds" } else { "neat folds" }),
+    ("esc", "back"),
+    ("?", "help"),
+  ])
+}
+
+fn pack_left(frame: Frame) -> Int { frame.columns - pack_view.width }
+
+// Draws what's around the map, or whatever has its place. This has to come last, since the journal
+// may cover the foot of that.
+fn draw_surround(edit frame: Frame, app: App, pack: Frame?, keys: [(Str, Str)]) {
   status_view.draw_forecast(edit frame, app.hike)
-  match app.screen {
-    _ if app.hike.ending is some(ending) =>
-      pages.draw_ending(edit frame, main_top, app.hike, ending, app.seed)
-    :preview(preview) => preview_view.draw(edit frame, main_top, app.hike, preview)
-    :moor => {
-      status_view.draw_steps(edit frame, main_top, app.hike)
-      frame.put_frame(0, main_top + 1, moor_view.draw(app.hike, pack_left - 1))
-    }
-    :gear => gear_view.draw(edit frame, main_top, app.hike, app.selected, app.wanted)
-    :aiming(aim) => gear_view.draw_aiming(edit frame, main_top, app.hike, app.selected, aim)
-  }
-
-  if pack_picture(app) is some(picture) { frame.put_frame(pack_left, main_top, picture) }
+  if pack is some(picture) { frame.put_frame(pack_left(frame), main_top, picture) }
   draw_walker_and_journal(edit frame, app)
   if app.notice is some(notice) {
     frame.put(1, frame.rows - 2, notice.message(), bold(paint.alarm))
@@ -89,7 +162,7 @@ fn draw(edit frame: Frame, app: App) {
     status_view.draw_loose_gear(edit frame, frame.rows - 2, app.hike)
   }
 
-  status_view.draw_keys(edit frame, frame.rows - 1, keys_for(app))
+  status_view.draw_keys(edit frame, frame.rows - 1, keys)
 }
 
 fn draw_quit_question(edit frame: Frame, column: Int, row: Int, app: App) {
@@ -117,66 +190,4 @@ fn draw_walker_and_journal(edit frame: Frame, app: App) {
   clear_from(edit frame, top - 1)
   status_view.draw_walker(edit frame, top - 1, app.hike)
   status_view.draw_journal(edit frame, top, bottom - top, app.hike.journal, app.first_new_note)
-}
-
-// There's none for a plan that she wouldn't finish.
-fn pack_picture(app: App) -> Frame? {
-  carried = app.hike.kit
-  match app.screen {
-    _ if app.hike.ending is not none => pack_view.draw(carried, [])
-    :preview(preview) => if preview.after.ending is none {
-      pack_view.draw(preview.after.kit, [])
-    } else {
-      none
-    }
-    :aiming(aim) => pack_view.draw_settling(carried, carried.settled(app.selected, aim))
-    :gear if carried.item(app.selected).place is :packed(_, _) =>
-      pack_view.draw(carried, carried.in_the_way(app.selected) + [app.selected])
-    else => pack_view.draw(carried, [])
-  }
-}
-
-fn keys_for(app: App) -> List<(Str, Str)> {
-  match app.screen {
-    _ if app.hike.ending is not none => [
-      ("g", "go again on this moor"),
-      ("n", "next moor"),
-      ("q", "quit"),
-    ]
-    :preview(preview) => [
-      ("↵", if preview.is_idle(app.hike) { "close" } else { "do it" }),
-      ("e", if preview.plan.scope is :quick { "full plan" } else { "quick plan" }),
-      ("f", if preview.plan.fold is :neat { "hasty folds" } else { "neat folds" }),
-      ("esc", "back"),
-      ("?", "help"),
-    ]
-    :moor => [
-      ("←↑↓→", "walk"),
-      ("space", "gear"),
-      ("r", "repack"),
-      ("v", "plan"),
-      ("d", "dry gear"),
-      ("z", "wait"),
-      ("?", "help"),
-      ("q", "quit"),
-    ]
-    :gear => [
-      ("r", "repack"),
-      ("x", "stuff in"),
-      ("v", "plan"),
-      ("e", "empty"),
-      ("d", "dry gear"),
-      ("z", "wait"),
-      ("space", "moor"),
-      ("?", "help"),
-    ]
-    :aiming(_) => [
-      ("←→", "move"),
-      ("↑", "turn"),
-      ("f", "fold"),
-      ("↓", "let go"),
-      ("h", "hang"),
-      ("esc", "put down"),
-    ]
-  }
 }
