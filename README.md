@@ -151,7 +151,7 @@ the screen with what Enter then does.
 |-|-|
 | gear, kit | Shapes, and where each thing is, with the claims about the pack |
 | morning, repack_steps, best_fit | Finding a perfect fit, finding a repack's steps, and finding a plan's layout |
-| square, moor with way_across, weather, body | The land and the way over it, the sky and the walker |
+| square, moor with way_across, tarns and crossings, weather, body | The land and the way over it, the sky and the walker |
 | hike, with walking, unpacking, repacking, planning, using and snags | One walk, and each action in it, with the claims about a walk |
 | score | What a finished walk is worth |
 | app | What each key does |

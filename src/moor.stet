@@ -2,7 +2,7 @@
 import random { Rng }
 import ./square { Direction, Square }
 
-part way_across
+part crossings, tarns, way_across
 
 pub const width = 72
 pub const height = 15
