@@ -34,6 +34,11 @@ spec fn Moor.has_crossings(self, crossings: [Int]) -> Bool {
   }
 }
 
+// A list can't grow for ever, so the proof has to count a way's steps in order to add one.
+spec fn Moor.can_clear_way_within(self, to: Square, steps: Int) -> Bool {
+  any way: [Square] { way.size <= steps + 1 and @is_clearable_way(way, to) }
+}
+
 // She comes into each column from the west, by a crossing if need be, and then goes north or south.
 proof fn crossings_lead_to(moor: Moor, crossings: [Int], square: Square) {
   require moor.has_crossings(crossings) and is_kept_clear(crossings, square)
@@ -45,12 +50,14 @@ proof fn crossings_lead_to(moor: Moor, crossings: [Int], square: Square) {
     crossing_at(crossings, square.x - 1) else square.y
   }
 
-  decreases square.x * height + (square.y - entry).abs()
+  spec steps = square.x * height + (square.y - entry).abs()
 
-  claim moor.can_clear_way_to(square)
+  decreases steps
+
+  claim moor.can_clear_way_within(square, steps)
 
   if square == moor.start {
-    way_leads_to(moor, AnyWay { squares: [square] }, square)
+    way_leads_to(moor, [square], square, steps)
     return
   }
 
@@ -64,14 +71,16 @@ proof fn crossings_lead_to(moor: Moor, crossings: [Int], square: Square) {
 
   from = Square { x: square.x - heading.dx, y: square.y - heading.dy }
   crossings_lead_to(moor, crossings, from)
-  prove every way: AnyWay {
-    if moor.is_clearable_way(way.squares, from) { moor.can_clear_way_to(square) }
+  prove every way: [Square] {
+    if way.size <= steps and moor.is_clearable_way(way, from) {
+      moor.can_clear_way_within(square, steps)
+    }
   } by {
-    way_leads_to(moor, AnyWay { squares: way.squares + [square] }, square)
+    way_leads_to(moor, way + [square], square, steps)
   }
 }
 
-proof fn way_leads_to(moor: Moor, way: AnyWay, to: Square) {
-  require moor.is_clearable_way(way.squares, to)
-  claim moor.can_clear_way_to(to)
+proof fn way_leads_to(moor: Moor, way: [Square], to: Square, steps: Int) {
+  require moor.is_clearable_way(way, to) and way.size <= steps + 1 <= Size.max_items()
+  claim moor.can_clear_way_within(to, steps)
 }

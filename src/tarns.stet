@@ -14,11 +14,8 @@ spec fn Moor.is_clearable_way(self, way: [Square], to: Square) -> Bool {
 
 spec fn Moor.tarns_on(self, way: [Square]) -> Int { way.count(square => @is_tarn(square)) }
 
-// Unlike a plain List, this has no limit on its size, so a proof can always add a step to it.
-spec data AnyWay { squares: List<Square> }
-
 spec fn Moor.can_clear_way_to(self, square: Square) -> Bool {
-  any way: AnyWay { @is_clearable_way(way.squares, square) }
+  any way: [Square] { @is_clearable_way(way, square) }
 }
 
 // Turns as few tarn squares to bog as it can.
@@ -33,7 +30,7 @@ fn Moor.clear_way_across(edit self) {
   way = @way_with_fewest_tarns()
 
   // If some way has no tarns on it, then neither has this one.
-  prove every open: List<Square> {
+  prove every open: [Square] {
     if is_way(open, @start, @finish) and (every square in open { @is_always_open(square) }) {
       every square in way { not @is_tarn(square) }
     }
@@ -61,43 +58,44 @@ spec fn only_tarns_are_now_bog(before: Moor, after: Moor) -> Bool {
   }
 }
 
-data Way { squares: List<Square>, tarns: Int }
+// The best way so far to a square, and how many tarns are on it.
+data Best { way: List<Square>, tarns: Int }
 
 // Spreads out from the start, keeping the best way so far to each square.
 fn Moor.way_with_fewest_tarns(self) -> List<Square> {
   proved require @can_clear_way_to(@finish)
   claim @is_clearable_way(result, @finish)
-  claim every other: List<Square> {
+  claim every other: [Square] {
     if @is_clearable_way(other, @finish) { @tarns_on(result) <= @tarns_on(other) }
   }
 
-  var best = Map.of_pairs([(@start, Way { squares: [@start], tarns: Int(@is_tarn(@start)) })])
+  var best = Map.of_pairs([(@start, Best { way: [@start], tarns: Int(@is_tarn(@start)) })])
   var waiting = Deque.of([@start])
   while waiting.pop_front() is some(square) {
     invariant @are_true_ways(best) and every each in waiting { best.has(each) }
     invariant every each, _ in best { waiting.has(each) or @is_settled(best, each) }
 
-    way = copy best[square]
+    here = copy best[square]
     for done, direction in Direction.all {
       invariant @are_true_ways(best) and every each in waiting { best.has(each) }
       invariant every each, _ in best {
         each == square or waiting.has(each) or @is_settled(best, each)
       }
 
-      invariant best.get(square) == way
+      invariant best.get(square) == here
       invariant every tried in Direction.all[..done] { @is_tried(best, square, tried) }
 
       next = square.toward(direction)
-      tarns = way.tarns + Int(@is_tarn(next))
+      tarns = here.tarns + Int(@is_tarn(next))
       if @is_clearable(next) and (best.get(next) is not some(known) or tarns < known.tarns) {
-        best[next] = Way { squares: way.squares + [next], tarns }
+        best[next] = Best { way: here.way + [next], tarns }
         waiting.push_back(next)
       }
     }
   }
 
   // No step improves on any square's way now, so no whole way can.
-  prove every other: List<Square> {
+  prove every other: [Square] {
     if @is_clearable_way(other, @finish) {
       best.has(@finish) and best[@finish].tarns <= @tarns_on(other)
     }
@@ -106,42 +104,36 @@ fn Moor.way_with_fewest_tarns(self) -> List<Square> {
   }
 
   // The search can't have missed the far station, so the claims don't rest on a panic here.
-  prove every other: AnyWay {
-    if @is_clearable_way(other.squares, @finish) { best.has(@finish) }
-  } by {
-    settled_ways_are_best(self, best, other.squares, @finish)
-  }
-
   prove best.has(@finish)
-  best[@finish].squares
+  best[@finish].way
 }
 
-spec fn Moor.are_true_ways(self, best: Map<Square, Way>) -> Bool {
+spec fn Moor.are_true_ways(self, best: Map<Square, Best>) -> Bool {
   best.get(@start) is some(first)
     and first.tarns <= Int(@is_tarn(@start))
-    and every to, way in best {
-      @is_clearable_way(way.squares, to) and way.tarns == @tarns_on(way.squares)
+    and every to, found in best {
+      @is_clearable_way(found.way, to) and found.tarns == @tarns_on(found.way)
     }
 }
 
 // A step this way wouldn't give the next square a better way than it has.
-spec fn Moor.is_tried(self, best: Map<Square, Way>, from: Square, direction: Direction) -> Bool {
+spec fn Moor.is_tried(self, best: Map<Square, Best>, from: Square, direction: Direction) -> Bool {
   to = from.toward(direction)
   not @is_clearable(to)
-    or (best.get(from) is some(way)
+    or (best.get(from) is some(here)
       and best.get(to) is some(onward)
-      and onward.tarns <= way.tarns + Int(@is_tarn(to)))
+      and onward.tarns <= here.tarns + Int(@is_tarn(to)))
 }
 
-spec fn Moor.is_settled(self, best: Map<Square, Way>, square: Square) -> Bool {
+spec fn Moor.is_settled(self, best: Map<Square, Best>, square: Square) -> Bool {
   every direction: Direction { @is_tried(best, square, direction) }
 }
 
-proof fn settled_ways_are_best(moor: Moor, best: Map<Square, Way>, other: [Square], to: Square) {
+proof fn settled_ways_are_best(moor: Moor, best: Map<Square, Best>, other: [Square], to: Square) {
   require moor.are_true_ways(best) and every square, _ in best { moor.is_settled(best, square) }
   require moor.is_clearable_way(other, to)
   decreases other.size
-  claim best.get(to) is some(way) and way.tarns <= moor.tarns_on(other)
+  claim best.get(to) is some(found) and found.tarns <= moor.tarns_on(other)
 
   if other.size > 1 {
     settled_ways_are_best(moor, best, other[..other.size - 1], other[other.size - 2])
