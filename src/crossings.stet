@@ -2,18 +2,18 @@
 // it. None of this runs.
 part of moor
 
-// Nothing has become wall or river.
-spec fn blocks_nothing(before: Moor, after: Moor) -> Bool {
+// A new tarn is allowed, since `drain_tarns` deals with those afterward.
+spec fn adds_no_wall_or_river(before: Moor, after: Moor) -> Bool {
   every square: Square {
-    if before.is_clearable(square) { after.is_clearable(square) }
+    if before.is_open_or_tarn(square) { after.is_open_or_tarn(square) }
   }
 }
 
 // Any new wall or river is within a square of column `x`, and none is in `row`.
 spec fn leaves_crossing(before: Moor, after: Moor, x: Int, row: Int) -> Bool {
   every square: Square {
-    if before.is_clearable(square) and ((square.x - x).abs() > 1 or square.y == row) {
-      after.is_clearable(square)
+    if before.is_open_or_tarn(square) and ((square.x - x).abs() > 1 or square.y == row) {
+      after.is_open_or_tarn(square)
     }
   }
 }
@@ -30,13 +30,13 @@ spec fn is_kept_clear(crossings: [Int], square: Square) -> Bool {
 
 spec fn Moor.has_crossings(self, crossings: [Int]) -> Bool {
   (every row in crossings { 0 <= row < height }) and every square: Square {
-    if is_kept_clear(crossings, square) { @is_clearable(square) }
+    if is_kept_clear(crossings, square) { @is_open_or_tarn(square) }
   }
 }
 
 // A list can't grow for ever, so the proof has to count a way's steps in order to add one.
-spec fn Moor.can_clear_way_within(self, to: Square, steps: Int) -> Bool {
-  any way: [Square] { way.size <= steps + 1 and @is_clearable_way(way, to) }
+spec fn Moor.has_short_way_but_for_tarns(self, to: Square, steps: Int) -> Bool {
+  any way: [Square] { way.size <= steps + 1 and @is_way_but_for_tarns(way, to) }
 }
 
 // She comes into each column from the west, by a crossing if need be, and then goes north or south.
@@ -54,7 +54,7 @@ proof fn crossings_lead_to(moor: Moor, crossings: [Int], square: Square) {
 
   decreases steps
 
-  claim moor.can_clear_way_within(square, steps)
+  claim moor.has_short_way_but_for_tarns(square, steps)
 
   if square == moor.start {
     way_leads_to(moor, [square], square, steps)
@@ -72,8 +72,8 @@ proof fn crossings_lead_to(moor: Moor, crossings: [Int], square: Square) {
   from = Square { x: square.x - heading.dx, y: square.y - heading.dy }
   crossings_lead_to(moor, crossings, from)
   prove every way: [Square] {
-    if way.size <= steps and moor.is_clearable_way(way, from) {
-      moor.can_clear_way_within(square, steps)
+    if way.size <= steps and moor.is_way_but_for_tarns(way, from) {
+      moor.has_short_way_but_for_tarns(square, steps)
     }
   } by {
     way_leads_to(moor, way + [square], square, steps)
@@ -81,6 +81,6 @@ proof fn crossings_lead_to(moor: Moor, crossings: [Int], square: Square) {
 }
 
 proof fn way_leads_to(moor: Moor, way: [Square], to: Square, steps: Int) {
-  require moor.is_clearable_way(way, to) and way.size <= steps + 1 <= Size.max_items()
-  claim moor.can_clear_way_within(to, steps)
+  require moor.is_way_but_for_tarns(way, to) and way.size <= steps + 1 <= Size.max_items()
+  claim moor.has_short_way_but_for_tarns(to, steps)
 }

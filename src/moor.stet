@@ -65,14 +65,14 @@ pub fn generate(edit rng: Rng) -> Moor {
   claim result.at(result.start) is :station and result.at(result.finish) is :station
 
   var moor = rough_moor(edit rng)
-  moor.clear_way_across()
+  moor.drain_tarns()
   moor
 }
 
 // The trail and the ways to the bothies are cut last, so nothing can block them. But the trail
 // fords the rivers, and tarns may cut off a bridge.
 fn rough_moor(edit rng: Rng) -> Moor {
-  claim result.can_clear_way_to(result.finish)
+  claim result.has_way_but_for_tarns(result.finish)
   claim result.at(result.start) is :station and result.at(result.finish) is :station
 
   trail = trail_rows(edit rng)
@@ -197,28 +197,29 @@ fn Moor.add_crossing(edit self, square: Square, crossing: Terrain) {
 
 // The trail peters out here and there, which leaves the walker to find it again.
 fn Moor.add_trail(edit self, rows: [Int], edit rng: Rng) {
-  claim blocks_nothing(old self, self)
+  claim adds_no_wall_or_river(old self, self)
 
   var is_faint = false
   for x, y in rows {
     if x > 4 and rng.chance(if is_faint { 0.3 } else { 0.2 }) { is_faint = not is_faint }
     from = rows[max(x - 1, 0)]
-    for row in min(from, y)..max(from, y) + 1 { @clear_way(Square { x, y: row }, is_faint) }
+    for row in min(from, y)..max(from, y) + 1 { @lay_trail(Square { x, y: row }, is_faint) }
   }
 }
 
 fn Moor.add_bothy(edit self, bothy: Square, trail_row: Int) {
-  claim blocks_nothing(old self, self)
+  claim adds_no_wall_or_river(old self, self)
 
   for y in min(bothy.y, trail_row)..=max(bothy.y, trail_row) {
-    @clear_way(Square { x: bothy.x, y }, false)
+    @lay_trail(Square { x: bothy.x, y }, false)
   }
 
   @set(bothy, :bothy)
 }
 
-fn Moor.clear_way(edit self, square: Square, is_faint: Bool) {
-  claim blocks_nothing(old self, self)
+// Takes the trail over one square. Where it's faint, open ground stays as it is.
+fn Moor.lay_trail(edit self, square: Square, is_faint: Bool) {
+  claim adds_no_wall_or_river(old self, self)
 
   match @at(square) {
     :wall => @set(square, :stile)

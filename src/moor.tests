@@ -59,8 +59,8 @@ fn checksum_apart_from_tarns(seeds: Int) -> u32 {
   sum
 }
 
-// The checksums are from before any way was cleared. Players note down the numbers of moors.
-test "moors that needed no clearing keep their land, and the rest only lose tarns to bog" {
+// The checksums are from before any tarn was drained. Players note down the numbers of moors.
+test "moors that needed no draining keep their land, and the rest only lose tarns to bog" {
   sums = [1, 5, 7, 7959].map(seed => checksum(moor_for(seed).squares))
   expect sums == [441314040, 3999181104, 895077498, 3700367156]
   expect checksum_apart_from_tarns(3000) == 3748457600

@@ -2,25 +2,26 @@
 part of moor
 
 // Whether this square is always open, or is a tarn, which could become bog.
-fn Moor.is_clearable(self, square: Square) -> Bool {
+fn Moor.is_open_or_tarn(self, square: Square) -> Bool {
   is_on_moor(square) and @at(square) is not :wall | :river
 }
 
 fn Moor.is_tarn(self, square: Square) -> Bool { is_on_moor(square) and @at(square) is :tarn }
 
-spec fn Moor.is_clearable_way(self, way: [Square], to: Square) -> Bool {
-  is_way(way, @start, to) and every square in way { @is_clearable(square) }
+// It would be open at any hour, if its tarns were bog.
+spec fn Moor.is_way_but_for_tarns(self, way: [Square], to: Square) -> Bool {
+  is_way(way, @start, to) and every square in way { @is_open_or_tarn(square) }
 }
 
 spec fn Moor.tarns_on(self, way: [Square]) -> Int { way.count(square => @is_tarn(square)) }
 
-spec fn Moor.can_clear_way_to(self, square: Square) -> Bool {
-  any way: [Square] { @is_clearable_way(way, square) }
+spec fn Moor.has_way_but_for_tarns(self, square: Square) -> Bool {
+  any way: [Square] { @is_way_but_for_tarns(way, square) }
 }
 
-// Turns as few tarn squares to bog as it can.
-fn Moor.clear_way_across(edit self) {
-  proved require @can_clear_way_to(@finish)
+// Turns as few tarn squares to bog as will leave a way across.
+fn Moor.drain_tarns(edit self) {
+  proved require @has_way_but_for_tarns(@finish)
   claim @has_way_across()
 
   // A moor that has a way keeps all its land, and any other only loses tarns to bog.
@@ -35,7 +36,7 @@ fn Moor.clear_way_across(edit self) {
       every square in way { not @is_tarn(square) }
     }
   } by {
-    prove @is_clearable_way(open, @finish) and @tarns_on(open) == 0
+    prove @is_way_but_for_tarns(open, @finish) and @tarns_on(open) == 0
     prove @tarns_on(way) == 0
   }
 
@@ -63,10 +64,10 @@ data Best { way: List<Square>, tarns: Int }
 
 // Spreads out from the start, keeping the best way so far to each square.
 fn Moor.way_with_fewest_tarns(self) -> List<Square> {
-  proved require @can_clear_way_to(@finish)
-  claim @is_clearable_way(result, @finish)
+  proved require @has_way_but_for_tarns(@finish)
+  claim @is_way_but_for_tarns(result, @finish)
   claim every other: [Square] {
-    if @is_clearable_way(other, @finish) { @tarns_on(result) <= @tarns_on(other) }
+    if @is_way_but_for_tarns(other, @finish) { @tarns_on(result) <= @tarns_on(other) }
   }
 
   var best = Map.of_pairs([(@start, Best { way: [@start], tarns: Int(@is_tarn(@start)) })])
@@ -87,7 +88,7 @@ fn Moor.way_with_fewest_tarns(self) -> List<Square> {
 
       next = square.toward(direction)
       tarns = here.tarns + Int(@is_tarn(next))
-      if @is_clearable(next) and (best.get(next) is not some(known) or tarns < known.tarns) {
+      if @is_open_or_tarn(next) and (best.get(next) is not some(known) or tarns < known.tarns) {
         best[next] = Best { way: here.way + [next], tarns }
         waiting.push_back(next)
       }
@@ -96,7 +97,7 @@ fn Moor.way_with_fewest_tarns(self) -> List<Square> {
 
   // No step improves on any square's way now, so no whole way can.
   prove every other: [Square] {
-    if @is_clearable_way(other, @finish) {
+    if @is_way_but_for_tarns(other, @finish) {
       best.has(@finish) and best[@finish].tarns <= @tarns_on(other)
     }
   } by {
@@ -112,14 +113,14 @@ spec fn Moor.are_true_ways(self, best: Map<Square, Best>) -> Bool {
   best.get(@start) is some(first)
     and first.tarns <= Int(@is_tarn(@start))
     and every to, found in best {
-      @is_clearable_way(found.way, to) and found.tarns == @tarns_on(found.way)
+      @is_way_but_for_tarns(found.way, to) and found.tarns == @tarns_on(found.way)
     }
 }
 
 // A step this way wouldn't give the next square a better way than it has.
 spec fn Moor.is_tried(self, best: Map<Square, Best>, from: Square, direction: Direction) -> Bool {
   to = from.toward(direction)
-  not @is_clearable(to)
+  not @is_open_or_tarn(to)
     or (best.get(from) is some(here)
       and best.get(to) is some(onward)
       and onward.tarns <= here.tarns + Int(@is_tarn(to)))
@@ -131,7 +132,7 @@ spec fn Moor.is_settled(self, best: Map<Square, Best>, square: Square) -> Bool {
 
 proof fn settled_ways_are_best(moor: Moor, best: Map<Square, Best>, other: [Square], to: Square) {
   require moor.are_true_ways(best) and every square, _ in best { moor.is_settled(best, square) }
-  require moor.is_clearable_way(other, to)
+  require moor.is_way_but_for_tarns(other, to)
   decreases other.size
   claim best.get(to) is some(found) and found.tarns <= moor.tarns_on(other)
 

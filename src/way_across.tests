@@ -14,7 +14,7 @@ test "tarns don't cut off the bridges of these moors" {
   expect reachable(moor, [:river]).has(moor.finish)
 }
 
-test "one square of moor 31's 43 tarns is enough to clear" {
+test "one square of moor 31's 43 tarns is enough to drain" {
   expect moor_for(31).squares.count(terrain => terrain == :tarn) == 42
 }
 
