@@ -1,5 +1,6 @@
 // Draws the part of the moor that's around the walker, with two columns to a square.
 import extra/tui { Frame }
+import ./gear { Kind }
 import ./hike { Hike }
 import ./moor { Terrain }
 import ./pack_view
@@ -7,7 +8,8 @@ import ./paint { Rgb, bold, ink, rgb }
 import ./square { Square }
 import ./weather { Sky }
 
-data Look { glyphs: [Str; 3], color: u32, ground: u32 }
+// `dropped` is the mark for a thing that lies there. A river's still shows whether she can wade in.
+data Look { glyphs: [Str; 3], color: u32, ground: u32, dropped: Str = "!!" }
 
 table look(terrain: Terrain) -> Look {
   :path    => Look { glyphs: ["··", "··", "··"], color: 0x4a3c22, ground: 0xa8935f }
@@ -15,7 +17,7 @@ table look(terrain: Terrain) -> Look {
   :wood    => Look { glyphs: ["♣ ", " ♣", "♣♣"], color: 0x6fbf5f, ground: 0x1f4226 }
   :bog     => Look { glyphs: ["\"_", "_\"", "\"\""], color: 0xa3ad62, ground: 0x3d4530 }
   :tops    => Look { glyphs: ["^ ", " ^", "/\\"], color: 0xd6d3cb, ground: 0x6b6965 }
-  :river   => Look { glyphs: ["~~", "~ ", " ~"], color: 0xc4e4ff, ground: 0x3570a8 }
+  :river   => Look { glyphs: ["~~", "~ ", " ~"], color: 0xc4e4ff, ground: 0x3570a8, dropped: "!~" }
   :bridge  => Look { glyphs: ["══", "══", "══"], color: 0x2e2416, ground: 0xd2b880 }
   :stile   => Look { glyphs: ["╪╪", "╪╪", "╪╪"], color: 0x2e2416, ground: 0xe0a050 }
   :gate    => Look { glyphs: ["][", "][", "]["], color: 0x2e2416, ground: 0xd2b880 }
@@ -25,7 +27,12 @@ table look(terrain: Terrain) -> Look {
   :tarn    => Look { glyphs: ["≈≈", "≈≈", "≈≈"], color: 0x4f86b8, ground: 0x16304f }
 }
 
-const spate = Look { glyphs: ["§§", "§§", "§§"], color: 0xffffff, ground: 0x8a5424 }
+const spate = Look { glyphs: ["§§", "§§", "§§"], color: 0xffffff, ground: 0x8a5424, dropped: "!§" }
+
+fn look_of(walk: Hike, square: Square) -> Look {
+  terrain = walk.moor.at(square)
+  if terrain is :river and walk.has_spate() { spate } else { look(terrain) }
+}
 
 const night = rgb(0x0a1030)
 const mist = rgb(0x9aa2aa)
@@ -58,26 +65,32 @@ pub fn draw(walk: Hike, columns: Int) -> Frame {
   frame
 }
 
+// The walker or a dropped thing is drawn over the ground.
 fn draw_square(edit frame: Frame, column: Int, walk: Hike, square: Square) {
+  drawn = look_of(walk, square)
+  draw_ground(edit frame, column, walk, square, drawn)
+  if square == walk.kit.here {
+    frame.put(column, square.y, "@", bold(paint.paper, paint.chalk))
+  } else if dropped_at(walk, square) is some(kind) {
+    frame.put(column, square.y, drawn.dropped, bold(paint.paper, pack_view.color_of(kind)))
+  }
+}
+
+// A thing that she knows to be lying on this square.
+fn dropped_at(walk: Hike, square: Square) -> Kind? {
+  walk.kit.kinds_at(:lying(square)).first_where(kind => not walk.is_unmissed(kind))
+}
+
+// Land that she hasn't seen is blank. Rain shows there, and on open ground.
+fn draw_ground(edit frame: Frame, column: Int, walk: Hike, square: Square, drawn: Look) {
   is_known = walk.seen.has(square) or square == walk.moor.finish
-  terrain = walk.moor.at(square)
-  drawn = if terrain is :river and walk.has_spate() { spate } else { look(terrain) }
   ground = if is_known { in_light(rgb(drawn.ground), walk, square) } else { unknown }
   glyph = if is_known { drawn.glyphs[scatter(square, 0) % 3] } else { "  " }
   frame.put(column, square.y, glyph, ink(in_light(rgb(drawn.color), walk, square), ground))
 
-  is_open_ground = not is_known or terrain is :heather | :bog | :tops
+  is_open_ground = not is_known or walk.moor.at(square) is :heather | :bog | :tops
   if is_open_ground and falling(walk.sky(), scatter(square, walk.time)) is some(drop) {
     frame.put(column + 1, square.y, drop, ink(ground.blend(paint.water, 60), ground))
-  }
-
-  if square == walk.kit.here {
-    frame.put(column, square.y, "@", bold(paint.paper, paint.chalk))
-  } else if walk.kit.kinds_at(:lying(square)).first_where(kind => not walk.is_unmissed(kind))
-      is some(fallen) {
-    // A river still has to show whether she can wade in.
-    mark = if terrain is not :river { "!!" } else if walk.has_spate() { "!§" } else { "!~" }
-    frame.put(column, square.y, mark, bold(paint.paper, pack_view.color_of(fallen)))
   }
 }
 
