@@ -1,5 +1,5 @@
 // Draws the part of the moor that's around the walker, with two columns to a square.
-import extra/tui { Frame }
+import extra/tui { Frame, Run }
 import ./gear { Kind }
 import ./hike { Hike }
 import ./moor { Terrain }
@@ -9,9 +9,9 @@ import ./square { Square }
 import ./weather { Sky }
 
 // `dropped` is the mark for a thing that lies there. A river's still shows whether she can wade in.
-data Look { glyphs: [Str; 3], color: u32, ground: u32, dropped: Str = "!!" }
+pub type Look { glyphs: [Str; 3], color: u32, ground: u32, dropped: Str = "!!" }
 
-table look(terrain: Terrain) -> Look {
+pub table look(terrain: Terrain) -> Look {
   :path    => Look { glyphs: ["··", "··", "··"], color: 0x4a3c22, ground: 0xa8935f }
   :heather => Look { glyphs: [", ", " .", "  "], color: 0xc99ad0, ground: 0x574058 }
   :wood    => Look { glyphs: ["♣ ", " ♣", "♣♣"], color: 0x6fbf5f, ground: 0x1f4226 }
@@ -27,7 +27,12 @@ table look(terrain: Terrain) -> Look {
   :tarn    => Look { glyphs: ["≈≈", "≈≈", "≈≈"], color: 0x4f86b8, ground: 0x16304f }
 }
 
-const spate = Look { glyphs: ["§§", "§§", "§§"], color: 0xffffff, ground: 0x8a5424, dropped: "!§" }
+pub const spate = Look {
+  glyphs: ["§§", "§§", "§§"],
+  color: 0xffffff,
+  ground: 0x8a5424,
+  dropped: "!§",
+}
 
 fn look_of(walk: Hike, square: Square) -> Look {
   terrain = walk.moor.at(square)
@@ -38,17 +43,9 @@ const night = rgb(0x0a1030)
 const mist = rgb(0x9aa2aa)
 const unknown = rgb(0x0e0f11)
 
-// Draws one square of a kind of ground, for the map's key.
-pub fn draw_sample(edit frame: Frame, column: Int, row: Int, terrain: Terrain) {
-  look(terrain).draw_sample(edit frame, column, row)
-}
-
-pub fn draw_spate_sample(edit frame: Frame, column: Int, row: Int) {
-  spate.draw_sample(edit frame, column, row)
-}
-
-fn Look.draw_sample(self, edit frame: Frame, column: Int, row: Int) {
-  frame.put(column, row, @glyphs[0], ink(rgb(@color), rgb(@ground)))
+// One square of this look, for the map's key.
+pub fn Look.sample(self) -> Run {
+  Run { text: @glyphs[0], style: ink(rgb(@color), rgb(@ground)) }
 }
 
 // She's drawn left of the middle, since most of what matters is ahead of her.

@@ -16,9 +16,22 @@ const story = """
   where it slows her, snags and can be pulled off. Sun and bothies dry it.
   """
 
-const spate_note = "Rivers are in spate in hard rain, and for two hours after. No wading in!"
-const bridge_note = "The journal says when they fall, and there's always a way by the bridges."
-const dropped_note = "A dropped thing. On a river it's !§ in spate, and otherwise !~."
+// A mark on the map that takes more than a few words to explain.
+data MapNote { sample: Run, lines: List<Text> }
+
+const map_notes: List<MapNote> = [
+  MapNote {
+    sample: moor_view.spate.sample(),
+    lines: [
+      "Rivers are in spate in hard rain, and for two hours after. No wading in!",
+      "The journal says when they fall, and there's always a way by the bridges.",
+    ],
+  },
+  MapNote {
+    sample: Run { text: "!!", style: bold(paint.paper, paint.amber) },
+    lines: ["A dropped thing. On a river it's !§ in spate, and otherwise !~."],
+  },
+]
 
 const ground_notes: List<(Terrain, Text)> = [
   (:path, "quick"),
@@ -52,24 +65,35 @@ const key_notes: List<(Text, Text)> = [
   ("e f", "  switch it: quick or full, neat or hasty. Enter does it, Esc goes back"),
 ]
 
+// The help has a title, the story, the map's notes, the keys beside the kinds of ground, and a last
+// row of its own keys. That fills the smallest window, so a new line has to replace an old one.
+const story_top = 1
+const map_notes_top = story_top + story.lines().size
+const lists_top = map_notes_top + map_notes.sum(note => note.lines.size)
+pub const help_rows = lists_top + max(key_notes.size, ground_notes.size) + 1
+
 pub fn draw_help(edit frame: Frame, seed: u32) {
   frame.put(2, 0, "IT FIT THIS MORNING", bold(paint.amber))
   frame.put(23, 0, "moor {seed}", ink(paint.faded))
-  for row, line in story.lines() { frame.put(2, 1 + row, line, ink(paint.chalk)) }
-  moor_view.draw_spate_sample(edit frame, 2, 6)
-  frame.put(5, 6, spate_note, ink(paint.chalk))
-  frame.put(5, 7, bridge_note, ink(paint.chalk))
-  frame.put(2, 8, "!!", bold(paint.paper, paint.amber))
-  frame.put(5, 8, dropped_note, ink(paint.chalk))
+  for row, line in story.lines() { frame.put(2, story_top + row, line, ink(paint.chalk)) }
+
+  var top = map_notes_top
+  for note in map_notes {
+    frame.put(2, top, note.sample.text, note.sample.style)
+    for row, line in note.lines { frame.put(5, top + row, line, ink(paint.chalk)) }
+    top += note.lines.size
+  }
+
   for row, (key, action) in key_notes {
-    frame.put(2, 9 + row, key, bold(paint.amber))
-    frame.put(9, 9 + row, action, ink(paint.faded))
+    frame.put(2, lists_top + row, key, bold(paint.amber))
+    frame.put(9, lists_top + row, action, ink(paint.faded))
   }
 
   for row, (terrain, note) in ground_notes {
-    moor_view.draw_sample(edit frame, 45, 9 + row, terrain)
-    frame.put(48, 9 + row, terrain.title, ink(paint.chalk))
-    frame.put(60, 9 + row, note, ink(paint.faded))
+    sample = moor_view.look(terrain).sample()
+    frame.put(45, lists_top + row, sample.text, sample.style)
+    frame.put(48, lists_top + row, terrain.title, ink(paint.chalk))
+    frame.put(60, lists_top + row, note, ink(paint.faded))
   }
 
   status_view.draw_keys(edit frame, frame.rows - 1, [

@@ -18,6 +18,9 @@ import ./status_view
 const min_columns = 80
 const min_rows = 24
 
+// The help just fills the smallest window.
+claim pages.help_rows == min_rows
+
 const main_top = 2
 const journal_top = main_top + pack_view.height + 1
 
