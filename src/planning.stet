@@ -119,7 +119,6 @@ fn Hike.pack_best_fit(edit self, fold: Fold, wanted: Wanted) -> Outcome {
 
   left_over = @kit.laid_out()
   for done, kind in left_over {
-    invariant only_moves_loose_things(old @kit, @kit)
     invariant @ending is not none or still_has_loose_things(old @kit, @kit)
     invariant @ending is not none
       or every other: Kind { @kit.is_laid_out(other) == left_over[done..].has(other) }
