@@ -145,8 +145,8 @@ To run the checks, use `stet prove --thorough` and then `stet test --thorough --
 | view, the `_view` files, pages, paint, contrast | The screen |
 | main | The command line and the terminal |
 
-A file's own tests are beside it, as walking.tests is beside walking.stet. These `.tests` files stand
-alone:
+A file's own tests are beside it, as walking.tests is beside walking.stet. These `.tests` files
+stand alone:
 
 | In src/ | What it has |
 |-|-|
